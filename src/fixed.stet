@@ -33,7 +33,7 @@ pub spec fn scale(places: Size) -> Int {
   big.power(10, places)
 }
 
-fn power_of_ten(places: Size) -> Nat {
+pub fn power_of_ten(places: Size) -> Nat {
   claim result.value() == scale(places)
 
   Nat.from_u64(10).pow(places)

@@ -1,0 +1,141 @@
+// Finds every quote that lies on an arbitrage loop, where a loop visits no currency twice.
+//
+// There can be too many loops to list, so each quote is asked about in turn, and one loop is enough
+// to convict it. Even that question is NP-hard. It's answered by branch and bound, with the best
+// cover as the bound, which is tight enough that real markets need few branches.
+import ./arbitrage { Loop, Tolerance }
+import ./cover { Arc, Arcs, Cover }
+import ./forest { Forest }
+import ./fraction { Fraction }
+import ./logarithm
+import ./quote { Leg, Quote }
+
+// Returns loops, shortest first, that between them have every quote that's on any loop.
+pub fn find_loops(quotes: [Quote], tolerance: Tolerance) -> List<Loop> {
+  forest.blocks(quote.legs_of(quotes))
+    .flat_map(legs => Block(legs, tolerance).loops())
+    .sorted_by(found => found.legs.size)
+}
+
+// A leg, and the same in numbers. The gains around a loop add up to at least the logarithm of what
+// it returns.
+data Step { leg: Leg, arc: Arc }
+
+type Block {
+  steps: List<Step>,
+  best_legs: Map<(Size, Size), Step>,  // the highest bid from one currency to another
+  arcs: Arcs,                          // those of `best_legs`
+  best_cover: Cover,
+  tolerance: Tolerance,
+  allowed_gain: i128,  // A loop whose gains add up to no more than this is within the tolerance.
+}
+
+fn Block.new(legs: [Leg], tolerance: Tolerance) -> Block {
+  tree = Forest(legs)
+  steps = steps_of(legs, tree)
+  var best_legs = Map<(Size, Size), Step>()
+  for step in steps {
+    ends = (step.arc.from, step.arc.to)
+    if best_legs.get(ends) is some(rival) and not step.leg.bid().exceeds(rival.leg.bid()) {
+      continue
+    }
+
+    best_legs[ends] = step
+  }
+
+  var arcs: Arcs =
+    List.filled_by(tree.entries.size, node => [Arc { from: node, to: node, gain: 0 }])
+  for _, step in best_legs { arcs[step.arc.from].push(step.arc) }
+
+  Block {
+    steps,
+    best_legs,
+    best_cover: Cover.best(arcs),
+    arcs,
+    tolerance,
+    allowed_gain: logarithm.lower_bound(tolerance.limit()),
+  }
+}
+
+// Each bid is measured against the rate that the tree gives for the same two currencies. Those
+// rates cancel around a loop, and what's left is near 1, where the logarithm's bounds are tightest.
+fn steps_of(legs: [Leg], tree: Forest) -> List<Step> {
+  var per_root = List<Fraction>()
+  for entry in tree.entries {
+    per_root.push(match entry {
+      some(leg) => per_root[tree.number(leg.from())].times(leg.bid())
+      none => Fraction.one()
+    })
+  }
+
+  legs.map(leg => {
+    from = tree.number(leg.from())
+    to = tree.number(leg.to())
+    relative = per_root[from].times(leg.bid()).times(per_root[to].inverse())
+    Step { leg, arc: Arc { from, to, gain: logarithm.upper_bound(relative) } }
+  })
+}
+
+// Short loops are looked for first, since they point most plainly at the quote that's wrong.
+type Length = two_legs | three_legs | any_length
+
+fn Block.loops(self) -> List<Loop> {
+  var loops = List<Loop>(), convicted = Set<Frozen<Quote>>()
+  if @best_cover.total() <= @allowed_gain { return loops }
+
+  for length in Length.all {
+    for step in @steps {
+      if convicted.has(step.leg.quote) { continue }
+      found = (match length {
+        :two_legs => @loop_through(step, [step.arc.to])
+        :three_legs => @triangle(step)
+        :any_length => @branch_and_bound(step)
+      }) else continue
+
+      for leg in found.legs { convicted.add(leg.quote) }
+      loops.push(found)
+    }
+  }
+
+  loops
+}
+
+fn Block.triangle(self, first: Step) -> Loop? {
+  for second in @arcs[first.arc.to] {
+    if @loop_through(first, [second.from, second.to]) is some(found) { return found }
+  }
+
+  none
+}
+
+// Tries the loop that takes `first` to the first stop, and the best legs from there on and home.
+fn Block.loop_through(self, first: Step, stops: [Size]) -> Loop? {
+  var legs: List<Leg> = [first.leg], gain = first.arc.gain
+  for at, stop in stops {
+    next = if at + 1 < stops.size { stops[at + 1] } else { first.arc.from }
+    step = try @best_legs.get((stop, next))
+    legs.push(step.leg)
+    gain += step.arc.gain
+  }
+
+  if gain <= @allowed_gain { return none }
+  Loop.beyond(legs, @tolerance)
+}
+
+fn Block.branch_and_bound(self, first: Step) -> Loop? {
+  var waiting: List<Cover> = [try @best_cover.keeping(@arcs, first.arc)]
+  while waiting.pop() is some(candidate) {
+    if candidate.total() <= @allowed_gain { continue }
+
+    own = candidate.cycle(first.arc.from)
+    if @loop_through(first, own[1..].map(arc => arc.from)) is some(found) { return found }
+
+    // The loop that's wanted is alone in its cover, so it has none of these cycles whole. Breaking
+    // the one that gains most brings the bound down fastest.
+    others = candidate.cycles().filter(cycle => not cycle.has(first.arc))
+    richest = others.max_by(cycle => cycle.sum(arc => arc.gain)) else own
+    waiting.append(candidate.breaking(@arcs, richest).sorted_by(each_cover => each_cover.total()))
+  }
+
+  none
+}
