@@ -70,6 +70,8 @@ pub fn Leg.ask(self) -> Fraction {
 
 // Both ways to use each quote.
 pub fn legs_of(quotes: [Quote]) -> List<Leg> {
+  claim every leg: Leg { result.has(leg) == quotes.has(leg.quote.value) }
+
   var legs = List<Leg>()
   for each_quote in quotes {
     quote = Frozen.of(each_quote)

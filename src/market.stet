@@ -1,0 +1,78 @@
+// The day's quotes with their arbitrage loops set aside, and the rates that the rest give.
+import ./arbitrage { Loop, Tolerance }
+import ./cross { CrossRate, true_ask, true_bid }
+import ./loop_search
+import ./quote { Leg, Pair, Quote }
+import ./route { connects, is_as_fresh }
+
+pub type Market { quotes: List<Quote>, pub readonly loops: List<Loop>, accepted: List<Leg> }
+  claim every leg: Leg { @accepted.has(leg) == is_accepted(leg, @quotes, @loops) }
+
+spec fn is_in_loop(quote: Quote, loops: [Loop]) -> Bool {
+  any found in loops {
+    any leg in found.legs { leg.quote.value == quote }
+  }
+}
+
+spec fn is_accepted(leg: Leg, quotes: [Quote], loops: [Loop]) -> Bool {
+  quotes.has(leg.quote.value) and not is_in_loop(leg.quote.value, loops)
+}
+
+spec fn Market.accepts(self, path: [Leg], pair: Pair) -> Bool {
+  connects(path, pair.base, pair.counter)
+    and every leg in path { is_accepted(leg, @quotes, @loops) }
+}
+
+pub fn Market.new(quotes: [Quote], tolerance: Tolerance) -> Market {
+  claim result.quotes == quotes
+
+  loops = loop_search.find_loops(quotes, tolerance)
+  rejected = quotes_in(loops)
+  accepted = quote.legs_of(quotes.filter(each_quote => not rejected.has(each_quote)))
+  Market { quotes, loops, accepted }
+}
+
+fn quotes_in(loops: [Loop]) -> Set<Quote> {
+  claim every quote: Quote { result.has(quote) == is_in_loop(quote, loops) }
+
+  var quotes = Set<Quote>()
+  for found in loops {
+    for leg in found.legs { quotes.add(leg.quote.value) }
+  }
+
+  quotes
+}
+
+pub data Priced { path: List<Leg>, rate: CrossRate }
+
+// Returns none if no accepted path links the pair's currencies.
+pub fn Market.price(self, pair: Pair, places: Size) -> Priced? {
+  // The path links the pair, by the day's quotes, and none of them is in a rejected loop.
+  claim if result is some(priced) { @accepts(priced.path, pair) }
+
+  // If any such path exists, there's a rate, and that path is no fresher than the chosen one.
+  claim every other: [Leg] {
+    if @accepts(other, pair) { result is some(priced) and is_as_fresh(priced.path, other) }
+  }
+
+  // The rate is the path's exact product, rounded once against the treasurer.
+  claim if result is some(Priced { path, rate }) {
+    rate.bid.places == places and rate.bid.is_floor_of(true_bid(path).top, true_bid(path).bottom)
+  }
+
+  claim if result is some(Priced { path, rate }) {
+    rate.ask.places == places and rate.ask.is_ceiling_of(true_ask(path).top, true_ask(path).bottom)
+  }
+
+  claim if result is some(priced) {
+    priced.rate.bid.units.value() <= priced.rate.ask.units.value()
+  }
+
+  path = try route.freshest_path(@accepted, pair)
+  Priced { rate: cross.rate_along(path, places), path }
+}
+
+// Whether the pair would have a path if no quote were rejected.
+pub fn Market.links(self, pair: Pair) -> Bool {
+  route.freshest_path(quote.legs_of(@quotes), pair) is not none
+}
