@@ -1,0 +1,27 @@
+// The quotes that still stand. A dealer's later quote for a pair replaces their earlier ones, or
+// else any move in the market during the day would look like arbitrage.
+import ./quote { Pair, Quote }
+
+pub type Book {
+  // A dealer's latest quotes for a pair. There are several only if they have the same time.
+  latest: Map<(Text, Pair), List<Quote>>,
+}
+
+pub fn Book.new() -> Book { Book { latest: Map() } }
+
+pub fn Book.add(edit self, take quote: Quote) {
+  edit standing = @latest.get_or_insert((quote.dealer, quote.pair), [])
+  if standing.first() is some(rival) {
+    if rival.time > quote.time { return }
+    if rival.time < quote.time { standing.clear() }
+  }
+
+  standing.push_unique(quote)
+}
+
+// They're sorted, so that no tie is settled by the order of the mail.
+pub fn Book.quotes(self) -> List<Quote> {
+  @latest.values()
+    .flat_map(standing => standing)
+    .sorted_by(quote => (quote.pair.text(), quote.dealer, quote.bid.text(), quote.ask.text()))
+}
