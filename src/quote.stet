@@ -35,10 +35,7 @@ pub type Quote {
   claim @bid.units.value() > 0 and @ask.units.value() > 0
   claim @bid.units.value() * scale(@ask.places) <= @ask.units.value() * scale(@bid.places)
 
-pub table PriceError | message: Str {
-  zero               | "a rate is zero"
-  bid_above_ask      | "the bid is above the ask"
-}
+pub type PriceError = zero | bid_above_ask
 
 pub fn Quote.new(dealer: Str, pair: Pair, bid: Fixed, ask: Fixed, time: Moment) -> Quote {
   if bid.units.is_zero() or ask.units.is_zero() { fail PriceError.zero }

@@ -1,0 +1,89 @@
+// Reads a rate sheet: a table whose first row names the columns pair, bid, ask and time.
+import csv
+import time
+import ./fixed { Fixed }
+import ./quote { Pair, Quote }
+
+// Who sent a sheet, and when, if the mail says.
+pub data Origin { dealer: Text, sent: Moment? }
+
+// A quote from the future would win every comparison, and replace its dealer's real ones. This
+// much allows for a wrong clock or time zone.
+const clock_allowance = 24h
+
+pub data Sheet { quotes: List<Quote> = [], bad_rows: List<BadRow> = [] }
+pub data BadRow { line: Size, problem: RowProblem }
+
+pub table RowProblem | message: Str {
+  cell_count         | "the row doesn't have one cell for each column"
+  pair               | "the pair isn't two different currencies, such as EUR/USD"
+  bid                | "the bid isn't a decimal number, such as 1.0850"
+  ask                | "the ask isn't a decimal number, such as 1.0852"
+  zero               | "a rate is zero"
+  bid_above_ask      | "the bid is above the ask"
+  time               | "the time isn't a date and time with a zone, such as 2027-01-07T09:30:00Z"
+  future             | "the time is more than a day after the mail was sent"
+}
+
+// The first row doesn't have exactly one column of this name.
+pub data ColumnError { name: Text }
+
+pub ColumnError is Shown {
+  fn text(self) -> Text { "its first row needs one column named {@name}" }
+}
+
+data Columns { count: Size, pair: Size, bid: Size, ask: Size, time: Size }
+
+// A bad row spoils only itself. A bad header, or quoting that hides where rows end, fails the
+// sheet.
+pub fn parse(text: Str, origin: Origin) -> Sheet {
+  var reader = csv.reader(text, csv.guess_separator(text))
+  columns = find_columns(if reader.next() { reader.row } else { [] })
+
+  var sheet = Sheet {}
+  while reader.next() {
+    if reader.row.all(cell => cell.is_blank()) { continue }
+    quote = parse_row(reader.row, columns, origin) catch problem {
+      sheet.bad_rows.push(BadRow { line: reader.line, problem })
+      continue
+    }
+
+    sheet.quotes.push(quote)
+  }
+
+  sheet
+}
+
+fn find_columns(header: [Text]) -> Columns {
+  names = header.map(name => name.trim().lower_ascii())
+  Columns {
+    count: names.size,
+    pair: find_column(names, "pair"),
+    bid: find_column(names, "bid"),
+    ask: find_column(names, "ask"),
+    time: find_column(names, "time"),
+  }
+}
+
+fn find_column(names: [Text], name: Str) -> Size {
+  at = names.find(name) else fail ColumnError { name }
+  if names[at + 1..].has(name) { fail ColumnError { name } }
+  at
+}
+
+fn parse_row(cells: [Text], columns: Columns, origin: Origin) -> Quote {
+  if cells.size != columns.count { fail RowProblem.cell_count }
+
+  pair = Pair.read(cells[columns.pair].trim()) else fail RowProblem.pair
+  bid = Fixed.read(cells[columns.bid].trim()) else fail RowProblem.bid
+  ask = Fixed.read(cells[columns.ask].trim()) else fail RowProblem.ask
+  stamp = time.parse(cells[columns.time].trim()) else fail RowProblem.time
+  if origin.sent is some(sent) and stamp > sent + clock_allowance { fail RowProblem.future }
+
+  Quote(origin.dealer, pair, bid, ask, stamp) catch e {
+    fail match e {
+      :zero => RowProblem.zero
+      :bid_above_ask => RowProblem.bid_above_ask
+    }
+  }
+}

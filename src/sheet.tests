@@ -1,0 +1,41 @@
+import ./samples { quoted }
+
+const from_ann = Origin { dealer: "ann", sent: Moment.epoch() }
+
+test "columns are found by name, whatever their order, case and separator" {
+  text = each(
+    "pair,bid,ask,time\nEUR/USD,1.08,1.09,1970-01-01T00:05:00Z",
+    "\u{feff}Time; Ask ;Note;BID;Pair\r\n1970-01-01T01:05:00+01:00; 1.09 ;\"a;b\";1.08;eurusd\r\n;;;;\r\n",
+    "pair\tbid\task\ttime\n\nEUR/USD\t1.08\t1.09\t1970-01-01 00:05:00Z\n",
+  )
+
+  expect parse(text, from_ann) == Sheet { quotes: [quoted("EUR/USD 1.08 1.09", 5)] }
+}
+
+table Flawed    | row: Str                                 | problem: RowProblem {
+  decimal_comma | "EUR/USD,1,08,1,09,1970-01-01T00:00:00Z" | :cell_count
+  short         | "EUR/USD,1.08"                           | :cell_count
+  same_currency | "USD/USD,1,1,1970-01-01T00:00:00Z"       | :pair
+  negative      | "EUR/USD,-1,1,1970-01-01T00:00:00Z"      | :bid
+  one_sided     | "EUR/USD,1,,1970-01-01T00:00:00Z"        | :ask
+  zero          | "EUR/USD,0,1,1970-01-01T00:00:00Z"       | :zero
+  crossed       | "EUR/USD,1.09,1.08,1970-01-01T00:00:00Z" | :bid_above_ask
+  no_zone       | "EUR/USD,1,1,1970-01-01T00:00:00"        | :time
+  too_late      | "EUR/USD,1,1,1970-01-02T00:00:01Z"       | :future
+}
+
+test "a bad row is reported by its line, and the others are kept" {
+  flawed = each(Flawed.all)
+  text = "pair,bid,ask,time\n{flawed.row}\nGBP/USD,1.2,1.3,1970-01-02T00:00:00Z\n"
+  expect parse(text, from_ann) == Sheet {
+    quotes: [quoted("GBP/USD 1.2 1.3", 24 * 60)],
+    bad_rows: [BadRow { line: 2, problem: flawed.problem }],
+  }
+}
+
+test "a missing or repeated column, or broken quoting, fails the sheet" {
+  expect parse("", from_ann) fails ColumnError { name: "pair" }
+  expect parse("pair,bid,time\n", from_ann) fails ColumnError { name: "ask" }
+  expect parse("pair,bid,Bid,ask,time\n", from_ann) fails ColumnError { name: "bid" }
+  expect parse("pair,bid,ask,time\n\"EUR/USD,1,1\n", from_ann) fails csv.ParseError { .. }
+}
