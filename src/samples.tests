@@ -19,3 +19,17 @@ pub fn quoted(text: Str, minute: u16 = 0, dealer: Str = "ann") -> Quote {
     panic("those prices are valid")
   }
 }
+
+// A message with a short text and these parts, each of which is a header, a blank line and a body.
+pub fn message(from: Str, parts: [Text]) -> Text {
+  boundary = "part-of-{from.size}-{parts.sum(part => part.size)}"
+  var text = "From: {from}\nDate: Thu, 7 Jan 2027 12:00:00 +0000\n"
+  text += "Content-Type: multipart/mixed; boundary={boundary}\n\n--{boundary}\n\nGood morning.\n"
+  for part in parts { text += "--{boundary}\n{part}\n" }
+  text + "--{boundary}--\n"
+}
+
+// A part that holds a sheet with these rows.
+pub fn attached(rows: Str) -> Text {
+  "Content-Type: text/csv; name=rates.csv\n\npair,bid,ask,time\n{rows}"
+}

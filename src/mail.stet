@@ -1,0 +1,83 @@
+// Finds the rate sheets in dealers' mail, and collects their quotes.
+import zone
+import extra/mime
+import ./book { Book }
+import ./sheet { Origin }
+
+pub type Inbox {
+  pub readonly book: Book,
+  pub readonly skipped: List<Text> = [],  // a line about each thing that couldn't be read
+  message_count: Size = 0,
+}
+
+pub fn Inbox.new() -> Inbox { Inbox { book: Book() } }
+
+pub fn Inbox.add_message(edit self, bytes: [u8]) {
+  @message_count += 1
+  @read_message(bytes, "message {@message_count}", 0)
+}
+
+// `place` says where the message is, and `depth` how many others it's forwarded inside.
+fn Inbox.read_message(edit self, bytes: [u8], place: Str, depth: Int) {
+  limits = mime.Limits {}
+  if depth > limits.max_depth { return @skip(place, "{mime.RecoverableError.too_deep}") }
+
+  // Damage may have cut a rate short and left it a valid number, so none of the message is used.
+  (message, problems) = mime.parse(bytes, limits)
+  origin = origin_of(message.headers)
+  here = if origin is some(known) { "{place} from {known.dealer}" } else { place }
+  if problems.first() is some(problem) { return @skip(here, "{problem}") }
+
+  for part in message.attachments() {
+    name = "{here}, {part.headers.file_name() else "attachment"}"
+    match kind_of(part.headers) {
+      :sheet => @read_sheet(part, origin, name)
+      :message => if @decode(part, name) is some(inner) { @read_message(inner, name, depth + 1) }
+      :workbook => @skip(name, "a workbook can't be read, so ask for it as CSV")
+      :other => {}
+    }
+  }
+}
+
+fn Inbox.read_sheet(edit self, part: mime.Part, origin: Origin?, place: Str) {
+  sender = origin else return @skip(place, "the message doesn't have one From address")
+  if @decode(part, place) is none { return }
+
+  // The cells that matter are ASCII, so a character that's lost can only be in another column, or
+  // else get its row refused.
+  parsed = sheet.parse(part.text_lossy(), sender) catch e { return @skip(place, "{e}") }
+  for row in parsed.bad_rows { @skip("{place}, line {row.line}", row.problem.message) }
+  for quote in parsed.quotes { @book.add(quote) }
+}
+
+fn Inbox.decode(edit self, part: mime.Part, place: Str) -> List<u8>? {
+  part.decoded_body_strict() catch e {
+    @skip(place, e.message)
+    return none
+  }
+}
+
+fn Inbox.skip(edit self, place: Str, reason: Str) { @skipped.push("{place}: {reason}") }
+
+fn origin_of(headers: mime.Headers) -> Origin? {
+  senders = mime.parse_mailboxes_strict(try headers.get("from")) catch _ { return none }
+  [sender] = senders else return none
+  sent = zone.parse_email_date(headers.get_text("date") else "")?.moment()
+  Origin { dealer: sender.address.lower_ascii(), sent }
+}
+
+type Kind = sheet | message | workbook | other
+
+// The name comes first, since mail programs label a CSV file with all sorts of types.
+fn kind_of(headers: mime.Headers) -> Kind {
+  content_type = headers.content_type()
+  if content_type is "message/rfc822" | "message/global" { return :message }
+
+  name = (headers.file_name() else "").lower_ascii()
+  match name.cut_last('.').1 else "" {
+    "csv" | "tsv" => :sheet
+    "eml" => :message
+    "xls" | "xlsx" | "xlsm" | "ods" => :workbook
+    else => if content_type is "text/csv" | "text/tab-separated-values" { :sheet } else { :other }
+  }
+}

@@ -1,0 +1,106 @@
+import codec
+import ./samples { attached, message }
+
+const row = "EUR/USD,1.08,1.09,2027-01-07T09:00:00Z"
+const table_text = "pair,bid,ask,time\r\n{row}\r\n"
+const ann = "Ann <Ann@Bank.example>"
+
+// The quotes that were read, and then what was skipped.
+fn outcome(text: Str) -> List<Text> {
+  var inbox = Inbox()
+  inbox.add_message(text)
+  inbox.book.quotes().map(quote => "{quote.dealer} {quote.pair} {quote.bid}") + inbox.skipped
+}
+
+fn base64_part(content_type: Str, bytes: [u8]) -> Text {
+  "Content-Type: {content_type}\nContent-Transfer-Encoding: base64\n\n{codec.base64(bytes)}"
+}
+
+test "a sheet is found by its name or its type, in any encoding" {
+  utf16 = [u8(0xff), 0xfe] + table_text.bytes.flat_map(byte => [byte, 0])
+  part = each(
+    attached(row),
+    base64_part("text/csv", table_text),
+    base64_part("application/vnd.ms-excel; name=RATES.CSV", table_text),
+    base64_part("text/plain; name=rates.csv", table_text),
+    base64_part("application/octet-stream; name=rates.csv", utf16),
+    base64_part("text/csv", concat(["pair,bid,ask,time,note\n{row},Z", [0xfc], "rich"])),
+    "Content-Type: text/csv\nContent-Transfer-Encoding: quoted-printable\n\npair,bid,=\nask,time=0A{row}",
+  )
+
+  expect outcome(message(ann, [part])) == ["ann@bank.example EUR/USD 1.08"]
+}
+
+test "a message may be nothing but its sheet" {
+  expect outcome("From: {ann}\n{attached(row)}\n") == ["ann@bank.example EUR/USD 1.08"]
+}
+
+test "every sheet is read, and other mail and attachments are passed over" {
+  parts = [
+    attached(row),
+    base64_part("image/png; name=logo.png", "x"),
+    attached(row.replace("EUR", "GBP")),
+  ]
+  expect outcome(message(ann, parts))
+    == ["ann@bank.example EUR/USD 1.08", "ann@bank.example GBP/USD 1.08"]
+  expect outcome("Subject: lunch\n\n{table_text}").is_empty()
+}
+
+test "a forwarded sheet belongs to the dealer who first sent it" {
+  inner = message(ann, [attached(row)])
+  part = each(
+    "Content-Type: message/rfc822\n\n{inner}",
+    base64_part("application/octet-stream; name=fwd.eml", inner),
+  )
+
+  expect outcome(message("desk@us.example", [part])) == ["ann@bank.example EUR/USD 1.08"]
+}
+
+test "a message that was cut off isn't used, since its last rate may be too" {
+  whole = message(ann, [
+    "Content-Type: text/csv\n\ntime,pair,bid,ask\n2027-01-07T09:00:00Z,EUR/USD,1,1.0852",
+  ])
+  cut = whole.cut_text("852").0
+  reason = "{mime.RecoverableError.missing_final_boundary}"
+  expect outcome(cut) == ["message 1 from ann@bank.example: {reason}"]
+  expect outcome(message("desk@us.example", ["Content-Type: message/rfc822\n\n{cut}"]))
+    == ["message 1 from desk@us.example, attachment from ann@bank.example: {reason}"]
+}
+
+test "what can't be read is reported, and the rest is used" {
+  parts = [
+    "Content-Type: text/csv; name=a.csv\nContent-Transfer-Encoding: base64\n\ncGF*pc",
+    base64_part("text/csv; name=b.csv", "name,phone\n"),
+    base64_part("application/zip; name=c.xlsx", "PK"),
+    attached("{row.replace("2027", "2072")}\n{row}"),
+  ]
+
+  place = "message 1 from ann@bank.example"
+  expect outcome(message(ann, parts)) == [
+    "ann@bank.example EUR/USD 1.08",
+    "{place}, a.csv: a part's Base64, quoted-printable or uuencode is damaged",
+    "{place}, b.csv: its first row needs one column named pair",
+    "{place}, c.xlsx: a workbook can't be read, so ask for it as CSV",
+    "{place}, rates.csv, line 2: the time is more than a day after the mail was sent",
+  ]
+}
+
+test "a sheet needs one sender" {
+  expect outcome(message(each("", "a@x.example, b@x.example", "Ann <ann@x"), [attached(row)]))
+    == ["message 1, rates.csv: the message doesn't have one From address"]
+}
+
+test "forwarding without end is reported" {
+  nested = "Content-Type: application/octet-stream; name=a.eml\n\n".repeat(200)
+  [reported] = outcome(nested) else panic("there's one report")
+  expect reported.ends_with("a.eml: {mime.RecoverableError.too_deep}")
+}
+
+test "damage never crashes the reader" (position: u16, new_byte: u8?) {
+  var bytes = copy message(ann, [attached(row), base64_part("text/csv", table_text)]).bytes
+  at = Int(position) % bytes.size
+  if new_byte is some(byte) { bytes[at] = byte } else { bytes.truncate(at) }
+  var inbox = Inbox()
+  inbox.add_message(bytes)
+  expect inbox.book.quotes().size <= 2
+}
