@@ -1,1 +1,79 @@
-fn main() {}
+// crossrate MAILBOX PAIR... [--tolerance-bp N] [--places N]
+import big
+import cli
+import io
+import system
+import extra/mbox
+import ./arbitrage { Tolerance }
+import ./fixed { Fixed }
+import ./mail { Inbox }
+import ./market { Market }
+import ./quote { Pair }
+import ./report
+
+const default_tolerance_bp = Fixed { units: big.Nat.from_u64(10), places: 0 }
+
+// Derives cross rates from the rate sheets attached to dealers' mail.
+data Options {
+  mailbox: cli.FileOrDash,  // the day's mail as an mbox file, or - for standard input
+  pairs: Pairs,  // the pairs to price, such as EUR/JPY
+  // how many basis points a loop may gain
+  tolerance_bp: Fixed = default_tolerance_bp,  // how many basis points a loop may gain
+  places: Places = 10,  // how many decimal places to round to
+}
+
+Options is cli.Cli {
+  mailbox as "MAILBOX", pairs as "PAIR", tolerance_bp as "--tolerance-bp N"
+}
+
+type Pairs = List<Pair> where it.size > 0
+type Places = Int where 0 <= it <= 5_000  // as many digits as a rate on a sheet may have
+
+table Exit     | code: u8 {
+  priced       | 0
+  no_rate      | 1
+  failed       | 2
+  mail_skipped | 3
+}
+
+fn read_mailbox(mailbox: cli.FileOrDash) -> Inbox {
+  var file = io.reader_or_stdin(mailbox.path()), messages = mbox.Reader.new(), inbox = Inbox()
+  messages.max_message_bytes = system.no_limit
+  while messages.next(() => file.next()) is some(message) { inbox.add_message(message.bytes) }
+  inbox
+}
+
+fn warn(message: Str) { Log.line("crossrate: {system.unquoted_line(message)}") }
+
+fn run(options: Options) -> Exit {
+  inbox = read_mailbox(options.mailbox) catch e {
+    warn("can't read the mailbox: {e}")
+    return :failed
+  }
+
+  for line in inbox.skipped { warn("skipped {line}") }
+
+  market = Market(inbox.book.quotes(), Tolerance { basis_points: options.tolerance_bp })
+  var output = report.arbitrage(market.loops)
+  var exit: Exit = if inbox.skipped.is_empty() { :priced } else { :mail_skipped }
+  for pair in options.pairs {
+    if market.price(pair, options.places) is some(priced) {
+      output += report.rate(pair, priced)
+    } else {
+      output += report.no_rate(pair, market)
+      exit = :no_rate
+    }
+  }
+
+  io.with_stdout(add => add(output)) catch e {
+    warn("the output is incomplete: {e}")
+    return :failed
+  }
+
+  exit
+}
+
+fn main() -> u8 {
+  options = cli.read<Options>("crossrate") catch e { return cli.report(e) }
+  run(options).code
+}

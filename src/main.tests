@@ -1,0 +1,116 @@
+// These tests run the real main on a simulated machine.
+import server/scenarios { CommandResult, run_command }
+import ./samples { attached, message }
+
+const example: Str = embed "../examples/day.mbox"
+
+fn with_tool(scene: fn()) {
+  scenarios.run(main, autostart: false, files: [("day.mbox", example), ("notes", "hello\n")], scene)
+}
+
+// A mailbox with a message for each sender and their rows.
+fn mailbox(sheets: [(Str, Str)]) -> Text {
+  sheets
+    .map(((from, rows)) => "From x Thu Jan  7 12:00:00 2027\n{message(from, [attached(rows)])}\n")
+    .join("")
+}
+
+test "the example's loop, rates and missing rates" with scenarios {
+  expected = """
+    Arbitrage loop gains 84.01 bp
+      TRY > USD  USD/TRY 32.10 32.14  2027-01-07T09:03:00Z  fx@alder.example
+      USD > TRY  USD/TRY 32.41 32.45  2027-01-07T10:31:00Z  rates@birch.example
+    2 quotes are left out of every path.
+
+    EUR/JPY bid 162.1765080000 ask 162.2932800000 oldest 2027-01-07T10:20:00Z
+      EUR > GBP  EUR/GBP 0.8541 0.8544  2027-01-07T10:30:00Z  rates@birch.example
+      GBP > JPY  GBP/JPY 189.88 189.95  2027-01-07T10:20:00Z  rates@birch.example
+    EUR/TRY no rate: every path uses a quote from an arbitrage loop
+    EUR/CHF no rate: no quotes link these currencies
+    MXN/JPY bid 8.7300011678 ask 8.7348130842 oldest 2027-01-07T09:02:00Z
+      MXN > USD  USD/MXN 17.120 17.126  2027-01-07T09:02:00Z  fx@alder.example
+      USD > JPY  USD/JPY 149.51 149.54  2027-01-07T09:04:00Z  fx@alder.example
+
+    """
+  with_tool(() => {
+    expect run_command("day.mbox EUR/JPY EUR/TRY eurchf MXN/JPY")
+      == CommandResult { exit_code: 1, stdout: expected }
+  })
+}
+
+test "the tolerance and the places can be set" with scenarios {
+  expected = """
+    TRY/USD bid 0.030 ask 0.031 oldest 2027-01-07T10:31:00Z
+      TRY > USD  USD/TRY 32.41 32.45  2027-01-07T10:31:00Z  rates@birch.example
+
+    """
+  with_tool(() => {
+    expect run_command("day.mbox TRY/USD --tolerance-bp 84.01 --places 3")
+      == CommandResult { stdout: expected }
+    expect run_command("day.mbox TRY/USD --tolerance-bp 84").exit_code == 1
+  })
+}
+
+test "a moving market isn't arbitrage, and a skipped row changes the exit code" with scenarios {
+  input = mailbox([
+    ("ann@x", "EUR/USD,1.20,1.21,2027-01-07T11:00:00Z"),
+    ("ANN@x", "EUR/USD,1.08,1.09,2027-01-07T09:00:00Z\nGBP/USD,1.3,1.2,2027-01-07T09:00:00Z"),
+  ])
+
+  with_tool(() => {
+    expect run_command("- EUR/USD --places 1", input: input) == CommandResult {
+      exit_code: 3,
+      stdout: "EUR/USD bid 1.2 ask 1.3 oldest 2027-01-07T11:00:00Z\n"
+        + "  EUR > USD  EUR/USD 1.20 1.21  2027-01-07T11:00:00Z  ann@x\n",
+      stderr: "crossrate: skipped message 2 from ann@x, rates.csv, line 3: the bid is above the ask\n",
+    }
+
+    expect run_command("- GBP/USD", input: input).exit_code == 1
+  })
+}
+
+test "the quote that most loops share is pointed out" with scenarios {
+  sound = "EUR/USD,1.08,1.09,2027-01-07T09:00:00Z"
+  input = mailbox([("ann@x", sound), ("bob@x", sound), ("cy@x", sound.replace("1.0", "1."))])
+  summary = """
+    3 quotes are left out of every path.
+    This one is in 2 of the 2 loops: EUR/USD 1.8 1.9  2027-01-07T09:00:00Z  cy@x
+    """
+  with_tool(() => {
+    expect run_command("- EUR/USD", input: input).stdout.contains(summary)
+  })
+}
+
+test "a sender can't put control characters on the terminal" with scenarios {
+  input = mailbox([("<a\u{1b}c@x>", "EUR/USD,1,1,2027-01-07T09:00:00Z\nbad")])
+  with_tool(() => {
+    ran = run_command("- EUR/USD", input: input)
+    expect ran.exit_code == 3 and not (ran.stdout + ran.stderr).contains("\u{1b}")
+  })
+}
+
+test "an empty mailbox gives no rates" with scenarios {
+  with_tool(() => {
+    expect run_command("- EUR/USD", input: "") == CommandResult {
+      exit_code: 1,
+      stdout: "EUR/USD no rate: no quotes link these currencies\n",
+    }
+  })
+}
+
+table Mistake  | arguments: Str                       | complaint: Str {
+  no_file      | "x EUR/USD"                          | "can't read the mailbox: \"x\": no such file or folder"
+  not_mail     | "notes EUR/USD"                      | "the file isn't an mbox"
+  no_pair      | "day.mbox"                           | "too few arguments"
+  one_currency | "day.mbox USD/USD"                   | "PAIR must be two different currencies"
+  tolerance    | "day.mbox EUR/USD --tolerance-bp -1" | "must be a decimal number"
+  places       | "day.mbox EUR/USD --places 5001"     | "--places"
+}
+
+test "a mistake in the command prints no rates, and exits with 2" with scenarios {
+  mistake = each(Mistake.all)
+  with_tool(() => {
+    ran = run_command(mistake.arguments)
+    expect ran.exit_code == 2 and ran.stdout == "" and ran.stderr.contains(mistake.complaint)
+  })
+}

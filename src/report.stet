@@ -1,0 +1,59 @@
+// The text that the treasurer reads.
+import printf
+import time { Timestamp }
+import ./arbitrage { Loop }
+import ./cross
+import ./fixed { Fixed }
+import ./market { Market, Priced }
+import ./quote { Leg, Pair, Quote }
+import ./route
+
+pub fn rate(pair: Pair, priced: Priced) -> Text {
+  oldest = Timestamp.of(route.oldest_time(priced.path))
+  "{pair} bid {priced.rate.bid} ask {priced.rate.ask} oldest {oldest}\n{leg_lines(priced.path)}"
+}
+
+pub fn no_rate(pair: Pair, market: Market) -> Text {
+  reason = if market.links(pair) {
+    "every path uses a quote from an arbitrage loop"
+  } else {
+    "no quotes link these currencies"
+  }
+
+  "{pair} no rate: {reason}\n"
+}
+
+// Each loop, and then a summary. It's empty if there are no loops.
+pub fn arbitrage(loops: [Loop]) -> Text {
+  var text = "", loop_counts = Map<Quote, Int>()
+  for found in loops {
+    text += "Arbitrage loop gains {basis_points_gained(found)} bp\n{leg_lines(found.legs)}"
+    for leg in found.legs { loop_counts.increment(leg.quote.value) }
+  }
+
+  most = loop_counts.values().max() else return text
+  text += "{loop_counts.size} quotes are left out of every path.\n"
+
+  // One wrong quote can take many sound ones with it, so point it out.
+  if loop_counts.entry_list().filter(entry => entry.value == most) is [suspect] {
+    text += "This one is in {most} of the {loops.size} loops: {describe(suspect.key)}\n"
+  }
+
+  text + "\n"
+}
+
+// It's rounded up to two places, so that it never looks to be within the tolerance.
+fn basis_points_gained(found: Loop) -> Fixed {
+  returned = fixed.round_up(cross.exact_bid(found.legs), 6)
+  units = returned.units.checked_sub(fixed.power_of_ten(6)) else panic("a loop returns more than 1")
+  Fixed { units, places: 2 }
+}
+
+fn leg_lines(legs: [Leg]) -> Text {
+  legs.map(leg => "  {leg.from()} > {leg.to()}  {describe(leg.quote.value)}\n").join("")
+}
+
+fn describe(quote: Quote) -> Text {
+  dealer = printf.replace_control_chars(quote.dealer)
+  "{quote.pair} {quote.bid} {quote.ask}  {Timestamp.of(quote.time)}  {dealer}"
+}
