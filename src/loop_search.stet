@@ -10,6 +10,9 @@ import ./fraction { Fraction }
 import ./logarithm
 import ./quote { Leg, Quote }
 
+// How many branches a leg gets on its first try. It only affects speed.
+const first_effort = 16
+
 // Returns loops, shortest first, that between them have every quote that's on any loop.
 pub fn find_loops(quotes: [Quote], tolerance: Tolerance) -> List<Loop> {
   forest.blocks(quote.legs_of(quotes))
@@ -76,28 +79,75 @@ fn steps_of(legs: [Leg], tree: Forest) -> List<Step> {
   })
 }
 
-// Short loops are looked for first, since they point most plainly at the quote that's wrong.
-type Length = two_legs | three_legs | any_length
+// The loops found so far, and their quotes.
+type Findings { loops: List<Loop> = [], convicted: Set<Frozen<Quote>> = Set() }
 
-fn Block.loops(self) -> List<Loop> {
-  var loops = List<Loop>(), convicted = Set<Frozen<Quote>>()
-  if @best_cover.total() <= @allowed_gain { return loops }
+fn Findings.add(edit self, take found: Loop) {
+  for leg in found.legs { @convicted.add(leg.quote) }
+  @loops.push(found)
+}
 
-  for length in Length.all {
-    for step in @steps {
-      if convicted.has(step.leg.quote) { continue }
-      found = (match length {
-        :two_legs => @loop_through(step, [step.arc.to])
-        :three_legs => @triangle(step)
-        :any_length => @branch_and_bound(step)
-      }) else continue
+fn Findings.has(self, step: Step) -> Bool { @convicted.has(step.leg.quote) }
 
-      for leg in found.legs { convicted.add(leg.quote) }
-      loops.push(found)
+fn Block.loops(take self) -> List<Loop> {
+  if @best_cover.total() <= @allowed_gain { return [] }
+
+  // Short loops come first, since they point most plainly at the quote that's wrong.
+  var findings = Findings {}
+  for step in @steps {
+    if not findings.has(step) and @loop_through(step, [step.arc.to]) is some(found) {
+      findings.add(found)
     }
   }
 
-  loops
+  for step in @steps {
+    if not findings.has(step) and @triangle(step) is some(found) { findings.add(found) }
+  }
+
+  // A leg that's hard to settle is put off, since settling the others often settles it too.
+  var open = copy @steps, effort = first_effort
+  while not open.is_empty() {
+    for target in Target.all { open = @settle(open, target, effort, edit findings) }
+    effort *= 2
+  }
+
+  findings.loops
+}
+
+// Which of a cover's cycles to branch on. The leg's own is quick to grow into a loop if there is
+// one. The richest of the others is quick to bring down a bound that it has inflated.
+type Target = own | richest
+
+type Verdict = on_loop(Loop) | on_no_loop | unsettled
+
+// Searches for a loop through each step, and returns the steps that need more effort.
+fn Block.settle(
+  edit self,
+  steps: [Step],
+  target: Target,
+  effort: Int,
+  edit findings: Findings,
+) -> List<Step> {
+  var unsettled = List<Step>()
+  for step in steps {
+    ends = (step.arc.from, step.arc.to)
+    if findings.has(step) or not @best_legs.has(ends) { continue }
+    match @branch_and_bound(step, target, effort) {
+      :on_loop(found) => findings.add(found)
+      :on_no_loop => if @best_legs.get(ends) == step { @remove(step.arc) }
+      :unsettled => unsettled.push(step)
+    }
+  }
+
+  unsettled
+}
+
+// If the best leg between two currencies is on no loop, none is. Without its arc, every later
+// search has a tighter bound.
+fn Block.remove(edit self, arc: Arc) {
+  _ = @best_legs.swap_remove((arc.from, arc.to))
+  @arcs[arc.from].retain(other => other != arc)
+  if @best_cover.cycle(arc.from)[0] == arc { @best_cover = Cover.best(@arcs) }
 }
 
 fn Block.triangle(self, first: Step) -> Loop? {
@@ -122,20 +172,31 @@ fn Block.loop_through(self, first: Step, stops: [Size]) -> Loop? {
   Loop.beyond(legs, @tolerance)
 }
 
-fn Block.branch_and_bound(self, first: Step) -> Loop? {
-  var waiting: List<Cover> = [try @best_cover.keeping(@arcs, first.arc)]
+// Looks for a loop that starts with `first`, and branches at most `effort` times.
+fn Block.branch_and_bound(self, first: Step, target: Target, effort: Int) -> Verdict {
+  var waiting: List<Cover> = [@best_cover.keeping(@arcs, first.arc) else return :on_no_loop]
+  var effort_left = effort
   while waiting.pop() is some(candidate) {
     if candidate.total() <= @allowed_gain { continue }
 
     own = candidate.cycle(first.arc.from)
-    if @loop_through(first, own[1..].map(arc => arc.from)) is some(found) { return found }
+    if @loop_through(first, own[1..].map(arc => arc.from)) is some(found) { return :on_loop(found) }
+    if effort_left == 0 { return :unsettled }
+    effort_left -= 1
 
-    // The loop that's wanted is alone in its cover, so it has none of these cycles whole. Breaking
-    // the one that gains most brings the bound down fastest.
-    others = candidate.cycles().filter(cycle => not cycle.has(first.arc))
-    richest = others.max_by(cycle => cycle.sum(arc => arc.gain)) else own
-    waiting.append(candidate.breaking(@arcs, richest).sorted_by(each_cover => each_cover.total()))
+    // The loop that's wanted is alone in its cover, so it has none of this cover's cycles whole.
+    broken = match target {
+      :own => own
+      :richest => richest_without(candidate, first.arc) else own
+    }
+
+    waiting.append(candidate.breaking(@arcs, broken).sorted_by(each_cover => each_cover.total()))
   }
 
-  none
+  :on_no_loop
+}
+
+fn richest_without(candidate: Cover, left_out: Arc) -> List<Arc>? {
+  others = candidate.cycles().filter(cycle => not cycle.has(left_out))
+  others.max_by(cycle => cycle.sum(arc => arc.gain))
 }

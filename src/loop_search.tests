@@ -39,7 +39,8 @@ test "loops that share a quote are all flagged, the shortest first" {
   expect flagged(texts, "10") == ["ef", "abcde"]
 }
 
-test "a large market with no spreads and no gains passes a tolerance of zero" {
+// A quote for every pair of 26 currencies, with no spreads and no gains.
+fn level_market() -> List<Quote> {
   var quotes = List<Quote>()
   for a in u8(0)..26 {
     for b in 0..a {
@@ -48,7 +49,26 @@ test "a large market with no spreads and no gains passes a tolerance of zero" {
     }
   }
 
-  expect find_loops(quotes, Tolerance { basis_points: number("0") }).is_empty()
+  quotes
+}
+
+fn flagged_count(quotes: [Quote], basis_points: Str) -> Size {
+  loops = find_loops(quotes, Tolerance { basis_points: number(basis_points) })
+  Set.of(loops.flat_map(found => found.legs.map(leg => leg.quote))).size
+}
+
+// These three would never finish if the search tried every loop.
+test "a large market with no spreads and no gains passes a tolerance of zero" {
+  expect flagged_count(level_market(), "0") == 0
+}
+
+test "a bad quote convicts a whole large market, if it gains enough alone" {
+  expect flagged_count(level_market() + [quoted("XXB/XXA 3.1 3.1")], "10") == 326
+}
+
+test "two quotes that only gain enough together convict no others" {
+  crossed = [quoted("XXB/XXA 3.002 3.002"), quoted("XXB/XXA 2.998 2.998")]
+  expect flagged_count(level_market() + crossed, "10") == 2
 }
 
 // A plain model, which tries every loop in whole numbers. Prices are in hundredths.
@@ -93,7 +113,22 @@ fn expect_agreement(all: [Drawn], percent: Int) {
     quoted("{name} {hundredths(bid)} {hundredths(bid + width)}", dealer: "{at}")
   })
 
-  loops = find_loops(quotes, Tolerance { basis_points: number("{percent * 100}") })
+  tolerance = Tolerance { basis_points: number("{percent * 100}") }
+  expect_convicted(quotes, find_loops(quotes, tolerance), guilty)
+
+  // Small markets are settled before the search changes its target, so try each one alone.
+  for target in Target.all {
+    var findings = Findings {}
+    for legs in forest.blocks(quote.legs_of(quotes)) {
+      var block = Block(legs, tolerance)
+      expect block.settle(block.steps, target, 1_000_000, edit findings).is_empty()
+    }
+
+    expect_convicted(quotes, findings.loops, guilty)
+  }
+}
+
+fn expect_convicted(quotes: [Quote], loops: [Loop], guilty: [Bool]) {
   expect quotes.map(q => loops.any(found => found.legs.any(leg => leg.quote.dealer == q.dealer)))
     == guilty
 
