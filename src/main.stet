@@ -1,14 +1,15 @@
-// crossrate MAILBOX PAIR... [--tolerance-bp N] [--places N]
+// crossrate MAILBOX PAIR... [--tolerance-bp N] [--places N] [--search-limit TIME]
 import big
 import cli
 import io
 import system
+import tasks
 import extra/mbox
 import ./arbitrage { Tolerance }
 import ./fixed { Fixed }
 import ./mail { Inbox }
 import ./market { Market }
-import ./quote { Pair }
+import ./quote { Pair, Quote }
 import ./report
 
 const default_tolerance_bp = Fixed { units: big.Nat.from_u64(10), places: 0 }
@@ -20,6 +21,7 @@ data Options {
   // how many basis points a loop may gain
   tolerance_bp: Fixed = default_tolerance_bp,  // how many basis points a loop may gain
   places: Places = 10,  // how many decimal places to round to
+  search_limit: SearchLimit = 1m,  // how long to search for loops before giving up
 }
 
 Options is cli.Cli {
@@ -27,6 +29,7 @@ Options is cli.Cli {
 }
 
 type Pairs = List<Pair> where it.size > 0
+type SearchLimit = Duration where it > 0s
 type Places = Int where 0 <= it <= 5_000  // as many digits as a rate on a sheet may have
 
 table Exit     | code: u8 {
@@ -43,6 +46,11 @@ fn read_mailbox(mailbox: cli.FileOrDash) -> Inbox {
   inbox
 }
 
+// The search for loops can take exponential time. Until it has finished, no rate is safe to give.
+fn screen(quotes: [Quote], tolerance: Tolerance, limit: Duration) -> Market {
+  tasks.isolated(limits: tasks.Limits { cpu: :total(limit) }, () => Market(quotes, tolerance))
+}
+
 fn warn(message: Str) { Log.line("crossrate: {system.unquoted_line(message)}") }
 
 fn run(options: Options) -> Exit {
@@ -53,7 +61,19 @@ fn run(options: Options) -> Exit {
 
   for line in inbox.skipped { warn("skipped {line}") }
 
-  market = Market(inbox.book.quotes(), Tolerance { basis_points: options.tolerance_bp })
+  tolerance = Tolerance { basis_points: options.tolerance_bp }
+  market = screen(inbox.book.quotes(), tolerance, options.search_limit) catch stop {
+    warn(
+      if stop.reason is :cpu {
+        "no rates: the search for loops took over {options.search_limit}; "
+          + "raise --search-limit, or try another --tolerance-bp"
+      } else {
+        "no rates: the search for loops was stopped: {stop}"
+      }
+    )
+    return :failed
+  }
+
   var output = report.arbitrage(market.loops)
   var exit: Exit = if inbox.skipped.is_empty() { :priced } else { :mail_skipped }
   for pair in options.pairs {

@@ -105,6 +105,7 @@ table Mistake  | arguments: Str                       | complaint: Str {
   one_currency | "day.mbox USD/USD"                   | "PAIR must be two different currencies"
   tolerance    | "day.mbox EUR/USD --tolerance-bp -1" | "must be a decimal number"
   places       | "day.mbox EUR/USD --places 5001"     | "--places"
+  limit        | "day.mbox EUR/USD --search-limit 0s" | "--search-limit"
 }
 
 test "a mistake in the command prints no rates, and exits with 2" with scenarios {
