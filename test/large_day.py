@@ -1,0 +1,121 @@
+#!/usr/bin/env python3
+"""Runs the built program on a large day's mail, and checks what it prints with Python's fractions.
+
+Ten dealers each send five sheets that cover 170 currencies, with every cross among 30 of them.
+"""
+import itertools
+import mailbox
+import math
+import os
+import random
+import string
+import subprocess
+from collections import namedtuple
+from email.message import EmailMessage
+from fractions import Fraction
+
+Quote = namedtuple("Quote", "pair bid ask time dealer")
+PLACES = 24
+rng = random.Random(1)
+currencies = ["X" + a + b for a, b in itertools.product(string.ascii_uppercase, repeat=2)][:170]
+worth = {currency: math.exp(rng.uniform(-5, 3)) for currency in currencies}
+pairs = [(a, b) for i, a in enumerate(currencies) for j, b in enumerate(currencies)
+         if i < j and (i < 2 or j < 30)]
+
+
+def make_sheet(dealer, hour, noise):
+    sheet = []
+    for a, b in pairs:
+        mid = worth[a] / worth[b] * (1 + rng.uniform(-noise, noise))
+        time = f"2027-01-07T{hour}:{rng.randrange(60):02}:{rng.randrange(60):02}Z"
+        sheet.append(Quote(f"{a}/{b}", f"{mid * 0.9998:.18f}", f"{mid * 1.0002:.18f}", time, dealer))
+    return sheet
+
+
+def make_day(name, noise):
+    """Writes a mailbox, and returns the quotes of each dealer's last sheet."""
+    sheets = [make_sheet(f"fx@bank{n}.example", hour, noise) for hour in range(10, 15) for n in range(10)]
+    box = mailbox.mbox(name)
+    for sheet in rng.sample(sheets, len(sheets)):
+        message = EmailMessage()
+        message["From"] = sheet[0].dealer
+        message["Date"] = "Thu, 07 Jan 2027 15:00:00 +0000"
+        message.set_content("From our desk, today's rates.")
+        text = "pair,bid,ask,time\r\n" + "".join(",".join(quote[:4]) + "\r\n" for quote in sheet)
+        message.add_attachment(text.encode(), "text", "csv", filename="rates.csv")
+        box.add(message)
+    box.close()
+    return {quote for sheet in sheets[-10:] for quote in sheet}
+
+
+def run(name, wanted, exit_code):
+    """Returns the words of each heading that was printed, with the words of its legs."""
+    ran = subprocess.run([os.environ["PROGRAM"], name, *wanted, "--places", str(PLACES)],
+                         capture_output=True, text=True)
+    assert (ran.returncode, ran.stderr) == (exit_code, ""), (ran.returncode, ran.stderr)
+    sections = []
+    for line in filter(None, ran.stdout.splitlines()):
+        if line.startswith("  "):
+            sections[-1][1].append(line.split())
+        else:
+            sections.append((line.split(), []))
+    return sections
+
+
+def follow(legs, quotes):
+    """Returns the currencies along printed legs, their quotes, and the exact bid and ask."""
+    stops, used, bid, ask = [legs[0][0]], [], Fraction(1), Fraction(1)
+    for start, _, end, *fields in legs:
+        quote = Quote(*fields)
+        assert start == stops[-1] and quote in quotes
+        if quote.pair == f"{start}/{end}":
+            bid, ask = bid * Fraction(quote.bid), ask * Fraction(quote.ask)
+        else:
+            assert quote.pair == f"{end}/{start}"
+            bid, ask = bid / Fraction(quote.ask), ask / Fraction(quote.bid)
+        stops.append(end)
+        used.append(quote)
+    return stops, used, bid, ask
+
+
+def freshest_link(quotes, a, b):
+    """Joins currencies by the newest quotes first, and returns the time that joins these two."""
+    group = {currency: {currency} for currency in currencies}
+    for quote in sorted(quotes, key=lambda quote: quote.time, reverse=True):
+        joined = group[quote.pair[:3]] | group[quote.pair[4:]]
+        group.update((currency, joined) for currency in joined)
+        if b in group[a]:
+            return quote.time
+
+
+def check_calm_day():
+    quotes = make_day("calm", noise=0.0001)
+    wanted = ["/".join(rng.sample(currencies, 2)) for _ in range(50)]
+    sections = run("calm", wanted, exit_code=0)
+    assert [heading[0] for heading, _ in sections] == wanted
+    for (pair, _, bid, _, ask, _, oldest), legs in sections:
+        stops, used, exact_bid, exact_ask = follow(legs, quotes)
+        assert f"{stops[0]}/{stops[-1]}" == pair
+        assert Fraction(bid) * 10**PLACES == math.floor(exact_bid * 10**PLACES)
+        assert Fraction(ask) * 10**PLACES == math.ceil(exact_ask * 10**PLACES)
+        assert oldest == min(quote.time for quote in used) == freshest_link(quotes, stops[0], stops[-1])
+
+
+def check_wild_day():
+    """The dealers disagree by so much that every quote is on some loop."""
+    quotes = make_day("wild", noise=0.001)
+    rejected = set()
+    sections = run("wild", ["XAA/XAB"], exit_code=1)
+    for heading, legs in sections:
+        if heading[0] == "Arbitrage":
+            stops, used, returned, _ = follow(legs, quotes)
+            assert stops[0] == stops[-1] and len(set(stops)) == len(used)
+            assert returned > Fraction("1.001")
+            assert Fraction(heading[3]) * 100 == math.ceil((returned - 1) * 10**6)
+            rejected.update(used)
+    assert rejected == quotes
+    assert " ".join(sections[-1][0]) == "XAA/XAB no rate: every path uses a quote from an arbitrage loop"
+
+
+check_calm_day()
+check_wild_day()
