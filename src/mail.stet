@@ -28,6 +28,11 @@ fn Inbox.read_message(edit self, bytes: [u8], place: Str, depth: Int) {
   here = if origin is some(known) { "{place} from {known.dealer}" } else { place }
   if problems.first() is some(problem) { return @skip(here, "{problem}") }
 
+  // A message of one part has no closing boundary to miss, but a mailbox ends every line.
+  if depth == 0 and not message.is_multipart and not bytes.ends_with("\n") {
+    return @skip(here, "the mailbox ends in the middle of a line")
+  }
+
   for part in message.attachments() {
     name = "{here}, {part.headers.file_name() else "attachment"}"
     match kind_of(part.headers) {

@@ -67,6 +67,11 @@ test "a message that was cut off isn't used, since its last rate may be too" {
     == ["message 1 from desk@us.example, attachment from ann@bank.example: {reason}"]
 }
 
+test "nor is a message of one part that stops in the middle of a line" {
+  expect outcome("From: {ann}\n{attached(row)}")
+    == ["message 1 from ann@bank.example: the mailbox ends in the middle of a line"]
+}
+
 test "what can't be read is reported, and the rest is used" {
   parts = [
     "Content-Type: text/csv; name=a.csv\nContent-Transfer-Encoding: base64\n\ncGF*pc",

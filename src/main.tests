@@ -89,6 +89,16 @@ test "a sender can't put control characters on the terminal" with scenarios {
   })
 }
 
+test "a mailbox that was cut off inside a rate gives no rate from it" with scenarios {
+  input = "From x Thu Jan  7 12:00:00 2027\nFrom: ann@x\nContent-Type: text/csv\n\n"
+    + "time,pair,bid,ask\n2027-01-07T09:00:00Z,EUR/USD,1.07,1.08"
+  with_tool(() => {
+    expect run_command("- EUR/USD", input: input + "52\n").exit_code == 0
+    ran = run_command("- EUR/USD", input: input)
+    expect ran.exit_code == 1 and ran.stderr.contains("ends in the middle of a line")
+  })
+}
+
 test "an empty mailbox gives no rates" with scenarios {
   with_tool(() => {
     expect run_command("- EUR/USD", input: "") == CommandResult {
