@@ -35,7 +35,7 @@ fn Inbox.read_message(edit self, bytes: [u8], place: Str, depth: Int) {
 
   for part in message.attachments() {
     name = "{here}, {part.headers.file_name() else "attachment"}"
-    match kind_of(part.headers) {
+    match kind_of(part) {
       :sheet => @read_sheet(part, origin, name)
       :message => if @decode(part, name) is some(inner) { @read_message(inner, name, depth + 1) }
       :workbook => @skip(name, "a workbook can't be read, so ask for it as CSV")
@@ -73,16 +73,20 @@ fn origin_of(headers: mime.Headers) -> Origin? {
 
 type Kind = sheet | message | workbook | other
 
-// The name comes first, since mail programs label a CSV file with all sorts of types.
-fn kind_of(headers: mime.Headers) -> Kind {
-  content_type = headers.content_type()
+// Mail programs label a CSV file with all sorts of types, so its name and contents count too.
+fn kind_of(part: mime.Part) -> Kind {
+  content_type = part.headers.content_type()
   if content_type is "message/rfc822" | "message/global" { return :message }
 
-  name = (headers.file_name() else "").lower_ascii()
+  name = (part.headers.file_name() else "").lower_ascii()
   match name.cut_last('.').1 else "" {
     "csv" | "tsv" => :sheet
     "eml" => :message
     "xls" | "xlsx" | "xlsm" | "ods" => :workbook
-    else => if content_type is "text/csv" | "text/tab-separated-values" { :sheet } else { :other }
+    else => match content_type {
+      "text/csv" | "text/tab-separated-values" => :sheet
+      "text/plain" | "application/octet-stream" if sheet.is_likely(part.text_lossy()) => :sheet
+      else => :other
+    }
   }
 }

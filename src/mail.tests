@@ -16,13 +16,15 @@ fn base64_part(content_type: Str, bytes: [u8]) -> Text {
   "Content-Type: {content_type}\nContent-Transfer-Encoding: base64\n\n{codec.base64(bytes)}"
 }
 
-test "a sheet is found by its name or its type, in any encoding" {
+test "a sheet is found by its name, its type or its header, in any encoding" {
   utf16 = [u8(0xff), 0xfe] + table_text.bytes.flat_map(byte => [byte, 0])
   part = each(
     attached(row),
     base64_part("text/csv", table_text),
     base64_part("application/vnd.ms-excel; name=RATES.CSV", table_text),
     base64_part("text/plain; name=rates.csv", table_text),
+    base64_part("text/plain; name=rates.txt", table_text),
+    base64_part("application/octet-stream", table_text),
     base64_part("application/octet-stream; name=rates.csv", utf16),
     base64_part("text/csv", concat(["pair,bid,ask,time,note\n{row},Z", [0xfc], "rich"])),
     "Content-Type: text/csv\nContent-Transfer-Encoding: quoted-printable\n\npair,bid,=\nask,time=0A{row}",
@@ -39,6 +41,7 @@ test "every sheet is read, and other mail and attachments are passed over" {
   parts = [
     attached(row),
     base64_part("image/png; name=logo.png", "x"),
+    base64_part("text/plain; name=terms.txt", "Asking is forbidden.\nbid,ask"),
     attached(row.replace("EUR", "GBP")),
   ]
   expect outcome(message(ann, parts))

@@ -11,6 +11,8 @@ pub data Origin { dealer: Text, sent: Moment? }
 // much allows for a wrong clock or time zone.
 const clock_allowance = 24h
 
+const not_letters = ascii_set_where(c => c is not 'a'..='z')
+
 pub data Sheet { quotes: List<Quote> = [], bad_rows: List<BadRow> = [] }
 pub data BadRow { line: Size, problem: RowProblem }
 
@@ -52,6 +54,12 @@ pub fn parse(text: Str, origin: Origin) -> Sheet {
   }
 
   sheet
+}
+
+// Whether the first line has the words bid and ask, as a sheet's header does.
+pub fn is_likely(text: Str) -> Bool {
+  words = text.cut('\n').0.lower_ascii().split_in(not_letters).list()
+  words.has("bid") and words.has("ask")
 }
 
 fn find_columns(header: [Text]) -> Columns {
