@@ -1,5 +1,19 @@
 # Notes
 
+## Open questions
+- **Should one wrong quote take so many sound ones with it?** SPEC.md rejects the quotes of *any*
+  loop that gains too much, and the program does just that. Where the currencies are well linked, a
+  badly mistyped quote is on a loop with nearly every other, so nearly all are rejected until its
+  dealer sends a newer one. The report names the quote that most loops share. Rejecting only the
+  shortest loops would give more rates, but would leave some loops unflagged.
+- **Does a dealer's later quote replace their earlier one?** SPEC.md doesn't say. It does here, since
+  otherwise a dealer's morning and afternoon sheets would form a loop. An old quote that its dealer
+  never updates still stands, and can form a loop with a newer one from someone else.
+- **Is 10 basis points the right tolerance, and is CSV what dealers send?** SPEC.md gives neither a
+  figure nor a format.
+- **Should a quote from the future be trusted?** It would win every comparison, so one that's stamped
+  more than a day after its mail's Date is skipped. Without a readable Date, every stamp is trusted.
+
 ## Rules that must always hold
 1. My rate comes from the freshest path: no other accepted path for the pair has a more recent
    oldest quote. If any accepted path exists, I get a rate.
@@ -7,4 +21,26 @@
 3. Every quote on a loop that gains more than the tolerance is rejected, and no other quote is.
 4. A rate is exact until one final rounding, which goes against me: down for a bid, up for an ask.
 5. A cross rate's bid never exceeds its ask.
-6. A sheet or a row that can't be read is never guessed at, and never dropped without telling me.
+6. A sheet or a row that can't be read is never guessed at, and I'm told that it was skipped.
+
+## Other rules
+- A loop visits no currency twice, and trades at the dealers' prices, so it pays each spread. Two
+  dealers' quotes for one pair can make a loop. A gain of exactly the tolerance is allowed.
+- Not every loop is printed, since there can be billions. Every rejected quote is in at least one
+  that is, and the shorter ones come first. A flagged loop doesn't change the exit code.
+- The bid and the ask come from the same path. A direct quote is a path too, and can lose to a
+  fresher one.
+- Among equally fresh paths, the fewest legs win, and then the narrowest spread. The order of the mail
+  never matters. Times are compared to the microsecond.
+- A bid below the last decimal place is printed as zero.
+- A dealer is the From address, in any case. It isn't authenticated. A message that's forwarded as an
+  attachment belongs to its own sender.
+- A quote is replaced only by a later one from the same dealer for the same pair, written the same
+  way around. Quotes with the same time all stand.
+- A currency is any three letters. A pair may be written EUR/USD or EURUSD, in either case.
+- An attachment is a sheet if its name or type says CSV or TSV, or if it's plain text whose first line
+  has the words bid and ask. A workbook, such as .xlsx, is reported as skipped. Other attachments,
+  including PDFs and archives, and the message's own text, are passed over in silence.
+- A bad row is skipped alone, such as one with a zero rate, a missing side or a bid above its ask. A
+  bad header, broken quoting or a damaged encoding skips the sheet. A message that's malformed or cut
+  off is skipped whole.

@@ -1,3 +1,68 @@
 # crossrate
 
-Derives currency cross rates from the rate sheets attached to dealers' emails.
+Derives currency cross rates from the rate sheets attached to dealers' emails. It flags arbitrage
+loops and leaves their quotes out. Then, for each pair that you ask for, it chooses the path whose
+oldest quote is the most recent.
+
+## Running it
+
+    stet build
+    tmp/main examples/day.mbox EUR/JPY EUR/TRY --places 4
+
+prints
+
+    Arbitrage loop gains 84.01 bp
+      TRY > USD  USD/TRY 32.10 32.14  2027-01-07T09:03:00Z  fx@alder.example
+      USD > TRY  USD/TRY 32.41 32.45  2027-01-07T10:31:00Z  rates@birch.example
+    2 quotes are left out of every path.
+
+    EUR/JPY bid 162.1765 ask 162.2933 oldest 2027-01-07T10:20:00Z
+      EUR > GBP  EUR/GBP 0.8541 0.8544  2027-01-07T10:30:00Z  rates@birch.example
+      GBP > JPY  GBP/JPY 189.88 189.95  2027-01-07T10:20:00Z  rates@birch.example
+    EUR/TRY no rate: every path uses a quote from an arbitrage loop
+
+The first argument is an mbox file, or `-` for standard input. EUR/JPY is the price of a euro in yen.
+
+| Option | Default | Meaning |
+|-|-|-|
+| `--tolerance-bp N` | 10 | How much a loop may gain, in basis points (10 is 0.1%) |
+| `--places N` | 10 | The decimal places that a rate is rounded to, up to 5,000 |
+| `--search-limit TIME` | 60s | How long to search for loops before giving up with no rates |
+
+| Exit code | Meaning |
+|-|-|
+| 0 | Every pair has a rate |
+| 1 | Some pair has no rate |
+| 2 | A wrong command, an unreadable mailbox, lost output, or a search that gave up |
+| 3 | Every pair has a rate, but some mail was skipped. Standard error says what and why |
+
+Five thousand quotes in 170 currencies are searched in a second or two. But the search is exact, and
+can reach its limit when many currencies are quoted against each other and the tolerance is close to
+what the best loop gains. Another tolerance then helps.
+
+## Rate sheets
+
+A sheet is a CSV attachment, separated by commas, semicolons, tabs or bars. Its first row names these
+columns, in any order or case. Other columns are ignored.
+
+    pair,bid,ask,time
+    EUR/USD,1.0850,1.0852,2027-01-07T09:00:00Z
+
+A rate has a decimal point and up to 5,000 digits. A time is in RFC 3339 form, with its zone.
+[NOTES.md](NOTES.md) has the finer rules, and the open questions.
+
+## What's proved, and what's tested
+
+Proved, for the quotes that stand and the loops that were flagged:
+- The chosen path links the pair, and uses no quote from a flagged loop.
+- If any such path exists, the pair gets a rate, and no such path has a more recent oldest quote.
+- The bid is the path's exact product rounded down to the last place, and the ask is rounded up.
+- The bid never exceeds the ask.
+
+Checked on every run: each loop is multiplied out exactly before it's flagged, by a test that's
+proved to pass just those that gain more than the tolerance.
+
+Only tested:
+- That the search finds every quote that's on an arbitrage loop, and that what it flags is a closed
+  loop. It's compared with trying every loop, on thousands of small markets.
+- Reading the mail and the sheets, which quotes stand, how ties are settled, and printing.
