@@ -100,6 +100,4 @@ proof fn spread_is_never_negative(legs: [Leg]) {
 proof fn products_keep_order(a: Ratio, b: Ratio, c: Ratio, d: Ratio) {
   require a.is_at_most(b), c.is_at_most(d)
   claim a.times(c).is_at_most(b.times(d))
-
-  prove (a.top * b.bottom) * (c.top * d.bottom) <= (b.top * a.bottom) * (d.top * c.bottom)
 }

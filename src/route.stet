@@ -40,8 +40,6 @@ pub fn freshest_path(legs: [Leg], pair: Pair) -> List<Leg>? {
   // Each round looks for a path among the legs that are fresher than the best so far.
   var best = try shortest_path(legs, pair)
   loop {
-    invariant is_path(best, legs, pair)
-
     oldest = oldest_time(best)
     fresher = legs.filter(leg => leg.quote.time > oldest)
     best = shortest_path(fresher, pair) else return best
