@@ -18,7 +18,6 @@ const default_tolerance_bp = Fixed { units: big.Nat.from_u64(10), places: 0 }
 data Options {
   mailbox: cli.FileOrDash,  // the day's mail as an mbox file, or - for standard input
   pairs: Pairs,  // the pairs to price, such as EUR/JPY
-  // how many basis points a loop may gain
   tolerance_bp: Fixed = default_tolerance_bp,  // how many basis points a loop may gain
   places: Places = 10,  // how many decimal places to round to
   search_limit: SearchLimit = 1m,  // how long to search for loops before giving up
