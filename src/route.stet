@@ -6,7 +6,12 @@ import ./quote { Currency, Leg, Pair }
 // Whether the legs lead from one currency to the other, each starting where the last one ended.
 pub spec fn connects(path: [Leg], from: Currency, to: Currency) -> Bool {
   last = path.last() else return from == to
-  last.to() == to and connects(path[..path.size - 1], from, last.from())
+  pair = last.quote.pair
+  if last.is_inverted {
+    pair.base == to and connects(path[..path.size - 1], from, pair.counter)
+  } else {
+    pair.counter == to and connects(path[..path.size - 1], from, pair.base)
+  }
 }
 
 pub spec fn is_path(path: [Leg], legs: [Leg], pair: Pair) -> Bool {
