@@ -24,15 +24,40 @@ pub spec fn gains_beyond(legs: [Leg], tolerance: Tolerance) -> Bool {
     > tolerance.basis_points.units.value() * true_bid(legs).bottom
 }
 
+// Whether each leg starts where the last one ended, the first included, and no currency is visited
+// twice.
+pub spec fn is_loop(legs: [Leg]) -> Bool {
+  legs.size > 0
+    and legs[legs.size - 1].to() == legs[0].from()
+    and (every at in 1..legs.size { legs[at - 1].to() == legs[at].from() })
+    and every at in 0..legs.size {
+      every earlier in 0..at { legs[earlier].from() != legs[at].from() }
+    }
+}
+
 // Legs that lead back to the currency that they started from, and gain more than the tolerance.
 pub type Loop { pub readonly legs: List<Leg> }
+  claim is_loop(@legs)
 
 // The only way to make a Loop, so that every one has passed this exact test.
 pub fn Loop.beyond(take legs: List<Leg>, tolerance: Tolerance) -> Loop? {
-  claim (result is not none) == gains_beyond(old legs, tolerance)
+  claim (result is not none) == (is_loop(old legs) and gains_beyond(old legs, tolerance))
   claim if result is some(found) { found.legs == old legs }
 
+  if not goes_around_once(legs) { return none }
   if not cross.exact_bid(legs).exceeds(tolerance.limit()) { return none }
 
   Loop { legs }
+}
+
+fn goes_around_once(legs: [Leg]) -> Bool {
+  claim result == is_loop(legs)
+
+  for at, leg in legs {
+    before = legs[if at == 0 { legs.size - 1 } else { at - 1 }]
+    if before.to() != leg.from() { return false }
+    if legs[..at].any(earlier => earlier.from() == leg.from()) { return false }
+  }
+
+  not legs.is_empty()
 }

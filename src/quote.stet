@@ -47,11 +47,18 @@ pub fn Quote.new(dealer: Str, pair: Pair, bid: Fixed, ask: Fixed, time: Moment) 
 // One step of a path or a loop: from a quote's base to its counter, or back if it's inverted.
 pub data Leg { quote: Frozen<Quote>, is_inverted: Bool }
 
+// The claims about loops rest on these two, so each says what it gives.
 pub fn Leg.from(self) -> read Currency {
+  claim (result == @quote.pair.base) == not @is_inverted
+  claim (result == @quote.pair.counter) == @is_inverted
+
   if @is_inverted { @quote.pair.counter } else { @quote.pair.base }
 }
 
 pub fn Leg.to(self) -> read Currency {
+  claim (result == @quote.pair.base) == @is_inverted
+  claim (result == @quote.pair.counter) == not @is_inverted
+
   if @is_inverted { @quote.pair.base } else { @quote.pair.counter }
 }
 
