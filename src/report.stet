@@ -9,6 +9,8 @@ import ./quote { Leg, Pair, Quote }
 import ./route
 
 pub fn rate(pair: Pair, priced: Priced) -> Text {
+  claim result.starts_with("{pair} bid {priced.rate.bid.text()} ask {priced.rate.ask.text()} ")
+
   oldest = Timestamp.of(route.oldest_time(priced.path))
   "{pair} bid {priced.rate.bid} ask {priced.rate.ask} oldest {oldest}\n{leg_lines(priced.path)}"
 }

@@ -63,6 +63,11 @@ pub fn is_likely(text: Str) -> Bool {
 }
 
 fn find_columns(header: [Text]) -> Columns {
+  claim if succeeds {
+    header[result.bid].trim().lower_ascii() == "bid"
+      and header[result.ask].trim().lower_ascii() == "ask"
+  }
+
   names = header.map(name => name.trim().lower_ascii())
   Columns {
     count: names.size,
@@ -80,6 +85,12 @@ fn find_column(names: [Text], name: Str) -> Size {
 }
 
 fn parse_row(cells: [Text], columns: Columns, origin: Origin) -> Quote {
+  // The prices are the numbers that their own cells spell, digit for digit.
+  claim if succeeds {
+    result.bid.is_written_as(cells[columns.bid].trim())
+      and result.ask.is_written_as(cells[columns.ask].trim())
+  }
+
   if cells.size != columns.count { fail RowProblem.cell_count }
 
   pair = Pair.read(cells[columns.pair].trim()) else fail RowProblem.pair

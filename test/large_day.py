@@ -10,6 +10,7 @@ import os
 import random
 import string
 import subprocess
+import sys
 from collections import namedtuple
 from email.message import EmailMessage
 from fractions import Fraction
@@ -32,9 +33,7 @@ def make_sheet(dealer, hour, noise):
     return sheet
 
 
-def make_day(name, noise):
-    """Writes a mailbox, and returns the quotes of each dealer's last sheet."""
-    sheets = [make_sheet(f"fx@bank{n}.example", hour, noise) for hour in range(10, 15) for n in range(10)]
+def write_mailbox(name, sheets):
     box = mailbox.mbox(name)
     for sheet in rng.sample(sheets, len(sheets)):
         message = EmailMessage()
@@ -45,12 +44,18 @@ def make_day(name, noise):
         message.add_attachment(text.encode(), "text", "csv", filename="rates.csv")
         box.add(message)
     box.close()
+
+
+def make_day(name, noise):
+    """Writes a mailbox, and returns the quotes of each dealer's last sheet."""
+    sheets = [make_sheet(f"fx@bank{n}.example", hour, noise) for hour in range(10, 15) for n in range(10)]
+    write_mailbox(name, sheets)
     return {quote for sheet in sheets[-10:] for quote in sheet}
 
 
-def run(name, wanted, exit_code):
+def run(name, wanted, exit_code, places=PLACES):
     """Returns the words of each heading that was printed, with the words of its legs."""
-    ran = subprocess.run([os.environ["PROGRAM"], name, *wanted, "--places", str(PLACES)],
+    ran = subprocess.run([os.environ["PROGRAM"], name, *wanted, "--places", str(places)],
                          capture_output=True, text=True)
     assert (ran.returncode, ran.stderr) == (exit_code, ""), (ran.returncode, ran.stderr)
     sections = []
@@ -117,5 +122,26 @@ def check_wild_day():
     assert " ".join(sections[-1][0]) == "XAA/XAB no rate: every path uses a quote from an arbitrage loop"
 
 
+def check_longest_rates():
+    """Each rate has all 5,000 digits that it may, and the cross is printed to 5,000 places."""
+    sheet = []
+    for pair, point in ("XAA/XAB", 1), ("XAC/XAB", 2500), ("XAC/XAD", 4999):
+        low, high = sorted("".join(rng.choices(string.digits[1:], k=5000)) for _ in range(2))
+        bid, ask = (f"{digits[:point]}.{digits[point:]}" for digits in (low, high))
+        sheet.append(Quote(pair, bid, ask, "2027-01-07T10:00:00Z", "fx@bank.example"))
+    write_mailbox("long", [sheet])
+    sections = run("long", ["XAA/XAD", "XAD/XAA"], exit_code=0, places=5000)
+    assert len(sections) == 2
+    for (_, _, bid, _, ask, _, _), legs in sections:
+        _, _, exact_bid, exact_ask = follow(legs, sheet)
+        assert len(bid.split(".")[1]) == len(ask.split(".")[1]) == 5000
+        assert Fraction(bid) * 10**5000 == math.floor(exact_bid * 10**5000)
+        assert Fraction(ask) * 10**5000 == math.ceil(exact_ask * 10**5000)
+
+
+if hasattr(sys, "set_int_max_str_digits"):
+    sys.set_int_max_str_digits(0)
+
 check_calm_day()
 check_wild_day()
+check_longest_rates()
