@@ -2,14 +2,44 @@
 // else any move in the market during the day would look like arbitrage.
 import ./quote { Pair, Quote }
 
-pub type Book { latest: Map<(Text, Pair), Standing> }
+pub type Book {
+  latest: Map<(Text, Pair), Standing>,
+  pub readonly received: ProofOnly<List<Quote>> = proof_only([]),  // every quote that was added
+}
+  claim every key, standing in @latest {
+    (any quote in @received {
+      (quote.dealer, quote.pair) == key and quote.time == standing.time
+    })
+      and every quote: Quote {
+        standing.quotes.has(quote)
+          == (@received.has(quote)
+            and (quote.dealer, quote.pair) == key
+            and quote.time == standing.time)
+      }
+  }
+  claim every quote in @received {
+    @latest.get((quote.dealer, quote.pair)) is some(standing) and quote.time <= standing.time
+  }
+
+pub spec fn is_replaced(quote: Quote, received: [Quote]) -> Bool {
+  any later in received {
+    later.dealer == quote.dealer and later.pair == quote.pair and later.time > quote.time
+  }
+}
 
 // A dealer's latest quotes for a pair. There are several only if they have the same time.
 data Standing { time: Moment, quotes: Set<Quote> = Set() }
 
-pub fn Book.new() -> Book { Book { latest: Map() } }
+pub fn Book.new() -> Book {
+  claim result.received.is_empty()
+
+  Book { latest: Map() }
+}
 
 pub fn Book.add(edit self, take quote: Quote) {
+  claim @received == old @received + [old quote]
+
+  @received = proof_only(@received + [quote])
   edit standing = @latest.get_or_insert((quote.dealer, quote.pair), Standing { time: quote.time })
   if quote.time > standing.time { standing = Standing { time: quote.time } }
   if quote.time == standing.time { standing.quotes.add(quote) }
@@ -17,7 +47,21 @@ pub fn Book.add(edit self, take quote: Quote) {
 
 // They're sorted, so that no tie is settled by the order of the mail.
 pub fn Book.quotes(self) -> List<Quote> {
-  @latest.values()
-    .flat_map(standing => standing.quotes.keys())
-    .sorted_by(quote => (quote.pair.text(), quote.dealer, quote.bid.text(), quote.ask.text()))
+  claim every quote: Quote {
+    result.has(quote) == (@received.has(quote) and not is_replaced(quote, @received))
+  }
+
+  groups = @latest.values()
+  quotes = groups.flat_map(standing => standing.quotes.keys())
+  prove every quote in quotes {
+    any standing in groups { standing.quotes.has(quote) }
+  }
+
+  prove every quote in quotes { @received.has(quote) and not is_replaced(quote, @received) }
+  prove every quote in @received {
+    is_replaced(quote, @received) or any standing in groups { standing.quotes.has(quote) }
+  }
+
+  prove every quote in @received { is_replaced(quote, @received) or quotes.has(quote) }
+  quotes.sorted_by(quote => (quote.pair.text(), quote.dealer, quote.bid.text(), quote.ask.text()))
 }
