@@ -9,6 +9,10 @@ pub type Inbox {
   pub readonly skipped: List<Text> = [],  // a line about each thing that couldn't be read
   message_count: Size = 0,
 }
+  // Later mail never loses a quote or a report.
+  claim every method {
+    (old @book.received).is_prefix_of(@book.received) and (old @skipped).is_prefix_of(@skipped)
+  }
 
 pub fn Inbox.new() -> Inbox { Inbox { book: Book() } }
 
@@ -45,6 +49,17 @@ fn Inbox.read_message(edit self, bytes: [u8], place: Str, depth: Int) {
 }
 
 fn Inbox.read_sheet(edit self, part: mime.Part, origin: Origin?, place: Str) {
+  // Every quote of the sheet reaches the book, and there's a report for each bad row.
+  claim every sheet.parse(_, _) returned parsed {
+    @book.received == old @book.received + parsed.quotes
+      and @skipped.size == old @skipped.size + parsed.bad_rows.size
+  }
+
+  // A sheet that isn't read gives no quotes, and is reported.
+  claim if not sheet.parse returned _ {
+    @book.received == old @book.received and @skipped.size > old @skipped.size
+  }
+
   sender = origin else return @skip(place, "the message doesn't have one From address")
   if @decode(part, place) is none { return }
 

@@ -39,6 +39,15 @@ data Columns { count: Size, pair: Size, bid: Size, ask: Size, time: Size }
 // A bad row spoils only itself. A bad header, or quoting that hides where rows end, fails the
 // sheet.
 pub fn parse(text: Str, origin: Origin) -> Sheet {
+  // Each row that's tried gives its quote, or else is reported.
+  claim if succeeds {
+    every parse_row(_, _, _) returned quote { result.quotes.has(quote) }
+  }
+
+  claim if succeeds {
+    parse_row.calls.size == result.quotes.size + result.bad_rows.size
+  }
+
   var reader = csv.reader(text, csv.guess_separator(text))
   columns = find_columns(if reader.next() { reader.row } else { [] })
 
@@ -85,6 +94,8 @@ fn find_column(names: [Text], name: Str) -> Size {
 }
 
 fn parse_row(cells: [Text], columns: Columns, origin: Origin) -> Quote {
+  claim if succeeds { result.dealer == origin.dealer }
+
   // The prices are the numbers that their own cells spell, digit for digit.
   claim if succeeds {
     result.bid.is_written_as(cells[columns.bid].trim())
