@@ -3,7 +3,7 @@ import big { Nat }
 import ./cross { true_bid }
 import ./fixed { Fixed, scale }
 import ./fraction { Fraction }
-import ./quote { Leg }
+import ./quote { Leg, Quote }
 
 // How much a loop may gain, in hundredths of a percent.
 pub data Tolerance { basis_points: Fixed }
@@ -19,6 +19,7 @@ pub fn Tolerance.limit(self) -> Fraction {
 
 // Whether selling along these legs gains more than the tolerance.
 pub spec fn gains_beyond(legs: [Leg], tolerance: Tolerance) -> Bool {
+  opaque
   gain = true_bid(legs).top - true_bid(legs).bottom
   gain * 10_000 * scale(tolerance.basis_points.places)
     > tolerance.basis_points.units.value() * true_bid(legs).bottom
@@ -33,6 +34,13 @@ pub spec fn is_loop(legs: [Leg]) -> Bool {
     and every at in 0..legs.size {
       every earlier in 0..at { legs[earlier].from() != legs[at].from() }
     }
+}
+
+// Whether the path is a loop of these quotes that gains more than the tolerance.
+pub spec fn is_arbitrage(path: [Leg], quotes: [Quote], tolerance: Tolerance) -> Bool {
+  is_loop(path)
+    and gains_beyond(path, tolerance)
+    and every leg in path { quotes.has(leg.quote.value) }
 }
 
 // Legs that lead back to the currency that they started from, and gain more than the tolerance.

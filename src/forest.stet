@@ -39,6 +39,10 @@ pub fn Forest.number(self, currency: Currency) -> Size {
 // Splits the legs into the graph's biconnected components. Every loop lies within one of them, so
 // each can be searched without regard to the others.
 pub fn blocks(legs: [Leg]) -> List<List<Leg>> {
+  claim every block in result {
+    every leg in block { legs.has(leg) }
+  }
+
   forest = Forest(legs)
   parents = forest.entries.map(entry => entry.map(leg => forest.number(leg.from())))
 

@@ -3,7 +3,7 @@
 // There can be too many loops to list, so each quote is asked about in turn, and one loop is enough
 // to convict it. Even that question is NP-hard. It's answered by branch and bound, with the best
 // cover as the bound, which is tight enough that real markets need few branches.
-import ./arbitrage { Loop, Tolerance }
+import ./arbitrage { Loop, Tolerance, gains_beyond, is_arbitrage }
 import ./cover { Arc, Arcs, Cover }
 import ./forest { Forest }
 import ./fraction { Fraction }
@@ -15,9 +15,16 @@ const first_effort = 16
 
 // Returns loops, shortest first, that between them have every quote that's on any loop.
 pub fn find_loops(quotes: [Quote], tolerance: Tolerance) -> List<Loop> {
-  forest.blocks(quote.legs_of(quotes))
-    .flat_map(legs => Block(legs, tolerance).loops())
-    .sorted_by(found => found.legs.size)
+  claim every found in result { is_arbitrage(found.legs, quotes, tolerance) }
+
+  var loops = List<Loop>()
+  for legs in forest.blocks(quote.legs_of(quotes)) {
+    invariant every found in loops { is_arbitrage(found.legs, quotes, tolerance) }
+
+    loops.append(Block(legs, tolerance).loops())
+  }
+
+  loops.sorted_by(found => found.legs.size)
 }
 
 // A leg, and the same in numbers. The gains around a loop add up to at least the logarithm of what
@@ -25,6 +32,7 @@ pub fn find_loops(quotes: [Quote], tolerance: Tolerance) -> List<Loop> {
 data Step { leg: Leg, arc: Arc }
 
 type Block {
+  legs: ProofOnly<List<Leg>>,
   steps: List<Step>,
   best_legs: Map<(Size, Size), Step>,  // the highest bid from one currency to another
   arcs: Arcs,                          // those of `best_legs`
@@ -32,8 +40,21 @@ type Block {
   tolerance: Tolerance,
   allowed_gain: i128,  // A loop whose gains add up to no more than this is within the tolerance.
 }
+  claim every step in @steps { @legs.has(step.leg) }
+  claim every _, step in @best_legs { @steps.has(step) }
+  claim every method {
+    @legs == old @legs and @steps == old @steps and @tolerance == old @tolerance
+  }
+
+spec fn gains_among(found: Loop, legs: [Leg], tolerance: Tolerance) -> Bool {
+  gains_beyond(found.legs, tolerance) and every leg in found.legs { legs.has(leg) }
+}
+
+spec fn Block.can_flag(self, found: Loop) -> Bool { gains_among(found, @legs, @tolerance) }
 
 fn Block.new(legs: [Leg], tolerance: Tolerance) -> Block {
+  claim result.legs == legs and result.tolerance == tolerance
+
   tree = Forest(legs)
   steps = steps_of(legs, tree)
   var best_legs = Map<(Size, Size), Step>()
@@ -51,6 +72,7 @@ fn Block.new(legs: [Leg], tolerance: Tolerance) -> Block {
   for _, step in best_legs { arcs[step.arc.from].push(step.arc) }
 
   Block {
+    legs: proof_only(legs),
     steps,
     best_legs,
     best_cover: Cover.best(arcs),
@@ -63,6 +85,8 @@ fn Block.new(legs: [Leg], tolerance: Tolerance) -> Block {
 // Each bid is measured against the rate that the tree gives for the same two currencies. Those
 // rates cancel around a loop, and what's left is near 1, where the logarithm's bounds are tightest.
 fn steps_of(legs: [Leg], tree: Forest) -> List<Step> {
+  claim every step in result { legs.has(step.leg) }
+
   var per_root = List<Fraction>()
   for entry in tree.entries {
     per_root.push(match entry {
@@ -83,6 +107,8 @@ fn steps_of(legs: [Leg], tree: Forest) -> List<Step> {
 type Findings { loops: List<Loop> = [], convicted: Set<Frozen<Quote>> = Set() }
 
 fn Findings.add(edit self, take found: Loop) {
+  claim @loops == old @loops + [old found]
+
   for leg in found.legs { @convicted.add(leg.quote) }
   @loops.push(found)
 }
@@ -90,24 +116,37 @@ fn Findings.add(edit self, take found: Loop) {
 fn Findings.has(self, step: Step) -> Bool { @convicted.has(step.leg.quote) }
 
 fn Block.loops(take self) -> List<Loop> {
+  claim every found in result { (old self).can_flag(found) }
+
   if @best_cover.total() <= @allowed_gain { return [] }
 
   // Short loops come first, since they point most plainly at the quote that's wrong.
   var findings = Findings {}
   for step in @steps {
+    invariant every found in findings.loops { @can_flag(found) }
+
     if not findings.has(step) and @loop_through(step, [step.arc.to]) is some(found) {
       findings.add(found)
     }
   }
 
   for step in @steps {
+    invariant every found in findings.loops { @can_flag(found) }
+
     if not findings.has(step) and @triangle(step) is some(found) { findings.add(found) }
   }
 
   // A leg that's hard to settle is put off, since settling the others often settles it too.
   var open = copy @steps, effort = first_effort
   while not open.is_empty() {
-    for target in Target.all { open = @settle(open, target, effort, edit findings) }
+    invariant every found in findings.loops { (old self).can_flag(found) }
+
+    for target in Target.all {
+      invariant every found in findings.loops { (old self).can_flag(found) }
+
+      open = @settle(open, target, effort, edit findings)
+    }
+
     effort *= 2
   }
 
@@ -128,6 +167,10 @@ fn Block.settle(
   effort: Int,
   edit findings: Findings,
 ) -> List<Step> {
+  proved require every step in steps { @steps.has(step) }
+  claim every step in result { @steps.has(step) }
+  claim every found in findings.loops { (old findings.loops).has(found) or @can_flag(found) }
+
   var unsettled = List<Step>()
   for step in steps {
     ends = (step.arc.from, step.arc.to)
@@ -151,6 +194,9 @@ fn Block.remove(edit self, arc: Arc) {
 }
 
 fn Block.triangle(self, first: Step) -> Loop? {
+  proved require @steps.has(first)
+  claim if result is some(found) { @can_flag(found) }
+
   for second in @arcs[first.arc.to] {
     if @loop_through(first, [second.from, second.to]) is some(found) { return found }
   }
@@ -160,6 +206,9 @@ fn Block.triangle(self, first: Step) -> Loop? {
 
 // Tries the loop that takes `first` to the first stop, and the best legs from there on and home.
 fn Block.loop_through(self, first: Step, stops: [Size]) -> Loop? {
+  proved require @steps.has(first)
+  claim if result is some(found) { @can_flag(found) }
+
   var legs: List<Leg> = [first.leg], gain = first.arc.gain
   for at, stop in stops {
     next = if at + 1 < stops.size { stops[at + 1] } else { first.arc.from }
@@ -174,6 +223,9 @@ fn Block.loop_through(self, first: Step, stops: [Size]) -> Loop? {
 
 // Looks for a loop that starts with `first`, and branches at most `effort` times.
 fn Block.branch_and_bound(self, first: Step, target: Target, effort: Int) -> Verdict {
+  proved require @steps.has(first)
+  claim if result is :on_loop(found) { @can_flag(found) }
+
   var waiting: List<Cover> = [@best_cover.keeping(@arcs, first.arc) else return :on_no_loop]
   var effort_left = effort
   while waiting.pop() is some(candidate) {

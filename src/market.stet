@@ -1,11 +1,18 @@
 // The day's quotes with their arbitrage loops set aside, and the rates that the rest give.
-import ./arbitrage { Loop, Tolerance }
+import ./arbitrage { Loop, Tolerance, is_arbitrage }
 import ./cross { CrossRate, true_ask, true_bid }
 import ./loop_search
 import ./quote { Leg, Pair, Quote }
 import ./route { connects, is_as_fresh }
 
-pub type Market { quotes: List<Quote>, pub readonly loops: List<Loop>, accepted: List<Leg> }
+pub type Market {
+  quotes: List<Quote>,
+  tolerance: ProofOnly<Tolerance>,
+  pub readonly loops: List<Loop>,
+  accepted: List<Leg>,
+}
+  // Only a loop of the day's quotes that gains more than the tolerance is flagged.
+  claim every found in @loops { is_arbitrage(found.legs, @quotes, @tolerance) }
   claim every leg: Leg { @accepted.has(leg) == is_accepted(leg, @quotes, @loops) }
 
 spec fn is_in_loop(quote: Quote, loops: [Loop]) -> Bool {
@@ -24,12 +31,12 @@ spec fn Market.accepts(self, path: [Leg], pair: Pair) -> Bool {
 }
 
 pub fn Market.new(quotes: [Quote], tolerance: Tolerance) -> Market {
-  claim result.quotes == quotes
+  claim result.quotes == quotes and result.tolerance == tolerance
 
   loops = loop_search.find_loops(quotes, tolerance)
   rejected = quotes_in(loops)
   accepted = quote.legs_of(quotes.filter(each_quote => not rejected.has(each_quote)))
-  Market { quotes, loops, accepted }
+  Market { quotes, tolerance: proof_only(tolerance), loops, accepted }
 }
 
 fn quotes_in(loops: [Loop]) -> Set<Quote> {
