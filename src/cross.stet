@@ -6,7 +6,7 @@ import ./quote { Leg }
 // A fraction for claims, which is worked out from the digits on the sheets.
 pub spec data Ratio { top: Int, bottom: Int }
 
-spec fn Ratio.times(self, other: Ratio) -> Ratio {
+pub spec fn Ratio.times(self, other: Ratio) -> Ratio {
   Ratio { top: @top * other.top, bottom: @bottom * other.bottom }
 }
 
@@ -79,7 +79,7 @@ pub fn rate_along(legs: [Leg], places: Size) -> CrossRate {
   }
 }
 
-spec fn Ratio.is_at_most(self, other: Ratio) -> Bool {
+pub spec fn Ratio.is_at_most(self, other: Ratio) -> Bool {
   @top > 0
     and @bottom > 0
     and other.top > 0
@@ -97,7 +97,12 @@ proof fn spread_is_never_negative(legs: [Leg]) {
   }
 }
 
-proof fn products_keep_order(a: Ratio, b: Ratio, c: Ratio, d: Ratio) {
+pub proof fn products_keep_order(a: Ratio, b: Ratio, c: Ratio, d: Ratio) {
   require a.is_at_most(b), c.is_at_most(d)
   claim a.times(c).is_at_most(b.times(d))
+}
+
+pub proof fn order_is_transitive(a: Ratio, b: Ratio, c: Ratio) {
+  require a.is_at_most(b), b.is_at_most(c)
+  claim a.is_at_most(c)
 }
