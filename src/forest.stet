@@ -1,6 +1,7 @@
 // A spanning forest of the currencies, and the blocks that it divides the quotes into.
 import graph { UnionFind }
-import ./quote { Currency, Leg }
+import ./arbitrage { is_loop }
+import ./quote { Currency, Leg, is_within }
 
 // The currencies are numbered from 0, each after its parent.
 pub type Forest {
@@ -39,8 +40,11 @@ pub fn Forest.number(self, currency: Currency) -> Size {
 // Splits the legs into the graph's biconnected components. Every loop lies within one of them, so
 // each can be searched without regard to the others.
 pub fn blocks(legs: [Leg]) -> List<List<Leg>> {
-  claim every block in result {
-    every leg in block { legs.has(leg) }
+  claim every block in result { is_within(block, legs) }
+  claim every path: [Leg] {
+    if is_loop(path) and is_within(path, legs) {
+      any block in result { is_within(path, block) }
+    }
   }
 
   forest = Forest(legs)
@@ -63,8 +67,127 @@ pub fn blocks(legs: [Leg]) -> List<List<Leg>> {
 
   var grouped = Map<Size, List<Leg>>()
   for at, leg in legs {
+    invariant every done in legs[..at] {
+      any _, block in grouped { block.has(done) }
+    }
+
     grouped.get_or_insert(branches.find(branch_of_leg[at]), []).push(leg)
   }
 
-  grouped.values()
+  // The steps above aren't proved, so their answer is checked, from the roots outward.
+  found = grouped.values()
+  outward = found.sorted_by(block => {
+    block.map(leg => max(forest.number(leg.from()), forest.number(leg.to()))).min() else 0
+  })
+
+  if not no_loop_crosses(outward) { panic("the blocks meet only as the branches of a tree do") }
+  prove every leg in legs { is_in_any(leg, found) }
+  prove every leg in legs { is_in_any(leg, outward) }
+  found
+}
+
+spec fn is_in_any(leg: Leg, blocks: [List<Leg>]) -> Bool {
+  any block in blocks { block.has(leg) }
+}
+
+spec fn keep_loops_whole(blocks: [List<Leg>]) -> Bool {
+  every path: [Leg] {
+    if is_loop(path) and every leg in path { is_in_any(leg, blocks) } {
+      any block in blocks { is_within(path, block) }
+    }
+  }
+}
+
+// Whether each block shares at most one currency with those before it. A loop that entered it there
+// would have to leave by the same currency.
+fn no_loop_crosses(blocks: [List<Leg>]) -> Bool {
+  claim if result { keep_loops_whole(blocks) }
+
+  var seen = Set<Currency>()
+  for at, block in blocks {
+    invariant keep_loops_whole(blocks[..at])
+    invariant every earlier in blocks[..at] { has_ends_in(earlier, seen) }
+
+    currencies = currencies_of(block)
+    joints = currencies.keys().filter(currency => seen.has(currency))
+    if joints.size > 1 { return false }
+    proof one_more_block(blocks[..at], block, seen, currencies, joints)
+    prove blocks[..at + 1] == blocks[..at] + [block]
+    seen.add_all(currencies)
+  }
+
+  true
+}
+
+spec fn has_ends_in(legs: [Leg], currencies: Set<Currency>) -> Bool {
+  every leg in legs { currencies.has(leg.from()) and currencies.has(leg.to()) }
+}
+
+fn currencies_of(legs: [Leg]) -> Set<Currency> {
+  claim has_ends_in(legs, result)
+
+  var currencies = Set<Currency>()
+  for leg in legs {
+    currencies.add(leg.from())
+    currencies.add(leg.to())
+  }
+
+  currencies
+}
+
+proof fn one_more_block(
+  earlier: [List<Leg>],
+  block: List<Leg>,
+  seen: Set<Currency>,
+  currencies: Set<Currency>,
+  joints: [Currency],
+) {
+  require keep_loops_whole(earlier), every other in earlier { has_ends_in(other, seen) }
+  require has_ends_in(block, currencies), joints.size <= 1
+  require every currency in currencies {
+    if seen.has(currency) { joints.has(currency) }
+  }
+
+  claim keep_loops_whole(earlier + [block])
+
+  prove every path: [Leg] {
+    if is_loop(path) and every leg in path { is_in_any(leg, earlier + [block]) } {
+      any whole in earlier + [block] { is_within(path, whole) }
+    }
+  } by {
+    prove every leg in path { block.has(leg) or is_in_any(leg, earlier) }
+    prove every leg in path {
+      block.has(leg) or (seen.has(leg.from()) and seen.has(leg.to()))
+    }
+
+    stays_on_one_side(path, block, joints)
+    if block.has(path[0]) {
+      prove is_within(path, block)
+    } else {
+      prove every leg in path { is_in_any(leg, earlier) }
+      prove any whole in earlier { is_within(path, whole) }
+    }
+  }
+}
+
+// A loop that can only enter or leave a block at one currency does neither.
+proof fn stays_on_one_side(path: [Leg], block: [Leg], joints: [Currency]) {
+  require is_loop(path), joints.size <= 1
+  require block.has(path[path.size - 1]) == block.has(path[0]) or joints.has(path[0].from())
+  require every at in 1..path.size {
+    block.has(path[at - 1]) == block.has(path[at]) or joints.has(path[at].from())
+  }
+
+  claim every leg in path { block.has(leg) == block.has(path[0]) }
+
+  joint = path.find_where(leg => joints.has(leg.from())) else path.size
+  same_side(path[..joint], block)
+  same_side(path[joint..], block)
+}
+
+proof fn same_side(path: [Leg], block: [Leg]) {
+  require every at in 1..path.size { block.has(path[at - 1]) == block.has(path[at]) }
+  claim every leg in path { block.has(leg) == block.has(path[0]) }
+
+  if path.size > 1 { same_side(path[..path.size - 1], block) }
 }

@@ -72,6 +72,10 @@ pub fn Leg.ask(self) -> Fraction {
   if @is_inverted { @quote.bid.fraction().inverse() } else { @quote.ask.fraction() }
 }
 
+pub spec fn is_within(path: [Leg], legs: [Leg]) -> Bool {
+  every leg in path { legs.has(leg) }
+}
+
 // Both ways to use each quote.
 pub fn legs_of(quotes: [Quote]) -> List<Leg> {
   claim every leg: Leg { result.has(leg) == quotes.has(leg.quote.value) }
