@@ -1,4 +1,5 @@
 const size = 5
+const below_any_total = -1_000
 
 fn arcs_of(gains: [i8?; 25]) -> Arcs {
   var arcs: Arcs = List.filled(size, [])
@@ -34,7 +35,8 @@ test "the best cover, with and without a kept arc, is the best of all" (gains: [
   expect best.total() == best_total(covers)
 
   for arc in arcs[0] {
-    expect best.keeping(arcs, arc)?.total() == best_total(covers.filter(cover => cover.has(arc)))
+    expect best.keeping(arcs, arc, below_any_total)?.total()
+      == best_total(covers.filter(cover => cover.has(arc)))
   }
 }
 
@@ -43,7 +45,7 @@ test "breaking cycles again and again visits each other cover once" (gains: [i8?
   var waiting: List<Cover> = [Cover.best(arcs)], visited = List<List<Arc>>()
   while waiting.pop() is some(cover) {
     visited.push(cover.chosen)
-    for next in cover.breaking(arcs, cover.chosen) {
+    for next in cover.breaking(arcs, cover.chosen, below_any_total) {
       expect next.total() <= cover.total()
       waiting.push(next)
     }
@@ -51,6 +53,21 @@ test "breaking cycles again and again visits each other cover once" (gains: [i8?
 
   covers = every_cover(arcs)
   expect visited.size == covers.size and covers.all(cover => visited.has(cover))
+}
+
+test "a floor drops just the covers that aren't above it" (gains: [i8?; 25], floor: i8) {
+  arcs = arcs_of(gains)
+  above = every_cover(arcs).filter(cover => cover.sum(arc => arc.gain) > floor)
+  best = Cover.best(arcs)
+  for arc in arcs[0] {
+    expect best.keeping(arcs, arc, floor)?.total()
+      == best_total(above.filter(cover => cover.has(arc)))
+  }
+
+  expect best.breaking(arcs, best.chosen, floor).map(cover => cover.total())
+    == best.breaking(arcs, best.chosen, below_any_total)
+      .map(cover => cover.total())
+      .filter(total => total > floor)
 }
 
 test "a cover's cycles leave out the nodes that stay put" {

@@ -4,7 +4,8 @@
 // to convict it. Even that question is NP-hard. It's answered by branch and bound, with the best
 // cover as the bound, which is tight enough that real markets need few branches.
 import ./arbitrage { Loop, Tolerance, gains_beyond, is_arbitrage }
-import ./cover { Arc, Arcs, Cover }
+import ./bound { Arc, Arcs }
+import ./cover { Cover }
 import ./forest { Forest }
 import ./fraction { Fraction }
 import ./logarithm
@@ -226,11 +227,9 @@ fn Block.branch_and_bound(self, first: Step, target: Target, effort: Int) -> Ver
   proved require @steps.has(first)
   claim if result is :on_loop(found) { @can_flag(found) }
 
-  var waiting: List<Cover> = [@best_cover.keeping(@arcs, first.arc) else return :on_no_loop]
-  var effort_left = effort
+  whole = @best_cover.keeping(@arcs, first.arc, @allowed_gain) else return :on_no_loop
+  var waiting: List<Cover> = [whole], effort_left = effort
   while waiting.pop() is some(candidate) {
-    if candidate.total() <= @allowed_gain { continue }
-
     own = candidate.cycle(first.arc.from)
     if @loop_through(first, own[1..].map(arc => arc.from)) is some(found) { return :on_loop(found) }
     if effort_left == 0 { return :unsettled }
@@ -242,7 +241,9 @@ fn Block.branch_and_bound(self, first: Step, target: Target, effort: Int) -> Ver
       :richest => richest_without(candidate, first.arc) else own
     }
 
-    waiting.append(candidate.breaking(@arcs, broken).sorted_by(each_cover => each_cover.total()))
+    var branches = candidate.breaking(@arcs, broken, @allowed_gain)
+    branches.sort_by(branch => branch.total())
+    waiting.append(branches)
   }
 
   :on_no_loop
