@@ -18,7 +18,7 @@ spec fn inverse(price: Fixed) -> Ratio {
   Ratio { top: scale(price.places), bottom: price.units.value() }
 }
 
-spec fn leg_bid(leg: Leg) -> Ratio {
+pub spec fn leg_bid(leg: Leg) -> Ratio {
   if leg.is_inverted { inverse(leg.quote.ask) } else { ratio(leg.quote.bid) }
 }
 

@@ -8,6 +8,14 @@ pub type Forest {
   numbers: Map<Currency, Size>,
   pub readonly entries: List<Leg?>,  // The leg from each currency's parent, or none for a root.
 }
+  claim every currency, number in @numbers {
+    number < @entries.size
+      and every other, its_number in @numbers { other == currency or its_number != number }
+  }
+
+pub spec fn Forest.has_number(self, currency: Currency, number: Size) -> Bool {
+  @numbers.get(currency) == number
+}
 
 // `legs` has both legs of each quote.
 pub fn Forest.new(legs: [Leg]) -> Forest {

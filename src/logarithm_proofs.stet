@@ -15,11 +15,12 @@ pub proof fn logs_add(x: Ratio, a: Int, y: Ratio, b: Int) {
   powers_multiply(x, a, y, b, doubling)
 }
 
-pub proof fn log_of_smaller(x: Ratio, y: Ratio, units: Int) {
-  require x.is_at_most(y), log_is_at_most(y, units)
+pub proof fn log_of_reduced(x: Ratio, factor: Int, units: Int) {
+  require factor > 0,
+    log_is_at_most(Ratio { top: x.top * factor, bottom: x.bottom * factor }, units)
   claim log_is_at_most(x, units)
 
-  power_of_smaller(x, y, doubling, units)
+  power_of_smaller(x, Ratio { top: x.top * factor, bottom: x.bottom * factor }, doubling, units)
 }
 
 pub proof fn no_log_is_no_gain(x: Ratio, units: Int) {

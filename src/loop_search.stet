@@ -7,9 +7,9 @@ import ./arbitrage { Loop, Tolerance, gains_beyond, is_arbitrage }
 import ./bound { Arc, Arcs }
 import ./cover { Cover }
 import ./forest { Forest }
-import ./fraction { Fraction }
 import ./logarithm
 import ./quote { Leg, Quote }
+import ./step { Step, steps_of }
 
 // How many branches a leg gets on its first try. It only affects speed.
 const first_effort = 16
@@ -27,10 +27,6 @@ pub fn find_loops(quotes: [Quote], tolerance: Tolerance) -> List<Loop> {
 
   loops.sorted_by(found => found.legs.size)
 }
-
-// A leg, and the same in numbers. The gains around a loop add up to at least the logarithm of what
-// it returns.
-data Step { leg: Leg, arc: Arc }
 
 type Block {
   legs: ProofOnly<List<Leg>>,
@@ -81,27 +77,6 @@ fn Block.new(legs: [Leg], tolerance: Tolerance) -> Block {
     tolerance,
     allowed_gain: logarithm.lower_bound(tolerance.limit()),
   }
-}
-
-// Each bid is measured against the rate that the tree gives for the same two currencies. Those
-// rates cancel around a loop, and what's left is near 1, where the logarithm's bounds are tightest.
-fn steps_of(legs: [Leg], tree: Forest) -> List<Step> {
-  claim every step in result { legs.has(step.leg) }
-
-  var per_root = List<Fraction>()
-  for entry in tree.entries {
-    per_root.push(match entry {
-      some(leg) => per_root[tree.number(leg.from())].times(leg.bid())
-      none => Fraction.one()
-    })
-  }
-
-  legs.map(leg => {
-    from = tree.number(leg.from())
-    to = tree.number(leg.to())
-    relative = per_root[from].times(leg.bid()).times(per_root[to].inverse())
-    Step { leg, arc: Arc { from, to, gain: logarithm.upper_bound(relative) } }
-  })
 }
 
 // The loops found so far, and their quotes.
