@@ -95,3 +95,59 @@ pub proof fn takes_some_exit(tour: [Arc], size: Int, node: Size) {
   prove takes(tour, size, tour.first_where(arc => arc.from == node)
     else Arc { from: node, to: node, gain: 0 })
 }
+
+// Whether the cycle starts at this node, and ends on first coming back to it.
+pub spec fn is_cycle_from(cycle: [Arc], start: Size) -> Bool {
+  is_closed(cycle)
+    and cycle[0].from == start
+    and every at in 1..cycle.size { cycle[at].from != start }
+}
+
+// A tour that takes all of a cycle from its own start is that cycle.
+pub proof fn takes_own_cycle(tour: [Arc], size: Int, cycle: [Arc]) {
+  require is_tour(tour, size), tour.first() is some(first) and is_cycle_from(cycle, first.from)
+  require every arc in cycle { takes(tour, size, arc) }
+  claim tour == cycle
+
+  count = min(tour.size, cycle.size)
+  start_alike(tour, size, cycle, count)
+  prove tour[count - 1] == cycle[count - 1]
+  prove tour[next_index(tour, count - 1)].from == cycle[next_index(cycle, count - 1)].from
+  prove tour.size == cycle.size
+}
+
+proof fn start_alike(tour: [Arc], size: Int, cycle: [Arc], count: Int) {
+  require is_tour(tour, size), is_closed(cycle), tour.size > 0, cycle[0].from == tour[0].from
+  require 0 <= count <= min(tour.size, cycle.size), every arc in cycle { takes(tour, size, arc) }
+  claim every at in 0..count { tour[at] == cycle[at] }
+
+  if count > 0 {
+    start_alike(tour, size, cycle, count - 1)
+    prove takes(tour, size, tour[count - 1]) and takes(tour, size, cycle[count - 1])
+    prove tour[count - 1].from == cycle[count - 1].from
+  }
+}
+
+// A cycle that moves, and that a tour takes all of, has the tour's first arc.
+pub proof fn takes_no_other_cycle(tour: [Arc], size: Int, cycle: [Arc]) {
+  require is_tour(tour, size), is_closed(cycle), cycle[0].from != cycle[0].to
+  require every arc in cycle { takes(tour, size, arc) }
+  claim tour.first() is some(first) and cycle.has(first)
+
+  prove takes(tour, size, cycle[0]) and tour.has(cycle[0])
+
+  if tour.find(cycle[0]) is some(at) { leads_home(tour, size, cycle, at) }
+}
+
+proof fn leads_home(tour: [Arc], size: Int, cycle: [Arc], at: Int) {
+  require is_tour(tour, size), is_closed(cycle), 0 <= at < tour.size, cycle.has(tour[at])
+  require every arc in cycle { takes(tour, size, arc) }
+  decreases tour.size - at
+  claim cycle.has(tour[0])
+
+  if cycle.find(tour[at]) is some(there) {
+    (ours, theirs) = (tour[next_index(tour, at)], cycle[next_index(cycle, there)])
+    prove takes(tour, size, ours) and takes(tour, size, theirs) and ours.from == theirs.from
+    if at + 1 < tour.size { leads_home(tour, size, cycle, at + 1) }
+  }
+}

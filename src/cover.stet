@@ -4,7 +4,7 @@
 // A cover gives each node one arc out and one arc in, so it's a set of cycles that share no node. A
 // node that's in no cycle has an arc to itself. One loop alone is a cover too, so no loop gains
 // more than the best cover does.
-import ./bound { Arc, Arcs, Bound, gain_of, is_closed, is_listed, is_tour, takes }
+import ./bound { Arc, Arcs, Bound, gain_of, is_closed, is_cycle_from, is_listed, is_tour, takes }
 
 // The cover with the highest total, among those that have every kept arc and no banned one.
 //
@@ -50,8 +50,16 @@ pub fn Cover.total(self) -> i128 { @bound.total }
 
 // The chosen cycle through a node, starting there.
 pub fn Cover.cycle(self, start: Size) -> List<Arc> {
+  claim @chosen.get(start) == result.first()
+  claim is_cycle_from(result, start)
+
   var cycle: List<Arc> = [@chosen[start]], at = @chosen[start].to
   while at != start {
+    invariant cycle.size > 0 and cycle[0].from == start and cycle[cycle.size - 1].to == at
+    invariant every i in 1..cycle.size {
+      cycle[i - 1].to == cycle[i].from and cycle[i].from != start
+    }
+
     cycle.push(@chosen[at])
     at = @chosen[at].to
   }
@@ -61,6 +69,8 @@ pub fn Cover.cycle(self, start: Size) -> List<Arc> {
 
 // The chosen cycles of two arcs or more.
 pub fn Cover.cycles(self) -> List<List<Arc>> {
+  claim every cycle in result { is_closed(cycle) and cycle[0].from != cycle[0].to }
+
   var cycles = List<List<Arc>>(), is_seen = List.filled(@chosen.size, false)
   for node, first in @chosen {
     if is_seen[node] or first.to == node { continue }

@@ -3,13 +3,19 @@
 // There can be too many loops to list, so each quote is asked about in turn, and one loop is enough
 // to convict it. Even that question is NP-hard. It's answered by branch and bound, with the best
 // cover as the bound, which is tight enough that real markets need few branches.
-import ./arbitrage { Loop, Tolerance, gains_beyond, is_arbitrage }
-import ./bound { Arc, Arcs }
-import ./cover { Cover }
+part loop_search_proofs
+
+import ./arbitrage { Loop, Tolerance, gains_beyond, is_arbitrage, is_loop }
+import ./bound { Arc, Arcs, gain_of, is_closed, is_listed, is_tour }
+import ./cover { Cover, is_tour_with, takes_all }
+import ./cross { Ratio, true_bid }
+import ./fixed { scale }
 import ./forest { Forest }
-import ./logarithm
+import ./logarithm { log_is_at_most }
 import ./quote { Leg, Quote }
-import ./step { Step, steps_of }
+import ./step {
+  Step, arcs_in, are_numbered, are_numbered_alike, legs_in, never_understate, steps_of,
+}
 
 // How many branches a leg gets on its first try. It only affects speed.
 const first_effort = 16
@@ -37,8 +43,12 @@ type Block {
   tolerance: Tolerance,
   allowed_gain: i128,  // A loop whose gains add up to no more than this is within the tolerance.
 }
-  claim every step in @steps { @legs.has(step.leg) }
-  claim every _, step in @best_legs { @steps.has(step) }
+  claim legs_in(@steps) == @legs and are_numbered(@steps, @arcs.size) and never_understate(@steps)
+  claim every ends, step in @best_legs {
+    @steps.has(step) and ends == ends_of(step) and is_listed(@arcs, step.arc)
+  }
+  claim can_stay_put(@arcs) and @best_cover.is_whole(@arcs)
+  claim is_within_tolerance(@allowed_gain, @tolerance)
   claim every method {
     @legs == old @legs and @steps == old @steps and @tolerance == old @tolerance
   }
@@ -54,6 +64,22 @@ fn Block.new(legs: [Leg], tolerance: Tolerance) -> Block {
 
   tree = Forest(legs)
   steps = steps_of(legs, tree)
+  best_legs = best_of(steps)
+  arcs = arcs_of(best_legs, tree.entries.size)
+  Block {
+    legs: proof_only(legs),
+    steps,
+    best_legs,
+    best_cover: Cover.best(arcs),
+    arcs,
+    tolerance,
+    allowed_gain: logarithm.lower_bound(tolerance.limit()),
+  }
+}
+
+fn best_of(steps: [Step]) -> Map<(Size, Size), Step> {
+  claim every ends, step in result { steps.has(step) and ends == ends_of(step) }
+
   var best_legs = Map<(Size, Size), Step>()
   for step in steps {
     ends = (step.arc.from, step.arc.to)
@@ -64,19 +90,16 @@ fn Block.new(legs: [Leg], tolerance: Tolerance) -> Block {
     best_legs[ends] = step
   }
 
-  var arcs: Arcs =
-    List.filled_by(tree.entries.size, node => [Arc { from: node, to: node, gain: 0 }])
-  for _, step in best_legs { arcs[step.arc.from].push(step.arc) }
+  best_legs
+}
 
-  Block {
-    legs: proof_only(legs),
-    steps,
-    best_legs,
-    best_cover: Cover.best(arcs),
-    arcs,
-    tolerance,
-    allowed_gain: logarithm.lower_bound(tolerance.limit()),
-  }
+fn arcs_of(best_legs: Map<(Size, Size), Step>, size: Size) -> Arcs {
+  claim result.size == size and can_stay_put(result)
+  claim every _, step in best_legs { step.arc.to >= size or is_listed(result, step.arc) }
+
+  var arcs: Arcs = List.filled_by(size, node => [Arc { from: node, to: node, gain: 0 }])
+  for _, step in best_legs { arcs[step.arc.from].push(step.arc) }
+  arcs
 }
 
 // The loops found so far, and their quotes.
@@ -164,6 +187,8 @@ fn Block.settle(
 // If the best leg between two currencies is on no loop, none is. Without its arc, every later
 // search has a tighter bound.
 fn Block.remove(edit self, arc: Arc) {
+  proved require arc.from != arc.to
+
   _ = @best_legs.swap_remove((arc.from, arc.to))
   @arcs[arc.from].retain(other => other != arc)
   if @best_cover.cycle(arc.from)[0] == arc { @best_cover = Cover.best(@arcs) }
@@ -183,14 +208,33 @@ fn Block.triangle(self, first: Step) -> Loop? {
 // Tries the loop that takes `first` to the first stop, and the best legs from there on and home.
 fn Block.loop_through(self, first: Step, stops: [Size]) -> Loop? {
   proved require @steps.has(first)
-  claim if result is some(found) { @can_flag(found) }
+  claim if result is some(found) { @can_flag(found) and found.legs.has(first.leg) }
+  claim every tour: [Step] {
+    if @is_wanted(first, tour) and has_stops(tour, stops) { result is not none }
+  }
 
+  prove every tour: [Step] {
+    if @is_wanted(first, tour) and has_stops(tour, stops) {
+      gain_of(arcs_in(tour)) > @allowed_gain and @follows(first, stops, tour)
+    }
+  } by {
+    @wanted_is_a_tour(first, tour)
+  }
+
+  spec var taken: [Step] = [first]
   var legs: List<Leg> = [first.leg], gain = first.arc.gain
   for at, stop in stops {
+    invariant legs == legs_in(taken) and gain == gain_of(arcs_in(taken)) and taken.size == at + 1
+    invariant legs.has(first.leg) and every leg in legs { @legs.has(leg) }
+    invariant every tour: [Step] {
+      if @is_wanted(first, tour) and has_stops(tour, stops) { taken == tour[..at + 1] }
+    }
+
     next = if at + 1 < stops.size { stops[at + 1] } else { first.arc.from }
     step = try @best_legs.get((stop, next))
     legs.push(step.leg)
     gain += step.arc.gain
+    spec taken = taken + [step]
   }
 
   if gain <= @allowed_gain { return none }
@@ -200,20 +244,50 @@ fn Block.loop_through(self, first: Step, stops: [Size]) -> Loop? {
 // Looks for a loop that starts with `first`, and branches at most `effort` times.
 fn Block.branch_and_bound(self, first: Step, target: Target, effort: Int) -> Verdict {
   proved require @steps.has(first)
-  claim if result is :on_loop(found) { @can_flag(found) }
+  claim if result is :on_loop(found) { @can_flag(found) and found.legs.has(first.leg) }
+  claim if result is :on_no_loop {
+    every tour: [Step] { not @is_wanted(first, tour) }
+  }
+
+  prove every tour: [Step] {
+    if @is_wanted(first, tour) {
+      is_tour_with(@arcs, arcs_in(tour), first.arc) and gain_of(arcs_in(tour)) > @allowed_gain
+    }
+  } by {
+    @wanted_is_a_tour(first, tour)
+  }
 
   whole = @best_cover.keeping(@arcs, first.arc, @allowed_gain) else return :on_no_loop
   var waiting: List<Cover> = [whole], effort_left = effort
   while waiting.pop() is some(candidate) {
+    invariant @are_waiting(first, waiting)
+
     own = candidate.cycle(first.arc.from)
-    if @loop_through(first, own[1..].map(arc => arc.from)) is some(found) { return :on_loop(found) }
+    stops = own[1..].map(arc => arc.from)
+    if @loop_through(first, stops) is some(found) { return :on_loop(found) }
     if effort_left == 0 { return :unsettled }
     effort_left -= 1
+
+    spec tried = own
 
     // The loop that's wanted is alone in its cover, so it has none of this cover's cycles whole.
     broken = match target {
       :own => own
       :richest => richest_without(candidate, first.arc) else own
+    }
+
+    prove every tour: [Step] {
+      if @is_wanted(first, tour) { not takes_all(arcs_in(tour), @arcs.size, broken) }
+    } by {
+      @wanted_is_a_tour(first, tour)
+      if takes_all(arcs_in(tour), @arcs.size, broken) {
+        if broken == tried {
+          bound.takes_own_cycle(arcs_in(tour), @arcs.size, tried)
+          prove has_stops(tour, stops)
+        } else {
+          bound.takes_no_other_cycle(arcs_in(tour), @arcs.size, broken)
+        }
+      }
     }
 
     var branches = candidate.breaking(@arcs, broken, @allowed_gain)
@@ -225,6 +299,10 @@ fn Block.branch_and_bound(self, first: Step, target: Target, effort: Int) -> Ver
 }
 
 fn richest_without(candidate: Cover, left_out: Arc) -> List<Arc>? {
+  claim if result is some(cycle) {
+    is_closed(cycle) and cycle[0].from != cycle[0].to and not cycle.has(left_out)
+  }
+
   others = candidate.cycles().filter(cycle => not cycle.has(left_out))
   others.max_by(cycle => cycle.sum(arc => arc.gain))
 }
