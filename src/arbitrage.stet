@@ -1,6 +1,8 @@
 // What counts as an arbitrage loop.
+part arbitrage_proofs
+
 import big { Nat }
-import ./cross { true_bid }
+import ./cross { Ratio, leg_bid, true_bid }
 import ./fixed { Fixed, scale }
 import ./fraction { Fraction }
 import ./quote { Leg, Quote }
@@ -41,6 +43,21 @@ pub spec fn is_arbitrage(path: [Leg], quotes: [Quote], tolerance: Tolerance) -> 
   is_loop(path)
     and gains_beyond(path, tolerance)
     and every leg in path { quotes.has(leg.quote.value) }
+}
+
+pub spec fn is_in_loop(quote: Quote, loops: [Loop]) -> Bool {
+  any found in loops {
+    any leg in found.legs { leg.quote.value == quote }
+  }
+}
+
+// Whether these loops have every quote of every arbitrage loop.
+pub spec fn miss_nothing(loops: [Loop], quotes: [Quote], tolerance: Tolerance) -> Bool {
+  every path: [Leg] {
+    if is_arbitrage(path, quotes, tolerance) {
+      every leg in path { is_in_loop(leg.quote.value, loops) }
+    }
+  }
 }
 
 // Legs that lead back to the currency that they started from, and gain more than the tolerance.

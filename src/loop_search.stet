@@ -5,14 +5,16 @@
 // cover as the bound, which is tight enough that real markets need few branches.
 part loop_search_proofs
 
-import ./arbitrage { Loop, Tolerance, gains_beyond, is_arbitrage, is_loop }
+import ./arbitrage {
+  Loop, Tolerance, gains_beyond, is_arbitrage, is_in_loop, is_loop, is_no_worse, miss_nothing,
+}
 import ./bound { Arc, Arcs, gain_of, is_closed, is_listed, is_tour }
 import ./cover { Cover, is_tour_with, takes_all }
-import ./cross { Ratio, true_bid }
+import ./cross { Ratio, leg_bid, true_bid }
 import ./fixed { scale }
 import ./forest { Forest }
 import ./logarithm { log_is_at_most }
-import ./quote { Leg, Quote }
+import ./quote { Leg, Quote, is_within }
 import ./step {
   Step, arcs_in, are_numbered, are_numbered_alike, legs_in, never_understate, steps_of,
 }
@@ -23,15 +25,32 @@ const first_effort = 16
 // Returns loops, shortest first, that between them have every quote that's on any loop.
 pub fn find_loops(quotes: [Quote], tolerance: Tolerance) -> List<Loop> {
   claim every found in result { is_arbitrage(found.legs, quotes, tolerance) }
+  claim miss_nothing(result, quotes, tolerance)
 
-  var loops = List<Loop>()
-  for legs in forest.blocks(quote.legs_of(quotes)) {
-    invariant every found in loops { is_arbitrage(found.legs, quotes, tolerance) }
-
-    loops.append(Block(legs, tolerance).loops())
+  blocks = forest.blocks(quote.legs_of(quotes))
+  prove every legs in blocks {
+    every leg in legs { quotes.has(leg.quote.value) }
   }
 
+  var loops = List<Loop>()
+  for at, legs in blocks {
+    invariant every found in loops { is_arbitrage(found.legs, quotes, tolerance) }
+    invariant every done in blocks[..at] { convict_all(loops, done, tolerance) }
+
+    more = loops_in(legs, tolerance)
+    proof are_arbitrage(more, legs, quotes, tolerance)
+    loops.append(more)
+  }
+
+  proof blocks_miss_nothing(loops, blocks, quotes, tolerance)
   loops.sorted_by(found => found.legs.size)
+}
+
+fn loops_in(legs: [Leg], tolerance: Tolerance) -> List<Loop> {
+  claim every found in result { gains_among(found, legs, tolerance) }
+  claim convict_all(result, legs, tolerance)
+
+  Block(legs, tolerance).loops()
 }
 
 type Block {
@@ -46,6 +65,12 @@ type Block {
   claim legs_in(@steps) == @legs and are_numbered(@steps, @arcs.size) and never_understate(@steps)
   claim every ends, step in @best_legs {
     @steps.has(step) and ends == ends_of(step) and is_listed(@arcs, step.arc)
+  }
+  claim every step in @steps {
+    match @best_legs.get(ends_of(step)) {
+      some(best) => is_outbid(step, best)
+      none => not is_on_loop(step.leg, @legs, @tolerance)
+    }
   }
   claim can_stay_put(@arcs) and @best_cover.is_whole(@arcs)
   claim is_within_tolerance(@allowed_gain, @tolerance)
@@ -79,18 +104,29 @@ fn Block.new(legs: [Leg], tolerance: Tolerance) -> Block {
 
 fn best_of(steps: [Step]) -> Map<(Size, Size), Step> {
   claim every ends, step in result { steps.has(step) and ends == ends_of(step) }
+  claim every step in steps {
+    result.get(ends_of(step)) is some(best) and is_outbid(step, best)
+  }
 
   var best_legs = Map<(Size, Size), Step>()
-  for step in steps {
-    ends = (step.arc.from, step.arc.to)
-    if best_legs.get(ends) is some(rival) and not step.leg.bid().exceeds(rival.leg.bid()) {
-      continue
+  for at, step in steps {
+    invariant every done in steps[..at] {
+      best_legs.get(ends_of(done)) is some(best) and is_outbid(done, best)
     }
+
+    ends = (step.arc.from, step.arc.to)
+    if best_legs.get(ends) is some(rival) and not outbids(step, rival) { continue }
 
     best_legs[ends] = step
   }
 
   best_legs
+}
+
+fn outbids(step: Step, rival: Step) -> Bool {
+  claim if result { is_outbid(rival, step) } else { is_outbid(step, rival) }
+
+  step.leg.bid().exceeds(rival.leg.bid())
 }
 
 fn arcs_of(best_legs: Map<(Size, Size), Step>, size: Size) -> Arcs {
@@ -104,9 +140,12 @@ fn arcs_of(best_legs: Map<(Size, Size), Step>, size: Size) -> Arcs {
 
 // The loops found so far, and their quotes.
 type Findings { loops: List<Loop> = [], convicted: Set<Frozen<Quote>> = Set() }
+  claim every quote in @convicted { is_in_loop(quote.value, @loops) }
 
 fn Findings.add(edit self, take found: Loop) {
   claim @loops == old @loops + [old found]
+  claim @convicted.has_all(old @convicted)
+    and every leg in (old found).legs { @convicted.has(leg.quote) }
 
   for leg in found.legs { @convicted.add(leg.quote) }
   @loops.push(found)
@@ -116,8 +155,12 @@ fn Findings.has(self, step: Step) -> Bool { @convicted.has(step.leg.quote) }
 
 fn Block.loops(take self) -> List<Loop> {
   claim every found in result { (old self).can_flag(found) }
+  claim convict_all(result, old @legs, old @tolerance)
 
-  if @best_cover.total() <= @allowed_gain { return [] }
+  if @best_cover.total() <= @allowed_gain {
+    proof @clears_all()
+    return []
+  }
 
   // Short loops come first, since they point most plainly at the quote that's wrong.
   var findings = Findings {}
@@ -139,9 +182,13 @@ fn Block.loops(take self) -> List<Loop> {
   var open = copy @steps, effort = first_effort
   while not open.is_empty() {
     invariant every found in findings.loops { (old self).can_flag(found) }
+    invariant @legs == old @legs and @tolerance == old @tolerance
+    invariant every step in @steps { open.has(step) or findings.has(step) or @is_clear(step) }
 
     for target in Target.all {
       invariant every found in findings.loops { (old self).can_flag(found) }
+      invariant @legs == old @legs and @tolerance == old @tolerance
+      invariant every step in @steps { open.has(step) or findings.has(step) or @is_clear(step) }
 
       open = @settle(open, target, effort, edit findings)
     }
@@ -169,14 +216,25 @@ fn Block.settle(
   proved require every step in steps { @steps.has(step) }
   claim every step in result { @steps.has(step) }
   claim every found in findings.loops { (old findings.loops).has(found) or @can_flag(found) }
+  claim findings.convicted.has_all(old findings.convicted)
+  claim every step in steps { result.has(step) or findings.has(step) or @is_clear(step) }
 
   var unsettled = List<Step>()
-  for step in steps {
+  for at, step in steps {
+    invariant @legs == old @legs and @steps == old @steps and @tolerance == old @tolerance
+    invariant findings.convicted.has_all(old findings.convicted)
+    invariant every done in steps[..at] {
+      unsettled.has(done) or findings.has(done) or @is_clear(done)
+    }
+
     ends = (step.arc.from, step.arc.to)
     if findings.has(step) or not @best_legs.has(ends) { continue }
     match @branch_and_bound(step, target, effort) {
       :on_loop(found) => findings.add(found)
-      :on_no_loop => if @best_legs.get(ends) == step { @remove(step.arc) }
+      :on_no_loop => {
+        proof @clears(step)
+        if @best_legs.get(ends) == step { @remove(step.arc) }
+      }
       :unsettled => unsettled.push(step)
     }
   }
@@ -188,6 +246,9 @@ fn Block.settle(
 // search has a tighter bound.
 fn Block.remove(edit self, arc: Arc) {
   proved require arc.from != arc.to
+  proved require every step in @steps {
+    if ends_of(step) == (arc.from, arc.to) { @is_clear(step) }
+  }
 
   _ = @best_legs.swap_remove((arc.from, arc.to))
   @arcs[arc.from].retain(other => other != arc)

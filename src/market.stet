@@ -1,5 +1,5 @@
 // The day's quotes with their arbitrage loops set aside, and the rates that the rest give.
-import ./arbitrage { Loop, Tolerance, is_arbitrage }
+import ./arbitrage { Loop, Tolerance, is_arbitrage, is_in_loop, miss_nothing }
 import ./cross { CrossRate, true_ask, true_bid }
 import ./loop_search
 import ./quote { Leg, Pair, Quote }
@@ -13,13 +13,9 @@ pub type Market {
 }
   // Only a loop of the day's quotes that gains more than the tolerance is flagged.
   claim every found in @loops { is_arbitrage(found.legs, @quotes, @tolerance) }
+  // Every quote on such a loop is in one that's flagged.
+  claim miss_nothing(@loops, @quotes, @tolerance)
   claim every leg: Leg { @accepted.has(leg) == is_accepted(leg, @quotes, @loops) }
-
-spec fn is_in_loop(quote: Quote, loops: [Loop]) -> Bool {
-  any found in loops {
-    any leg in found.legs { leg.quote.value == quote }
-  }
-}
 
 spec fn is_accepted(leg: Leg, quotes: [Quote], loops: [Loop]) -> Bool {
   quotes.has(leg.quote.value) and not is_in_loop(leg.quote.value, loops)
