@@ -6,6 +6,7 @@ import system
 import tasks
 import extra/mbox
 import ./arbitrage { Tolerance }
+import ./book { Book }
 import ./fixed { Fixed }
 import ./mail { Inbox }
 import ./market { Market }
@@ -47,12 +48,31 @@ fn read_mailbox(mailbox: cli.FileOrDash) -> Inbox {
 
 // The search for loops can take exponential time. Until it has finished, no rate is safe to give.
 fn screen(quotes: [Quote], tolerance: Tolerance, limit: Duration) -> Market {
+  claim if succeeds { result.quotes == quotes and result.tolerance == tolerance }
+
   tasks.isolated(limits: tasks.Limits { cpu: :total(limit) }, () => Market(quotes, tolerance))
 }
 
 fn warn(message: Str) { Log.line("crossrate: {system.unquoted_line(message)}") }
 
 fn run(options: Options) -> Exit {
+  // A rate comes from the book's quotes and the options that were given, and is printed as it is.
+  claim before Market.price(market, _, places) {
+    places == options.places
+      and market.tolerance.basis_points == options.tolerance_bp
+      and last Book.quotes(_) returned standing
+      and market.quotes == standing
+  }
+
+  claim before report.rate(pair, priced) {
+    last Market.price(_, asked, _) returned answer and asked == pair and answer == priced
+  }
+
+  // A clean exit means that nothing was skipped.
+  claim if result is :priced {
+    last read_mailbox(_) returned inbox and inbox.skipped.is_empty()
+  }
+
   inbox = read_mailbox(options.mailbox) catch e {
     warn("can't read the mailbox: {e}")
     return :failed

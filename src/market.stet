@@ -6,8 +6,8 @@ import ./quote { Leg, Pair, Quote }
 import ./route { connects, is_as_fresh }
 
 pub type Market {
-  quotes: List<Quote>,
-  tolerance: ProofOnly<Tolerance>,
+  pub readonly quotes: List<Quote>,
+  pub readonly tolerance: ProofOnly<Tolerance>,
   pub readonly loops: List<Loop>,
   accepted: List<Leg>,
 }
@@ -16,6 +16,13 @@ pub type Market {
   // Every quote on such a loop is in one that's flagged.
   claim miss_nothing(@loops, @quotes, @tolerance)
   claim every leg: Leg { @accepted.has(leg) == is_accepted(leg, @quotes, @loops) }
+
+// Whether the quote is on some loop that gains too much, whatever the search found.
+spec fn Market.is_tainted(self, quote: Quote) -> Bool {
+  any path: [Leg] {
+    is_arbitrage(path, @quotes, @tolerance) and any leg in path { leg.quote.value == quote }
+  }
+}
 
 spec fn is_accepted(leg: Leg, quotes: [Quote], loops: [Loop]) -> Bool {
   quotes.has(leg.quote.value) and not is_in_loop(leg.quote.value, loops)
@@ -26,8 +33,15 @@ spec fn Market.accepts(self, path: [Leg], pair: Pair) -> Bool {
     and every leg in path { is_accepted(leg, @quotes, @loops) }
 }
 
+spec fn Market.is_sound(self, path: [Leg], pair: Pair) -> Bool {
+  connects(path, pair.base, pair.counter) and every leg in path {
+    @quotes.has(leg.quote.value) and not @is_tainted(leg.quote.value)
+  }
+}
+
 pub fn Market.new(quotes: [Quote], tolerance: Tolerance) -> Market {
   claim result.quotes == quotes and result.tolerance == tolerance
+  claim every quote: Quote { is_in_loop(quote, result.loops) == result.is_tainted(quote) }
 
   loops = loop_search.find_loops(quotes, tolerance)
   rejected = quotes_in(loops)
@@ -56,6 +70,13 @@ pub fn Market.price(self, pair: Pair, places: Size) -> Priced? {
   // If any such path exists, there's a rate, and that path is no fresher than the chosen one.
   claim every other: [Leg] {
     if @accepts(other, pair) { result is some(priced) and is_as_fresh(priced.path, other) }
+  }
+
+  // The same two in terms of the quotes alone: arbitrage never gets into a rate, and a sound path
+  // is never passed over.
+  claim if result is some(priced) { @is_sound(priced.path, pair) }
+  claim every other: [Leg] {
+    if @is_sound(other, pair) { result is some(priced) and is_as_fresh(priced.path, other) }
   }
 
   // The rate is the path's exact product, rounded once against the treasurer.
