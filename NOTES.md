@@ -44,3 +44,5 @@
 - A bad row is skipped alone, such as one with a zero rate, a missing side or a bid above its ask. A
   bad header, broken quoting or a damaged encoding skips the sheet. A message that's malformed or cut
   off is skipped whole.
+- A message of one part doesn't show where it ends. So if its sheet's last column is the bid or the
+  ask, a last row with no line end is skipped, since that rate may have lost digits.

@@ -18,17 +18,19 @@ pub fn Inbox.new() -> Inbox { Inbox { book: Book() } }
 
 pub fn Inbox.add_message(edit self, bytes: [u8]) {
   @message_count += 1
-  @read_message(bytes, "message {@message_count}", 0)
+  @read_message(bytes, "message {@message_count}", 0, false)
 }
 
-// `place` says where the message is, and `depth` how many others it's forwarded inside.
-fn Inbox.read_message(edit self, bytes: [u8], place: Str, depth: Int) {
+// `place` says where the message is, and `depth` how many others it's forwarded inside. It's
+// enclosed if one of those has several parts, whose closing boundary shows that nothing is missing.
+fn Inbox.read_message(edit self, bytes: [u8], place: Str, depth: Int, is_enclosed: Bool) {
   limits = mime.Limits {}
   if depth > limits.max_depth { return @skip(place, "{mime.RecoverableError.too_deep}") }
 
   // Damage may have cut a rate short and left it a valid number, so none of the message is used.
   (message, problems) = mime.parse(bytes, limits)
-  origin = origin_of(message.headers)
+  is_whole = is_enclosed or message.is_multipart
+  origin = origin_of(message.headers, not is_whole)
   here = if origin is some(known) { "{place} from {known.dealer}" } else { place }
   if problems.first() is some(problem) { return @skip(here, "{problem}") }
 
@@ -41,7 +43,9 @@ fn Inbox.read_message(edit self, bytes: [u8], place: Str, depth: Int) {
     name = "{here}, {part.headers.file_name() else "attachment"}"
     match kind_of(part) {
       :sheet => @read_sheet(part, origin, name)
-      :message => if @decode(part, name) is some(inner) { @read_message(inner, name, depth + 1) }
+      :message => if @decode(part, name) is some(inner) {
+        @read_message(inner, name, depth + 1, is_whole)
+      }
       :workbook => @skip(name, "a workbook can't be read, so ask for it as CSV")
       :other => {}
     }
@@ -79,11 +83,11 @@ fn Inbox.decode(edit self, part: mime.Part, place: Str) -> List<u8>? {
 
 fn Inbox.skip(edit self, place: Str, reason: Str) { @skipped.push("{place}: {reason}") }
 
-fn origin_of(headers: mime.Headers) -> Origin? {
+fn origin_of(headers: mime.Headers, may_be_cut: Bool) -> Origin? {
   senders = mime.parse_mailboxes_strict(try headers.get("from")) catch _ { return none }
   [sender] = senders else return none
   sent = zone.parse_email_date(headers.get_text("date") else "")?.moment()
-  Origin { dealer: sender.address.lower_ascii(), sent }
+  Origin { dealer: sender.address.lower_ascii(), sent, may_be_cut }
 }
 
 type Kind = sheet | message | workbook | other

@@ -75,6 +75,50 @@ test "nor is a message of one part that stops in the middle of a line" {
     == ["message 1 from ann@bank.example: the mailbox ends in the middle of a line"]
 }
 
+const rate_last = "time,pair,bid,ask\n2027-01-07T09:00:00Z,EUR/USD,1.07,1.0852"
+
+test "a rate isn't used if the mail stops in it, at the end of an encoded line" {
+  cut = rate_last.trim_suffix("52")
+  part = each(
+    base64_part("text/csv", cut),
+    "Content-Type: text/csv\nContent-Transfer-Encoding: quoted-printable\n\n{cut}=",
+    "Content-Type: message/rfc822\n\nFrom: {ann}\n{base64_part("text/csv", cut)}",
+  )
+
+  [reported] = outcome("From: {ann}\n{part}\n") else panic("there's one report, and no quote")
+  expect reported.ends_with("line 2: {sheet.RowProblem.unfinished.message}")
+}
+
+test "a last row is used if a line end, a boundary or its time shows that it's whole" {
+  one_part = "From: {ann}\n{base64_part("text/csv", rate_last)}\n"
+  text = each(
+    "From: {ann}\n{base64_part("text/csv", "{rate_last}\n")}\n",
+    message(ann, [base64_part("text/csv", rate_last)]),
+    message("desk@us.example", ["Content-Type: message/rfc822\n\n{one_part}"]),
+    "From: {ann}\n{base64_part("text/csv", table_text.replace("1.08", "1.07").trim())}\n",
+  )
+
+  expect outcome(text) == ["ann@bank.example EUR/USD 1.07"]
+}
+
+test "wherever a message is cut, it gives no quote that wasn't sent" {
+  rows = "{rate_last}\n2027-01-07T09:00:00Z,GBP/USD,1.2,1.27035\n"
+  wrapped = codec.base64(rows).bytes.chunks(4).map(line => "{line.utf8_lossy()}\n").join("")
+  encoded = "Content-Type: text/csv\nContent-Transfer-Encoding: base64\n\n{wrapped}"
+  text = each(
+    "From: {ann}\nContent-Type: text/csv\n\n{rows}",
+    "From: {ann}\n{encoded}",
+    message(ann, [encoded]),
+  )
+  for size in 0..=text.size {
+    var inbox = Inbox()
+    inbox.add_message(text[..size])
+    asks = inbox.book.quotes().map(quote => quote.ask.text())
+    expect asks.all(ask => ask == "1.0852" or ask == "1.27035")
+      and (size < text.size or asks.size == 2)
+  }
+}
+
 test "what can't be read is reported, and the rest is used" {
   parts = [
     "Content-Type: text/csv; name=a.csv\nContent-Transfer-Encoding: base64\n\ncGF*pc",

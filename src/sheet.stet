@@ -4,8 +4,9 @@ import time
 import ./fixed { Fixed }
 import ./quote { Pair, Quote }
 
-// Who sent a sheet, and when, if the mail says.
-pub data Origin { dealer: Text, sent: Moment? }
+// Who sent a sheet, and when, if the mail says. A sheet may be cut if no closing boundary follows
+// it.
+pub data Origin { dealer: Text, sent: Moment?, may_be_cut: Bool = false }
 
 // A quote from the future would win every comparison, and replace its dealer's real ones. This
 // much allows for a wrong clock or time zone.
@@ -25,6 +26,7 @@ pub table RowProblem | message: Str {
   bid_above_ask      | "the bid is above the ask"
   time               | "the time isn't a date and time with a zone, such as 2027-01-07T09:30:00Z"
   future             | "the time is more than a day after the mail was sent"
+  unfinished         | "the mail ends in this row's last rate, which may have been cut short"
 }
 
 // The first row doesn't have exactly one column of this name.
@@ -41,7 +43,7 @@ data Columns { count: Size, pair: Size, bid: Size, ask: Size, time: Size }
 pub fn parse(text: Str, origin: Origin) -> Sheet {
   // Each row that's tried gives its quote, or else is reported.
   claim if succeeds {
-    every parse_row(_, _, _) returned quote { result.quotes.has(quote) }
+    every parse_row(_, _, _, _) returned quote { result.quotes.has(quote) }
   }
 
   claim if succeeds {
@@ -51,10 +53,12 @@ pub fn parse(text: Str, origin: Origin) -> Sheet {
   var reader = csv.reader(text, csv.guess_separator(text))
   columns = find_columns(if reader.next() { reader.row } else { [] })
 
+  last_line = text.count("\n") + 1  // It's empty if the last row was ended.
   var sheet = Sheet {}
   while reader.next() {
     if reader.row.all(cell => cell.is_blank()) { continue }
-    quote = parse_row(reader.row, columns, origin) catch problem {
+    may_be_cut = origin.may_be_cut and end_line(reader) == last_line
+    quote = parse_row(reader.row, columns, origin, may_be_cut) catch problem {
       sheet.bad_rows.push(BadRow { line: reader.line, problem })
       continue
     }
@@ -64,6 +68,8 @@ pub fn parse(text: Str, origin: Origin) -> Sheet {
 
   sheet
 }
+
+fn end_line(reader: csv.Reader) -> Int { reader.line + reader.row.sum(cell => cell.count("\n")) }
 
 // Whether the first line has the words bid and ask, as a sheet's header does.
 pub fn is_likely(text: Str) -> Bool {
@@ -93,7 +99,7 @@ fn find_column(names: [Text], name: Str) -> Size {
   at
 }
 
-fn parse_row(cells: [Text], columns: Columns, origin: Origin) -> Quote {
+fn parse_row(cells: [Text], columns: Columns, origin: Origin, may_be_cut: Bool) -> Quote {
   claim if succeeds { result.dealer == origin.dealer }
 
   // The prices are the numbers that their own cells spell, digit for digit.
@@ -103,6 +109,11 @@ fn parse_row(cells: [Text], columns: Columns, origin: Origin) -> Quote {
   }
 
   if cells.size != columns.count { fail RowProblem.cell_count }
+
+  // Of the cells that matter, only a rate is still valid without its end.
+  if may_be_cut and max(columns.bid, columns.ask) == columns.count - 1 {
+    fail RowProblem.unfinished
+  }
 
   pair = Pair.read(cells[columns.pair].trim()) else fail RowProblem.pair
   bid = Fixed.read(cells[columns.bid].trim()) else fail RowProblem.bid

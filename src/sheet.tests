@@ -33,6 +33,15 @@ test "a bad row is reported by its line, and the others are kept" {
   }
 }
 
+test "of a sheet that may be cut, only the row that's left open is refused" {
+  time = "1970-01-01T00:00:00Z"
+  text = "note,time,pair,bid,ask\n,{time},EUR/USD,1,2\n\"two\nlines\",{time},GBP/USD,1,2"
+  expect parse(text, Origin { ..from_ann, may_be_cut: true }) == Sheet {
+    quotes: [quoted("EUR/USD 1 2")],
+    bad_rows: [BadRow { line: 3, problem: :unfinished }],
+  }
+}
+
 test "a missing or repeated column, or broken quoting, fails the sheet" {
   expect parse("", from_ann) fails ColumnError { name: "pair" }
   expect parse("pair,bid,time\n", from_ann) fails ColumnError { name: "ask" }
