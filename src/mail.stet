@@ -101,11 +101,18 @@ fn kind_of(part: mime.Part) -> Kind {
   match name.cut_last('.').1 else "" {
     "csv" | "tsv" => :sheet
     "eml" => :message
-    "xls" | "xlsx" | "xlsm" | "ods" => :workbook
+    "xls" | "xlsx" | "xlsm" | "xlsb" | "ods" => :workbook
     else => match content_type {
-      "text/csv" | "text/tab-separated-values" => :sheet
-      "text/plain" | "application/octet-stream" if sheet.is_likely(part.text_lossy()) => :sheet
-      else => :other
+      "text/csv" | "text/x-csv" | "application/csv" | "application/x-csv" => :sheet
+      "text/comma-separated-values" | "text/x-comma-separated-values" => :sheet
+      "text/tsv" | "text/tab-separated-values" => :sheet
+      "text/plain" | "application/octet-stream" | "application/vnd.ms-excel"
+        if sheet.is_likely(part.text_lossy()) => :sheet
+      else => if is_workbook_type(content_type) { :workbook } else { :other }
     }
   }
+}
+
+fn is_workbook_type(content_type: Str) -> Bool {
+  content_type.starts_with("application/vnd.ms-excel") or content_type.contains("spreadsheet")
 }

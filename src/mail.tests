@@ -21,6 +21,10 @@ test "a sheet is found by its name, its type or its header, in any encoding" {
   part = each(
     attached(row),
     base64_part("text/csv", table_text),
+    base64_part("text/x-csv", table_text),
+    base64_part("application/csv", table_text),
+    base64_part("text/comma-separated-values", table_text),
+    base64_part("application/vnd.ms-excel", table_text),
     base64_part("application/vnd.ms-excel; name=RATES.CSV", table_text),
     base64_part("text/plain; name=rates.csv", table_text),
     base64_part("text/plain; name=rates.txt", table_text),
@@ -135,6 +139,19 @@ test "what can't be read is reported, and the rest is used" {
     "{place}, c.xlsx: a workbook can't be read, so ask for it as CSV",
     "{place}, rates.csv, line 2: the time is more than a day after the mail was sent",
   ]
+}
+
+test "a workbook is reported, whether its name or its type says what it is" {
+  content_type = each(
+    "application/octet-stream; name=rates.xlsb",
+    "application/vnd.ms-excel",
+    "application/vnd.openxmlformats-officedocument.spreadsheetml.sheet",
+    "application/vnd.oasis.opendocument.spreadsheet",
+  )
+
+  [reported] =
+    outcome(message(ann, [base64_part(content_type, "PK")])) else panic("there's one report")
+  expect reported.ends_with("a workbook can't be read, so ask for it as CSV")
 }
 
 test "a sheet needs one sender" {
