@@ -84,7 +84,8 @@ fn Inbox.decode(edit self, part: mime.Part, place: Str) -> List<u8>? {
 fn Inbox.skip(edit self, place: Str, reason: Str) { @skipped.push("{place}: {reason}") }
 
 fn origin_of(headers: mime.Headers, may_be_cut: Bool) -> Origin? {
-  senders = mime.parse_mailboxes_strict(try headers.get("from")) catch _ { return none }
+  [field] = headers.get_all("from") else return none
+  senders = mime.parse_mailboxes_strict(field) catch _ { return none }
   [sender] = senders else return none
   sent = zone.parse_email_date(headers.get_text("date") else "")?.moment()
   Origin { dealer: sender.address.lower_ascii(), sent, may_be_cut }

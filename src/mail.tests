@@ -155,7 +155,8 @@ test "a workbook is reported, whether its name or its type says what it is" {
 }
 
 test "a sheet needs one sender" {
-  expect outcome(message(each("", "a@x.example, b@x.example", "Ann <ann@x"), [attached(row)]))
+  from = each("", "a@x.example, b@x.example", "a@x.example\nFrom: b@x.example", "Ann <ann@x")
+  expect outcome(message(from, [attached(row)]))
     == ["message 1, rates.csv: the message doesn't have one From address"]
 }
 
