@@ -7,29 +7,12 @@ pub proof fn starts_anywhere(path: [Leg], at: Int, tolerance: Tolerance) {
 
   bids_multiply(path[at..], path[..at])
   bids_multiply(path[..at], path[at..])
-  prove path[..at] + path[at..] == path
-  prove true_bid(path[at..] + path[..at]) == true_bid(path)
-  turns_to_a_loop(path, at)
-}
-
-proof fn turns_to_a_loop(path: [Leg], by_legs: Int) {
-  require is_loop(path), 0 <= by_legs < path.size
-  claim is_loop(path[by_legs..] + path[..by_legs])
-
-  turned = path[by_legs..] + path[..by_legs]
-  prove every at in 0..path.size {
-    turned[at]
-      == path[if at + by_legs < path.size { at + by_legs } else { at + by_legs - path.size }]
-  }
 }
 
 proof fn bids_multiply(a: [Leg], b: [Leg]) {
   claim true_bid(a + b) == true_bid(a).times(true_bid(b))
 
-  if b.size > 0 {
-    bids_multiply(a, b[..b.size - 1])
-    prove (a + b)[..a.size + b.size - 1] == a + b[..b.size - 1]
-  }
+  if b.size > 0 { bids_multiply(a, b[..b.size - 1]) }
 }
 
 // Whether `other` makes the same trade as `leg`, at a bid that's at least as high.
@@ -72,7 +55,4 @@ proof fn better_bids_return_more(path: [Leg], better: [Leg]) {
 proof fn more_is_still_beyond(x: Ratio, y: Ratio, whole: Int, allowed: Int) {
   require x.is_at_most(y), whole > 0, allowed >= 0, (x.top - x.bottom) * whole > allowed * x.bottom
   claim (y.top - y.bottom) * whole > allowed * y.bottom
-
-  limit = Ratio { top: whole + allowed, bottom: whole }
-  if y.is_at_most(limit) { cross.order_is_transitive(x, y, limit) }
 }

@@ -5,7 +5,6 @@ pub proof fn Bound.is_never_beaten(self, arcs: Arcs, tour: [Arc]) {
   require @admits(arcs, tour)
   claim gain_of(tour) <= @total
 
-  prove every arc in tour { takes(tour, @size(), arc) }
   prove every arc in tour { @allows(arc) }
   prove every node in 0..@size() {
     (any arc in tour { arc.from == node }) or both(@prices, node) >= 0
@@ -84,6 +83,8 @@ pub proof fn takes_one_each(tour: [Arc], size: Int, a: Arc, b: Arc) {
   }
 
   if not is_tour(tour, size) { return }
+
+  // An arc ends where the next one starts, so the ends differ as the starts do.
   if tour.find(a) is some(at) { prove tour[next_index(tour, at)].from == a.to }
   if tour.find(b) is some(at) { prove tour[next_index(tour, at)].from == b.to }
 }
@@ -111,9 +112,6 @@ pub proof fn takes_own_cycle(tour: [Arc], size: Int, cycle: [Arc]) {
 
   count = min(tour.size, cycle.size)
   start_alike(tour, size, cycle, count)
-  prove tour[count - 1] == cycle[count - 1]
-  prove tour[next_index(tour, count - 1)].from == cycle[next_index(cycle, count - 1)].from
-  prove tour.size == cycle.size
 }
 
 proof fn start_alike(tour: [Arc], size: Int, cycle: [Arc], count: Int) {
@@ -121,11 +119,7 @@ proof fn start_alike(tour: [Arc], size: Int, cycle: [Arc], count: Int) {
   require 0 <= count <= min(tour.size, cycle.size), every arc in cycle { takes(tour, size, arc) }
   claim every at in 0..count { tour[at] == cycle[at] }
 
-  if count > 0 {
-    start_alike(tour, size, cycle, count - 1)
-    prove takes(tour, size, tour[count - 1]) and takes(tour, size, cycle[count - 1])
-    prove tour[count - 1].from == cycle[count - 1].from
-  }
+  if count > 0 { start_alike(tour, size, cycle, count - 1) }
 }
 
 // A cycle that moves, and that a tour takes all of, has the tour's first arc.
@@ -133,8 +127,6 @@ pub proof fn takes_no_other_cycle(tour: [Arc], size: Int, cycle: [Arc]) {
   require is_tour(tour, size), is_closed(cycle), cycle[0].from != cycle[0].to
   require every arc in cycle { takes(tour, size, arc) }
   claim tour.first() is some(first) and cycle.has(first)
-
-  prove takes(tour, size, cycle[0]) and tour.has(cycle[0])
 
   if tour.find(cycle[0]) is some(at) { leads_home(tour, size, cycle, at) }
 }

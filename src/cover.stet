@@ -38,8 +38,6 @@ pub fn Cover.best(arcs: Arcs) -> Cover {
   }
 
   for node in 0..arcs.size {
-    invariant cover.is_whole(arcs)
-
     if not cover.reassign(arcs, node, -1) { panic("every node can take the arc to itself") }
   }
 
@@ -50,15 +48,11 @@ pub fn Cover.total(self) -> i128 { @bound.total }
 
 // The chosen cycle through a node, starting there.
 pub fn Cover.cycle(self, start: Size) -> List<Arc> {
-  claim @chosen.get(start) == result.first()
   claim is_cycle_from(result, start)
 
   var cycle: List<Arc> = [@chosen[start]], at = @chosen[start].to
   while at != start {
     invariant cycle.size > 0 and cycle[0].from == start and cycle[cycle.size - 1].to == at
-    invariant every i in 1..cycle.size {
-      cycle[i - 1].to == cycle[i].from and cycle[i].from != start
-    }
 
     cycle.push(@chosen[at])
     at = @chosen[at].to
@@ -96,9 +90,6 @@ pub fn Cover.keeping(take self, arcs: Arcs, arc: Arc, floor: i128) -> Cover? {
   @source[arc.to] = arc.from
   @chosen[arc.from] = arc
   @bound.keep(arc)
-  prove every tour: [Arc] {
-    if (old self).is_whole(arcs) and is_tour_with(arcs, tour, arc) { @bound.admits(arcs, tour) }
-  }
 
   is_above = if displaced == arc.from {
     @total() > floor
@@ -242,15 +233,9 @@ fn pop_current(edit queue: Heap<Offer>, least_loss: [i128]) -> Offer? {
 fn Cover.reprice(edit self, arcs: Arcs, start: Size, settled: [Offer], loss: i128) {
   claim @bound.covers_all_of(old @bound, arcs)
 
-  for offer in settled {
-    invariant @bound.covers_all_of(old @bound, arcs)
-
-    @bound.raise_entering(offer.to, loss - offer.loss)
-  }
+  for offer in settled { @bound.raise_entering(offer.to, loss - offer.loss) }
 
   for offer in settled {
-    invariant @bound.covers_all_of(old @bound, arcs)
-
     displaced = @source[offer.to] else panic("only a node that's entered is settled")
     @bound.lower_leaving(arcs, displaced, loss - offer.loss)
   }

@@ -127,5 +127,4 @@ proof fn padding_keeps_value(n: Int, zeros: Int) {
   prove value_of_digits(repeated_byte('0', zeros), 10) == 0
 
   digits_join(repeated_byte('0', zeros), decimal(n))
-  decimal_back(n)
 }

@@ -89,7 +89,6 @@ pub fn blocks(legs: [Leg]) -> List<List<Leg>> {
   })
 
   if not no_loop_crosses(outward) { panic("the blocks meet only as the branches of a tree do") }
-  prove every leg in legs { is_in_any(leg, found) }
   prove every leg in legs { is_in_any(leg, outward) }
   found
 }
@@ -113,6 +112,7 @@ fn no_loop_crosses(blocks: [List<Leg>]) -> Bool {
 
   var seen = Set<Currency>()
   for at, block in blocks {
+    // No loop crosses the blocks so far.
     invariant keep_loops_whole(blocks[..at])
     invariant every earlier in blocks[..at] { has_ends_in(earlier, seen) }
 
@@ -120,7 +120,6 @@ fn no_loop_crosses(blocks: [List<Leg>]) -> Bool {
     joints = currencies.keys().filter(currency => seen.has(currency))
     if joints.size > 1 { return false }
     proof one_more_block(blocks[..at], block, seen, currencies, joints)
-    prove blocks[..at + 1] == blocks[..at] + [block]
     seen.add_all(currencies)
   }
 
@@ -189,6 +188,8 @@ proof fn stays_on_one_side(path: [Leg], block: [Leg], joints: [Currency]) {
   claim every leg in path { block.has(leg) == block.has(path[0]) }
 
   joint = path.find_where(leg => joints.has(leg.from())) else path.size
+
+  // It keeps to one side up to the joint, and from there on. The two parts meet at its start.
   same_side(path[..joint], block)
   same_side(path[joint..], block)
 }

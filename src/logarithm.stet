@@ -32,10 +32,7 @@ spec fn power_is_at_most(x: Ratio, n: Int, exponent: Int) -> Bool {
 pub fn upper_bound(x: Fraction) -> i128 {
   claim log_is_at_most(Ratio { top: x.top(), bottom: x.bottom() }, result)
 
-  if x.numerator == x.denominator {
-    proof log_of_one(x.top())
-    return 0
-  }
+  if x.numerator == x.denominator { return 0 }
 
   // Dividing by 2^`whole` leaves a number between 1 and 4.
   whole = x.numerator.bit_length() - x.denominator.bit_length() - 1

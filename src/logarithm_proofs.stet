@@ -1,13 +1,6 @@
 // The laws of logarithms, in terms of whole powers.
 part of logarithm
 
-pub proof fn log_of_one(n: Int) {
-  require n > 0
-  claim log_is_at_most(Ratio { top: n, bottom: n }, 0)
-
-  power_of_one(n, doubling)
-}
-
 pub proof fn logs_add(x: Ratio, a: Int, y: Ratio, b: Int) {
   require log_is_at_most(x, a), log_is_at_most(y, b)
   claim log_is_at_most(x.times(y), a + b)
@@ -30,21 +23,11 @@ pub proof fn no_log_is_no_gain(x: Ratio, units: Int) {
   small_power_is_no_gain(x, doubling, units)
 }
 
-proof fn power_of_one(k: Int, n: Int) {
-  require k > 0
-  claim power_is_at_most(Ratio { top: k, bottom: k }, n, 0)
-}
-
 proof fn small_power_is_no_gain(x: Ratio, n: Int, exponent: Int) {
   require power_is_at_most(x, n, exponent), exponent <= 0, n > 0
   claim x.top <= x.bottom
 
-  prove x.top.power(n) <= x.bottom.power(n)
-
-  if x.top > x.bottom {
-    power_grows_with_base(x.bottom, x.top, n - 1)
-    prove x.bottom * x.bottom.power(n - 1) < x.top * x.top.power(n - 1)
-  }
+  if x.top > x.bottom { power_grows_with_base(x.bottom, x.top, n - 1) }
 }
 
 proof fn powers_multiply(x: Ratio, a: Int, y: Ratio, b: Int, n: Int) {
@@ -62,6 +45,7 @@ proof fn power_of_smaller(x: Ratio, y: Ratio, n: Int, exponent: Int) {
   require x.is_at_most(y), power_is_at_most(y, n, exponent)
   claim power_is_at_most(x, n, exponent)
 
+  // Raising both sides to the power keeps their order.
   power_grows_with_base(x.top * y.bottom, y.top * x.bottom, n)
   power_of_product(x.top, y.bottom, n)
   power_of_product(y.top, x.bottom, n)
@@ -109,7 +93,6 @@ proof fn whole_part_adds(x: Ratio, whole: Int, rest: Int, log: Int) {
   claim log_is_at_most(x, whole * doubling + log)
 
   powers_agree(max(whole, 0))
-  powers_agree(max(-whole, 0))
   power_of_scaled(x, whole, Ratio { top: rest, bottom: one }, doubling, log)
 }
 

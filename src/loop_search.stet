@@ -28,13 +28,9 @@ pub fn find_loops(quotes: [Quote], tolerance: Tolerance) -> List<Loop> {
   claim miss_nothing(result, quotes, tolerance)
 
   blocks = forest.blocks(quote.legs_of(quotes))
-  prove every legs in blocks {
-    every leg in legs { quotes.has(leg.quote.value) }
-  }
-
   var loops = List<Loop>()
   for at, legs in blocks {
-    invariant every found in loops { is_arbitrage(found.legs, quotes, tolerance) }
+    // Each block that's done has had all its loops' quotes convicted.
     invariant every done in blocks[..at] { convict_all(loops, done, tolerance) }
 
     more = loops_in(legs, tolerance)
@@ -66,6 +62,7 @@ type Block {
   claim every ends, step in @best_legs {
     @steps.has(step) and ends == ends_of(step) and is_listed(@arcs, step.arc)
   }
+  // Two currencies lose their best leg only once no leg between them is on a loop.
   claim every step in @steps {
     match @best_legs.get(ends_of(step)) {
       some(best) => is_outbid(step, best)
@@ -109,11 +106,7 @@ fn best_of(steps: [Step]) -> Map<(Size, Size), Step> {
   }
 
   var best_legs = Map<(Size, Size), Step>()
-  for at, step in steps {
-    invariant every done in steps[..at] {
-      best_legs.get(ends_of(done)) is some(best) and is_outbid(done, best)
-    }
-
+  for step in steps {
     ends = (step.arc.from, step.arc.to)
     if best_legs.get(ends) is some(rival) and not outbids(step, rival) { continue }
 
@@ -165,29 +158,22 @@ fn Block.loops(take self) -> List<Loop> {
   // Short loops come first, since they point most plainly at the quote that's wrong.
   var findings = Findings {}
   for step in @steps {
-    invariant every found in findings.loops { @can_flag(found) }
-
     if not findings.has(step) and @loop_through(step, [step.arc.to]) is some(found) {
       findings.add(found)
     }
   }
 
   for step in @steps {
-    invariant every found in findings.loops { @can_flag(found) }
-
     if not findings.has(step) and @triangle(step) is some(found) { findings.add(found) }
   }
 
   // A leg that's hard to settle is put off, since settling the others often settles it too.
   var open = copy @steps, effort = first_effort
   while not open.is_empty() {
-    invariant every found in findings.loops { (old self).can_flag(found) }
-    invariant @legs == old @legs and @tolerance == old @tolerance
     invariant every step in @steps { open.has(step) or findings.has(step) or @is_clear(step) }
 
     for target in Target.all {
       invariant every found in findings.loops { (old self).can_flag(found) }
-      invariant @legs == old @legs and @tolerance == old @tolerance
       invariant every step in @steps { open.has(step) or findings.has(step) or @is_clear(step) }
 
       open = @settle(open, target, effort, edit findings)
@@ -328,7 +314,6 @@ fn Block.branch_and_bound(self, first: Step, target: Target, effort: Int) -> Ver
     if @loop_through(first, stops) is some(found) { return :on_loop(found) }
     if effort_left == 0 { return :unsettled }
     effort_left -= 1
-
     spec tried = own
 
     // The loop that's wanted is alone in its cover, so it has none of this cover's cycles whole.

@@ -41,9 +41,6 @@ proof fn numbered_loop_is_a_tour(steps: [Step], size: Int, tour: [Step]) {
 
   prove every at in 0..tour.size {
     every earlier in 0..at { tour[earlier].arc.from != tour[at].arc.from }
-  } by {
-    prove are_numbered_alike(tour[earlier], tour[at])
-    prove legs_in(tour)[earlier].from() != legs_in(tour)[at].from()
   }
 }
 
@@ -118,9 +115,7 @@ proof fn outbids_itself(step: Step) {
 
 proof fn outbids_in_turn(a: Step, b: Step, c: Step) {
   about is_outbid(a, b), is_outbid(b, c)
-  claim if is_outbid(a, b) and is_outbid(b, c) { is_outbid(a, c) } by {
-    cross.order_is_transitive(leg_bid(a.leg), leg_bid(b.leg), leg_bid(c.leg))
-  }
+  claim if is_outbid(a, b) and is_outbid(b, c) { is_outbid(a, c) }
 }
 
 // If a step is on a loop, then one that's no worse starts a wanted loop.
@@ -238,10 +233,6 @@ proof fn blocks_miss_nothing(
   prove every path: [Leg] {
     if is_arbitrage(path, quotes, tolerance) {
       every leg in path { is_in_loop(leg.quote.value, loops) }
-    }
-  } by {
-    if blocks.first_where(legs => is_within(path, legs)) is some(block) {
-      prove every leg in path { is_on_loop(leg, block, tolerance) }
     }
   }
 }

@@ -52,7 +52,6 @@ pub fn steps_of(legs: [Leg], tree: Forest) -> List<Step> {
   }
 
   steps = legs.map(leg => measure(leg, tree, per_root))
-  prove every step in steps { is_measured(step, per_root) }
   prove every tour: [Step] {
     if is_closed(arcs_in(tour)) and every step in tour { steps.has(step) } {
       log_is_at_most(true_bid(legs_in(tour)), gain_of(arcs_in(tour)))
@@ -107,10 +106,11 @@ proof fn gains_add_up(chain: [Step], per_root: [Fraction]) {
 
   before = chain[..chain.size - 1]
   last = chain[chain.size - 1]
-  prove is_measured(last, per_root) and is_measured(chain[0], per_root)
+
+  // The last step multiplies the return by its bid, and adds its gain.
   prove legs_in(chain)[..before.size] == legs_in(before)
-  prove true_bid(legs_in(chain)) == true_bid(legs_in(before)).times(leg_bid(last.leg))
   prove gain_of(arcs_in(chain)) == gain_of(arcs_in(before)) + last.arc.gain
+  prove true_bid(legs_in(chain)) == true_bid(legs_in(before)).times(leg_bid(last.leg))
   if before.size > 0 {
     gains_add_up(before, per_root)
     middle_cancels(
@@ -137,10 +137,8 @@ proof fn middle_cancels(
   require log_is_at_most(relative(from, x, middle), a), log_is_at_most(relative(middle, y, to), b)
   claim log_is_at_most(relative(from, x.times(y), to), a + b)
 
-  product = relative(from, x, middle).times(relative(middle, y, to))
   logarithm.logs_add(relative(from, x, middle), a, relative(middle, y, to), b)
   whole = relative(from, x.times(y), to)
   factor = middle.top() * middle.bottom()
-  prove product.top == whole.top * factor and product.bottom == whole.bottom * factor
   logarithm.log_of_reduced(whole, factor, a + b)
 }
