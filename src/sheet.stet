@@ -48,6 +48,7 @@ pub fn parse(text: Str, origin: Origin) -> Sheet {
 
   claim if succeeds {
     parse_row.calls.size == result.quotes.size + result.bad_rows.size
+      and result.bad_rows.size == parse_row.calls.count(call => call.result is none)
   }
 
   var reader = csv.reader(text, csv.guess_separator(text))
