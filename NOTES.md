@@ -34,7 +34,7 @@
   never matters. Times are compared to the microsecond.
 - A bid below the last decimal place is printed as zero.
 - A dealer is the From address, in any case. It isn't authenticated. A message that's forwarded as an
-  attachment belongs to its own sender.
+  attachment belongs to its own sender. A sheet with no sender, or with several, is skipped.
 - A quote is replaced only by a later one from the same dealer for the same pair, written the same
   way around. Quotes with the same time all stand.
 - A currency is any three letters. A pair may be written EUR/USD or EURUSD, in either case.

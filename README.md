@@ -53,16 +53,32 @@ A rate has a decimal point and up to 5,000 digits. A time is in RFC 3339 form, w
 
 ## What's proved, and what's tested
 
-Proved, for the quotes that stand and the loops that were flagged:
-- The chosen path links the pair, and uses no quote from a flagged loop.
-- If any such path exists, the pair gets a rate, and no such path has a more recent oldest quote.
-- The bid is the path's exact product rounded down to the last place, and the ask is rounded up.
-- The bid never exceeds the ask.
+Proved, for any run that finishes:
+- **Quotes.** Of the quotes that were read, just those stand that no later one from the same dealer,
+  for the same pair, replaces. Rates are worked out from those, with the tolerance and places given.
+- **Loops.** A quote is rejected if, and only if, it's on a loop of standing quotes that gains more
+  than the tolerance. Each flagged loop is such a loop: it closes, and visits no currency twice. This
+  holds for any number of currencies and digits.
+- **Paths.** The chosen path links the pair, and uses no rejected quote. If any such path exists, the
+  pair gets a rate, and no such path has a more recent oldest quote.
+- **Rounding.** The bid is the path's exact product rounded down to the last place, and the ask is
+  rounded up. The bid never exceeds the ask.
+- **Digits.** A quote's bid and ask are the numbers that their cells spell, and any plain decimal of
+  up to 5,000 digits is read as a number. A rate's line spells exactly the rounded bid and ask.
 
-Checked on every run: each loop is multiplied out exactly before it's flagged, by a test that's
-proved to pass just those that gain more than the tolerance.
+The rule for loops rests on three checks that are made on every run. Each is proved to be enough:
+- A loop is followed around, and multiplied out exactly, before it's flagged.
+- The quotes are searched in groups, after a check that no loop can cross from one to another.
+- A part of the search is dropped only after a check that no loop in it gains enough.
+
+If either of the last two ever failed, the command would exit with 2 and give no rates.
 
 Only tested:
-- That the search finds every quote that's on an arbitrage loop, and that what it flags is a closed
-  loop. It's compared with trying every loop, on thousands of small markets.
-- Reading the mail and the sheets, which quotes stand, how ties are settled, and printing.
+- That the search finishes, that those two checks pass, and its speed. It's compared with trying
+  every loop, on markets of up to 40 currencies with long decimals, at tolerances on either side of
+  what a loop gains.
+- Finding and decoding the sheets in the mail, splitting them into rows and cells, reading a pair, a
+  time and a sender, and which rows are refused. From there, it's proved that no quote is lost on the
+  way to the rule for which stand, and that each sheet or row that's refused leaves a report.
+- How ties are settled, the order of the loops, the rest of the text that's printed, writing it out,
+  and the exit codes.
