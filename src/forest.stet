@@ -167,24 +167,57 @@ proof fn one_more_block(
       block.has(leg) or (seen.has(leg.from()) and seen.has(leg.to()))
     }
 
+    crosses_at_joints(path, block, seen, currencies, joints)
     stays_on_one_side(path, block, joints)
     if block.has(path[0]) {
-      prove is_within(path, block)
+      is_whole_in_last(path, earlier, block)
     } else {
-      prove every leg in path { is_in_any(leg, earlier) }
-      prove any whole in earlier { is_within(path, whole) }
+      is_whole_in_earlier(path, earlier, block)
+    }
+  }
+}
+
+proof fn crosses_at_joints(
+  path: [Leg],
+  block: [Leg],
+  seen: Set<Currency>,
+  currencies: Set<Currency>,
+  joints: [Currency],
+) {
+  require every leg in path {
+    block.has(leg) or (seen.has(leg.from()) and seen.has(leg.to()))
+  }
+
+  require has_ends_in(block, currencies)
+  require every currency in currencies {
+    if seen.has(currency) { joints.has(currency) }
+  }
+
+  claim crosses_only_at(path, block, joints)
+}
+
+proof fn is_whole_in_last(path: [Leg], earlier: [List<Leg>], block: List<Leg>) {
+  require is_within(path, block)
+  claim any whole in earlier + [block] { is_within(path, whole) }
+}
+
+proof fn is_whole_in_earlier(path: [Leg], earlier: [List<Leg>], block: List<Leg>) {
+  require keep_loops_whole(earlier), is_loop(path), path.size <= Size.max_items()
+  require every leg in path { is_in_any(leg, earlier) }
+  claim any whole in earlier + [block] { is_within(path, whole) }
+}
+
+spec fn crosses_only_at(path: [Leg], block: [Leg], joints: [Currency]) -> Bool {
+  every a in path {
+    every b in path {
+      if a.to() == b.from() and block.has(a) != block.has(b) { joints.has(b.from()) }
     }
   }
 }
 
 // A loop that can only enter or leave a block at one currency does neither.
 proof fn stays_on_one_side(path: [Leg], block: [Leg], joints: [Currency]) {
-  require is_loop(path), joints.size <= 1
-  require block.has(path[path.size - 1]) == block.has(path[0]) or joints.has(path[0].from())
-  require every at in 1..path.size {
-    block.has(path[at - 1]) == block.has(path[at]) or joints.has(path[at].from())
-  }
-
+  require is_loop(path), joints.size <= 1, crosses_only_at(path, block, joints)
   claim every leg in path { block.has(leg) == block.has(path[0]) }
 
   joint = path.find_where(leg => joints.has(leg.from())) else path.size

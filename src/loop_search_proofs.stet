@@ -26,7 +26,7 @@ proof fn Block.wanted_is_a_tour(self, first: Step, tour: [Step]) {
   prove every step in tour { @steps.has(step) }
 
   numbered_loop_is_a_tour(@steps, @arcs.size, tour)
-  prove log_is_at_most(true_bid(legs_in(tour)), gain_of(arcs_in(tour)))
+  gains_bound_return(@steps, tour)
   gain_shows_in_log(legs_in(tour), @tolerance, gain_of(arcs_in(tour)), @allowed_gain)
   prove every arc in arcs_in(tour) { arc == first.arc or is_listed(@arcs, arc) }
 }
@@ -41,7 +41,17 @@ proof fn numbered_loop_is_a_tour(steps: [Step], size: Int, tour: [Step]) {
 
   prove every at in 0..tour.size {
     every earlier in 0..at { tour[earlier].arc.from != tour[at].arc.from }
+  } by {
+    // Different currencies have different numbers.
+    prove are_numbered_alike(tour[earlier], tour[at])
+    prove legs_in(tour)[earlier].from() != legs_in(tour)[at].from()
   }
+}
+
+proof fn gains_bound_return(steps: [Step], tour: [Step]) {
+  require never_understate(steps), is_closed(arcs_in(tour)), every step in tour { steps.has(step) }
+  require tour.size <= Size.max_items()
+  claim log_is_at_most(true_bid(legs_in(tour)), gain_of(arcs_in(tour)))
 }
 
 proof fn gain_shows_in_log(legs: [Leg], tolerance: Tolerance, gain: Int, allowed: Int) {
