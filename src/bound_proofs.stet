@@ -5,7 +5,6 @@ pub proof fn Bound.is_never_beaten(self, arcs: Arcs, tour: [Arc]) {
   require @admits(arcs, tour)
   claim gain_of(tour) <= @total
 
-  prove every arc in tour { @allows(arc) }
   prove every node in 0..@size() {
     (any arc in tour { arc.from == node }) or both(@prices, node) >= 0
   } by {

@@ -169,6 +169,8 @@ proof fn one_more_block(
 
     crosses_at_joints(path, block, seen, currencies, joints)
     stays_on_one_side(path, block, joints)
+
+    // The path is all in the new block, or else all in the earlier ones.
     if block.has(path[0]) {
       is_whole_in_last(path, earlier, block)
     } else {

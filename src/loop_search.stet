@@ -170,6 +170,7 @@ fn Block.loops(take self) -> List<Loop> {
   // A leg that's hard to settle is put off, since settling the others often settles it too.
   var open = copy @steps, effort = first_effort
   while not open.is_empty() {
+    // A step is closed only when its quote is convicted, or it's on no loop.
     invariant every step in @steps { open.has(step) or findings.has(step) or @is_clear(step) }
 
     for target in Target.all {
