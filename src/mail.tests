@@ -174,3 +174,13 @@ test "damage never crashes the reader" (position: u16, new_byte: u8?) {
   inbox.add_message(bytes)
   expect inbox.book.quotes().size <= 2
 }
+
+fn dated(date: Str, rows: Str) -> Text { "From: {ann}\nDate: {date}\n{attached(rows)}\n" }
+
+test "a mistyped year is caught when the mail's Date has an ambiguous zone" {
+  rows = "{row}\nEUR/USD,1.5,1.6,2072-01-07T09:00:00Z"
+  expect outcome(dated("Thu, 7 Jan 2027 15:00:00 IST", rows)) == [
+    "ann@bank.example EUR/USD 1.08",
+    "message 1 from ann@bank.example, rates.csv, line 3: {sheet.RowProblem.future.message}",
+  ]
+}
