@@ -1,4 +1,6 @@
 import codec
+import time
+import zone { Zone }
 import ./samples { attached, message }
 
 const row = "EUR/USD,1.08,1.09,2027-01-07T09:00:00Z"
@@ -181,6 +183,36 @@ test "a mistyped year is caught when the mail's Date has an ambiguous zone" {
   rows = "{row}\nEUR/USD,1.5,1.6,2072-01-07T09:00:00Z"
   expect outcome(dated("Thu, 7 Jan 2027 15:00:00 IST", rows)) == [
     "ann@bank.example EUR/USD 1.08",
+    "message 1 from ann@bank.example, rates.csv, line 3: {sheet.RowProblem.future.message}",
+  ]
+}
+
+type QuarterHours = Int where -48 <= it <= 56  // from UTC-12 to UTC+14
+
+// `form` is for `Zone.format`, and OFFSET stands for the sender's own.
+table DateForm   | form: Str {
+  with_offset    | "%a, %d %b %Y %H:%M:%S OFFSET"
+  ambiguous_zone | "%a, %d %b %Y %H:%M:%S IST"
+  unknown_zone   | "%d %b %Y %H:%M BRT"
+  no_zone        | "%a, %d %b %Y %H:%M:%S"
+  asctime        | "%a %b %d %H:%M:%S %Y"
+  day_alone      | "%d %b %Y"
+  iso            | "%Y-%m-%dT%H:%M:%SOFFSET"
+  iso_no_zone    | "%Y-%m-%d %H:%M:%S"
+}
+
+test "any Date admits a quote of that moment, and none from days later" (
+  minute: u16,
+  ahead: QuarterHours,
+) {
+  sent = Moment.from_seconds(1_799_280_000 + Int(minute) * 60)
+  sign = if ahead < 0 { "-" } else { "+" }
+  offset = "{sign}{(ahead.abs() / 4).zero_pad(2)}{(ahead.abs() % 4 * 15).zero_pad(2)}"
+  date =
+    Zone.new_utc().format(each(DateForm.all).form.replace("OFFSET", offset), sent + 15m * ahead)
+  rows = "EUR/USD,1,1,{time.format(sent)}\nEUR/USD,2,2,{time.format(sent + 51h)}"
+  expect outcome(dated(date, rows)) == [
+    "ann@bank.example EUR/USD 1",
     "message 1 from ann@bank.example, rates.csv, line 3: {sheet.RowProblem.future.message}",
   ]
 }
