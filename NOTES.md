@@ -32,6 +32,8 @@
   fresher one.
 - Among equally fresh paths, the fewest legs win, and then the narrowest spread. The order of the mail
   never matters. Times are compared to the microsecond.
+- A mail's Date may be in ISO 8601 form too. If its zone is missing or unknown, such as IST, it's taken
+  to be UTC-12, the latest that it could be.
 - A bid below the last decimal place is printed as zero.
 - A dealer is the From address, in any case. It isn't authenticated. A message that's forwarded as an
   attachment belongs to its own sender. A sheet with no sender, or with several, is skipped.

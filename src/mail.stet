@@ -87,8 +87,15 @@ fn origin_of(headers: mime.Headers, may_be_cut: Bool) -> Origin? {
   [field] = headers.get_all("from") else return none
   senders = mime.parse_mailboxes_strict(field) catch _ { return none }
   [sender] = senders else return none
-  sent = zone.parse_email_date(headers.get_text("date") else "")?.moment()
+  sent = sent_at(headers.get_text("date") else "")
   Origin { dealer: sender.address.lower_ascii(), sent, may_be_cut }
+}
+
+// A date whose zone isn't known is taken at the latest that it could be, which is in UTC-12.
+fn sent_at(date: Str) -> Moment? {
+  written = try (zone.parse_email_date(date) else zone.parse_iso8601(date))
+  :unique(moment) = written.moment_in(zone.Zone.new_utc()) else panic("UTC's clocks never change")
+  if written.offset is none { moment + 12h } else { moment }
 }
 
 type Kind = sheet | message | workbook | other
