@@ -216,3 +216,22 @@ test "any Date admits a quote of that moment, and none from days later" (
     "message 1 from ann@bank.example, rates.csv, line 3: {sheet.RowProblem.future.message}",
   ]
 }
+
+test "a sheet whose name and type don't say so is read after a blank line, or under an odd type" {
+  part = each(
+    base64_part("text/plain; name=rates.txt", "\r\n{table_text}"),
+    base64_part("application/x-download; name=rates.txt", table_text),
+  )
+
+  expect outcome(message(ann, [part])) == ["ann@bank.example EUR/USD 1.08"]
+}
+
+test "such a sheet is reported if it has a title, or can't be decoded" {
+  part = each(
+    base64_part("text/plain; name=rates.txt", "Alder Bank\r\n{table_text}"),
+    base64_part("text/plain; name=rates.txt", table_text).replace("\n\n", "\n\n*A"),
+  )
+
+  [reported] = outcome(message(ann, [part])) else panic("there's one report")
+  expect reported.starts_with("message 1 from ann@bank.example, rates.txt: ")
+}
