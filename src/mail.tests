@@ -235,3 +235,33 @@ test "such a sheet is reported if it has a title, or can't be decoded" {
   [reported] = outcome(message(ann, [part])) else panic("there's one report")
   expect reported.starts_with("message 1 from ann@bank.example, rates.txt: ")
 }
+
+test "an attached table of rates is read or reported, however it's labeled and laid out" {
+  label = each(
+    "text/plain; name=rates.txt",
+    "text/x-psv; name=rates.psv",
+    "binary/octet-stream; name=rates.dat",
+    "application/unknown",
+    "application/vnd.ms-excel",
+    "image/png; name=rates",
+  )
+
+  (above, is_readable) = each(("", true), ("\r\n\n", true), ("Alder Bank\nAs of 9:00\n", false))
+  header = each("pair,bid,ask,time", "\"Pair\",\"Bid\",\"Ask\",\"Time\"", "pair , BID , ask , time")
+  text = "{above}{header}\r\n{row}\r\n".replace(",", each(",", ";", "\t", "|"))
+  wide = text.bytes.flat_map(byte => [byte, 0])
+  (bytes, is_marked) = each((copy text.bytes, true), ([u8(0xff), 0xfe] + wide, true), (wide, false))
+
+  [only] = outcome(message(ann, [base64_part(label, bytes)])) else panic("it's read or reported")
+  expect (only == "ann@bank.example EUR/USD 1.08") == (is_readable and is_marked)
+}
+
+test "a page that only speaks of rates, or a damaged picture, isn't taken for a sheet" {
+  part = each(
+    base64_part("text/html; name=news.html", "<p>Each pair has a bid, an ask and a time.</p>"),
+    base64_part("text/plain; name=terms.txt", "Terms\nEach pair has a bid, an ask and a time."),
+    "Content-Type: image/png; name=logo.png\nContent-Transfer-Encoding: base64\n\ncGF*pc",
+  )
+
+  expect outcome(message(ann, [part])).is_empty()
+}
