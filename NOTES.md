@@ -40,9 +40,11 @@
 - A quote is replaced only by a later one from the same dealer for the same pair, written the same
   way around. Quotes with the same time all stand.
 - A currency is any three letters. A pair may be written EUR/USD or EURUSD, in either case.
-- An attachment is a sheet if its name or type says CSV or TSV, or if it's plain text whose first line
-  has the words bid and ask. A workbook, such as .xlsx, is reported as skipped. Other attachments,
-  including PDFs and archives, and the message's own text, are passed over in silence.
+- An attachment is a sheet if its name or type says CSV or TSV, if any line of it is a sheet's header,
+  or if it's plain text that's damaged or has the words bid and ask in its first line. Blank lines
+  above the header are allowed, but a title there gets the sheet skipped.
+- A workbook, such as .xlsx, is reported as skipped. Other attachments, including PDFs and archives,
+  and the message's own text, are passed over in silence.
 - A bad row is skipped alone, such as one with a zero rate, a missing side or a bid above its ask. A
   bad header, broken quoting or a damaged encoding skips the sheet. A message that's malformed or cut
   off is skipped whole.

@@ -114,11 +114,25 @@ fn kind_of(part: mime.Part) -> Kind {
       "text/csv" | "text/x-csv" | "application/csv" | "application/x-csv" => :sheet
       "text/comma-separated-values" | "text/x-comma-separated-values" => :sheet
       "text/tsv" | "text/tab-separated-values" => :sheet
-      "text/plain" | "application/octet-stream" | "application/vnd.ms-excel"
-        if sheet.is_likely(part.text_lossy()) => :sheet
-      else => if is_workbook_type(content_type) { :workbook } else { :other }
+      else => {
+        if may_hold_sheet(part) { return :sheet }
+        if is_workbook_type(content_type) { :workbook } else { :other }
+      }
     }
   }
+}
+
+// A type that a sheet often has gets the benefit of the doubt. Any other needs a whole header.
+fn may_hold_sheet(part: mime.Part) -> Bool {
+  is_usual = part.headers.content_type() is "text/plain" | "application/octet-stream"
+    | "application/vnd.ms-excel"
+  _ = part.decoded_body_strict() catch _ {
+    if is_usual { return true }
+  }
+
+  // UTF-16 with no byte-order mark comes out with a NUL beside each letter.
+  text = part.text_lossy().replace("\0", "")
+  (is_usual and sheet.is_likely(text)) or sheet.has_header(text)
 }
 
 fn is_workbook_type(content_type: Str) -> Bool {

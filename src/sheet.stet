@@ -12,6 +12,9 @@ pub data Origin { dealer: Text, sent: Moment?, may_be_cut: Bool = false }
 // much allows for a wrong clock or time zone.
 const clock_allowance = 24h
 
+const column_names: List<Text> = ["pair", "bid", "ask", "time"]
+const separators = ascii_set(",;\t|")
+const padding = ascii_set(" \"")
 const not_letters = ascii_set_where(c => c is not 'a'..='z')
 
 pub data Sheet { quotes: List<Quote> = [], bad_rows: List<BadRow> = [] }
@@ -72,10 +75,20 @@ pub fn parse(text: Str, origin: Origin) -> Sheet {
 
 fn end_line(reader: csv.Reader) -> Int { reader.line + reader.row.sum(cell => cell.count("\n")) }
 
-// Whether the first line has the words bid and ask, as a sheet's header does.
+// Whether the first line that isn't blank has the words bid and ask, as a sheet's header does.
 pub fn is_likely(text: Str) -> Bool {
-  words = text.cut('\n').0.lower_ascii().split_in(not_letters).list()
+  words = text.trim_start().cut('\n').0.lower_ascii().split_in(not_letters).list()
   words.has("bid") and words.has("ask")
+}
+
+// Whether any line has a cell for each column that a sheet needs, even if it isn't the first.
+pub fn has_header(text: Str) -> Bool {
+  text.lower_ascii().lines().any(line => {
+    column_names.all(name => {
+      line.contains(name)
+        and line.split_in(separators).any(cell => cell.trim_chars(padding) == name)
+    })
+  })
 }
 
 fn find_columns(header: [Text]) -> Columns {
