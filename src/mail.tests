@@ -265,3 +265,9 @@ test "a page that only speaks of rates, or a damaged picture, isn't taken for a 
 
   expect outcome(message(ann, [part])).is_empty()
 }
+
+test "mail that Outlook packed into winmail.dat is reported" {
+  part = base64_part("application/ms-tnef; name=winmail.dat", [0x78, 0x9f, 0x3e, 0x22])
+  [reported] = outcome(message(ann, [part])) else panic("there's one report")
+  expect reported.starts_with("message 1 from ann@bank.example, winmail.dat: ")
+}
