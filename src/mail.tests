@@ -271,3 +271,35 @@ test "mail that Outlook packed into winmail.dat is reported" {
   [reported] = outcome(message(ann, [part])) else panic("there's one report")
   expect reported.starts_with("message 1 from ann@bank.example, winmail.dat: ")
 }
+
+// The forms in which a mail system hides a message's attachments.
+table Wrapper | content_type: Str                                | file: Str {
+  tnef        | "application/ms-tnef"                            | "winmail.dat"
+  other_tnef  | "application/vnd.ms-tnef"                        | "WINMAIL.DAT"
+  smime       | "application/pkcs7-mime; smime-type=signed-data" | "smime.p7m"
+  old_smime   | "application/x-pkcs7-mime"                       | "rates.csv.p7m"
+  pgp         | "application/pgp-encrypted"                      | "rates.csv.pgp"
+  gpg         | "application/pgp-encrypted"                      | "rates.csv.gpg"
+  outlook     | "application/vnd.ms-outlook"                     | "Rates.msg"
+  mailbox     | "application/mbox"                               | "rates.mbox"
+}
+
+test "mail whose attachments are hidden is reported, by its name or its type, wherever it is" {
+  wrapper = each(Wrapper.all)
+  label = each("{wrapper.content_type}", "application/octet-stream; name={wrapper.file}")
+  part = base64_part(label, [0x30, 0x82, 0, 1])
+  text = each(
+    "From: {ann}\n{part}\n",
+    message(ann, [part]),
+    message("desk@us.example", ["Content-Type: message/rfc822\n\n{message(ann, [part])}"]),
+  )
+
+  [reported] = outcome(text) else panic("there's one report")
+  expect reported.contains("from ann@bank.example") and reported.contains("packed or encrypted")
+}
+
+test "a signature beside a sheet hides nothing, and isn't reported" {
+  label = each("application/pkcs7-signature; name=smime.p7s", "application/pgp-signature")
+  signed = message(ann, [attached(row), base64_part(label, "x")]).replace("/mixed", "/signed")
+  expect outcome(signed) == ["ann@bank.example EUR/USD 1.08"]
+}
