@@ -43,8 +43,9 @@
 - An attachment is a sheet if its name or type says CSV or TSV, if any line of it is a sheet's header,
   or if it's plain text that's damaged or has the words bid and ask in its first line. Blank lines
   above the header are allowed, but a title there gets the sheet skipped.
-- A workbook, such as .xlsx, is reported as skipped. Other attachments, including PDFs and archives,
-  and the message's own text, are passed over in silence.
+- A workbook, such as .xlsx, is reported as skipped. So is mail that's packed or encrypted: winmail.dat,
+  S/MIME, PGP/MIME, or an attached .pgp, .gpg, .msg or .mbox file. Other attachments, including PDFs
+  and archives, and the message's own text, are passed over in silence.
 - A bad row is skipped alone, such as one with a zero rate, a missing side or a bid above its ask. A
   bad header, broken quoting or a damaged encoding skips the sheet. A message that's malformed or cut
   off is skipped whole.

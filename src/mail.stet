@@ -47,6 +47,7 @@ fn Inbox.read_message(edit self, bytes: [u8], place: Str, depth: Int, is_enclose
         @read_message(inner, name, depth + 1, is_whole)
       }
       :workbook => @skip(name, "a workbook can't be read, so ask for it as CSV")
+      :wrapper => @skip(name, "what's packed or encrypted can't be read, so ask for a plain CSV")
       :other => {}
     }
   }
@@ -98,7 +99,8 @@ fn sent_at(date: Str) -> Moment? {
   if written.offset is none { moment + 12h } else { moment }
 }
 
-type Kind = sheet | message | workbook | other
+// A wrapper is what a mail system has made of a message and its attachments, such as winmail.dat.
+type Kind = sheet | message | workbook | wrapper | other
 
 // Mail programs label a CSV file with all sorts of types, so its name and contents count too.
 fn kind_of(part: mime.Part) -> Kind {
@@ -110,10 +112,15 @@ fn kind_of(part: mime.Part) -> Kind {
     "csv" | "tsv" => :sheet
     "eml" => :message
     "xls" | "xlsx" | "xlsm" | "xlsb" | "ods" => :workbook
+    "p7m" | "pgp" | "gpg" | "msg" | "mbox" => :wrapper
+    "dat" if name == "winmail.dat" => :wrapper
     else => match content_type {
       "text/csv" | "text/x-csv" | "application/csv" | "application/x-csv" => :sheet
       "text/comma-separated-values" | "text/x-comma-separated-values" => :sheet
       "text/tsv" | "text/tab-separated-values" => :sheet
+      "application/ms-tnef" | "application/vnd.ms-tnef" => :wrapper
+      "application/pkcs7-mime" | "application/x-pkcs7-mime" => :wrapper
+      "application/pgp-encrypted" | "application/vnd.ms-outlook" | "application/mbox" => :wrapper
       else => {
         if may_hold_sheet(part) { return :sheet }
         if is_workbook_type(content_type) { :workbook } else { :other }
