@@ -125,3 +125,12 @@ test "a mistake in the command prints no rates, and exits with 2" with scenarios
     expect ran.exit_code == 2 and ran.stdout == "" and ran.stderr.contains(mistake.complaint)
   })
 }
+
+test "a mailbox that was cut off before a message's body says so" with scenarios {
+  morning = mailbox([("ann@x", "EUR/USD,1.08,1.09,2027-01-07T09:00:00Z")])
+  rest = each("From x Thu Jan  7 12:00:00 2027\nFrom: ann@x\n", "From x Thu Ja")
+  with_tool(() => {
+    ran = run_command("- EUR/USD", input: morning + rest)
+    expect ran.exit_code == 3 and ran.stdout.starts_with("EUR/USD bid 1.08")
+  })
+}
