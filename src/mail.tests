@@ -1,6 +1,7 @@
 import codec
 import time
 import zone { Zone }
+import extra/mbox
 import ./samples { attached, message }
 
 const row = "EUR/USD,1.08,1.09,2027-01-07T09:00:00Z"
@@ -302,4 +303,21 @@ test "a signature beside a sheet hides nothing, and isn't reported" {
   label = each("application/pkcs7-signature; name=smime.p7s", "application/pgp-signature")
   signed = message(ann, [attached(row), base64_part(label, "x")]).replace("/mixed", "/signed")
   expect outcome(signed) == ["ann@bank.example EUR/USD 1.08"]
+}
+
+test "wherever a mailbox is cut in its last message, that's reported or nothing is lost" {
+  separator = "From x Thu Jan  7 12:00:00 2027\n"
+  later = message(ann, [attached("EUR/USD,1.2,1.3,2027-01-07T11:00:00Z")])
+  ending = each("\n", "\r\n")
+  first = "{separator}{message(ann, [attached(row)])}\n".replace("\n", ending)
+  last = each(later, "From: desk@us.example\nContent-Type: message/rfc822\n\n{later}")
+  text = first + "{separator}{last}\n".replace("\n", ending)
+
+  for size in first.size + 1..=text.size {
+    var inbox = Inbox()
+    for mail in mbox.parse(text[..size]) { inbox.add_message(mail.bytes) }
+    bids = inbox.book.quotes().map(quote => quote.bid.text())
+    expect bids == ["1.2"] or (bids == ["1.08"] and not inbox.skipped.is_empty())
+    if size == text.size { expect inbox.skipped.is_empty() }
+  }
 }
