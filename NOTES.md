@@ -48,6 +48,6 @@
   and archives, and the message's own text, are passed over in silence.
 - A bad row is skipped alone, such as one with a zero rate, a missing side or a bid above its ask. A
   bad header, broken quoting or a damaged encoding skips the sheet. A message that's malformed or cut
-  off is skipped whole.
+  off is skipped whole. One that has only a header, with no blank line after it, counts as cut off.
 - A message of one part doesn't show where it ends. So if its sheet's last column is the bid or the
   ask, a last row with no line end is skipped, since that rate may have lost digits.

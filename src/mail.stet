@@ -35,8 +35,18 @@ fn Inbox.read_message(edit self, bytes: [u8], place: Str, depth: Int, is_enclose
   if problems.first() is some(problem) { return @skip(here, "{problem}") }
 
   // A message of one part has no closing boundary to miss, but a mailbox ends every line.
-  if depth == 0 and not message.is_multipart and not bytes.ends_with("\n") {
+  open_line = if depth == 0 { bytes.cut_last('\n').1 else bytes } else { bytes[..0] }
+  if not message.is_multipart and not open_line.is_empty() {
     return @skip(here, "the mailbox ends in the middle of a line")
+  }
+
+  if not is_enclosed and not is_ended(message.headers) {
+    return @skip(here, "the message stops in its header")
+  }
+
+  // Past a closing boundary, this message is whole, but the line may have begun the next one.
+  if not open_line.is_empty() and not open_line.starts_with("--") {
+    @skip("what follows {place}", "the mailbox ends in the middle of a line")
   }
 
   for part in message.attachments() {
@@ -83,6 +93,11 @@ fn Inbox.decode(edit self, part: mime.Part, place: Str) -> List<u8>? {
 }
 
 fn Inbox.skip(edit self, place: Str, reason: Str) { @skipped.push("{place}: {reason}") }
+
+// Whether the header has the blank line that ends it.
+fn is_ended(headers: mime.Headers) -> Bool {
+  headers.raw.ends_with("\n\n") or headers.raw.ends_with("\n\r\n")
+}
 
 fn origin_of(headers: mime.Headers, may_be_cut: Bool) -> Origin? {
   [field] = headers.get_all("from") else return none
