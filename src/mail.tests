@@ -321,3 +321,9 @@ test "wherever a mailbox is cut in its last message, that's reported or nothing 
     if size == text.size { expect inbox.skipped.is_empty() }
   }
 }
+
+test "a time isn't used if the mail stops in its offset" {
+  cut = base64_part("text/csv", "pair,bid,ask,time\nEUR/USD,1.08,1.09,2027-01-07T14:30:00+05")
+  [reported] = outcome("From: {ann}\n{cut}\n") else panic("there's one report, and no quote")
+  expect reported.ends_with("line 2: {sheet.RowProblem.unfinished.message}")
+}
