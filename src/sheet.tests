@@ -48,3 +48,20 @@ test "a missing or repeated column, or broken quoting, fails the sheet" {
   expect parse("pair,bid,Bid,ask,time\n", from_ann) fails ColumnError { name: "bid" }
   expect parse("pair,bid,ask,time\n\"EUR/USD,1,1\n", from_ann) fails csv.ParseError { .. }
 }
+
+test "wherever a sheet is cut, in whichever column, a quote that's read is the one that was sent" {
+  stamp = "1970-01-01T09:00:00.25{each("Z", "+05:30", "-0330", "+01")}"
+  columns = [("pair", "EUR/USD"), ("bid", "1.0850"), ("ask", "1.0852"), ("time", stamp[..])]
+  first = each(0..4)
+  turned = columns[first..] + columns[..first]
+  header = "{turned.map(column => column.0).join(",")}\n"
+  text = "{header}{turned.map(column => column.1).join(",")}\n"
+
+  may_be_cut = Origin { ..from_ann, may_be_cut: true }
+  sent = parse(text, may_be_cut).quotes
+  expect sent.size == 1
+  for size in header.size + 1..text.size {
+    read = parse(text[..size], may_be_cut)
+    expect read.quotes == sent or (read.quotes.is_empty() and read.bad_rows.size == 1)
+  }
+}
