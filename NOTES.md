@@ -50,4 +50,5 @@
   bad header, broken quoting or a damaged encoding skips the sheet. A message that's malformed or cut
   off is skipped whole. One that has only a header, with no blank line after it, counts as cut off.
 - A message of one part doesn't show where it ends. So if its sheet's last column is the bid or the
-  ask, a last row with no line end is skipped, since that rate may have lost digits.
+  ask, a last row with no line end is skipped, since that rate may have lost digits. So is one that
+  ends in an offset with no minutes, such as +05.

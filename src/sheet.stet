@@ -29,7 +29,7 @@ pub table RowProblem | message: Str {
   bid_above_ask      | "the bid is above the ask"
   time               | "the time isn't a date and time with a zone, such as 2027-01-07T09:30:00Z"
   future             | "the time is more than a day after the mail was sent"
-  unfinished         | "the mail ends in this row's last rate, which may have been cut short"
+  unfinished         | "the mail ends in this row's last cell, which may have been cut short"
 }
 
 // The first row doesn't have exactly one column of this name.
@@ -124,10 +124,7 @@ fn parse_row(cells: [Text], columns: Columns, origin: Origin, may_be_cut: Bool) 
 
   if cells.size != columns.count { fail RowProblem.cell_count }
 
-  // Of the cells that matter, only a rate is still valid without its end.
-  if may_be_cut and max(columns.bid, columns.ask) == columns.count - 1 {
-    fail RowProblem.unfinished
-  }
+  if may_be_cut and could_go_on(cells, columns) { fail RowProblem.unfinished }
 
   pair = Pair.read(cells[columns.pair].trim()) else fail RowProblem.pair
   bid = Fixed.read(cells[columns.bid].trim()) else fail RowProblem.bid
@@ -141,4 +138,13 @@ fn parse_row(cells: [Text], columns: Columns, origin: Origin, may_be_cut: Bool) 
       :bid_above_ask => RowProblem.bid_above_ask
     }
   }
+}
+
+// Whether the row's last cell could have lost its end and still be valid. Any rate could, and so
+// could a time whose offset has no minutes.
+fn could_go_on(cells: [Text], columns: Columns) -> Bool {
+  last = columns.count - 1
+  if last == columns.time { return time.parse("{cells[last].trim()}30") is not none }
+
+  last == columns.bid or last == columns.ask
 }
