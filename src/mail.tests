@@ -327,3 +327,8 @@ test "a time isn't used if the mail stops in its offset" {
   [reported] = outcome("From: {ann}\n{cut}\n") else panic("there's one report, and no quote")
   expect reported.ends_with("line 2: {sheet.RowProblem.unfinished.message}")
 }
+
+test "an empty address isn't a sender" {
+  expect outcome(message("Alder Bank <>", [attached(row)]))
+    == ["message 1, rates.csv: the message doesn't have one From address"]
+}
