@@ -4,9 +4,12 @@ import time
 import ./fixed { Fixed }
 import ./quote { Pair, Quote }
 
+// A dealer's address. Without one, different dealers' quotes would replace each other.
+pub type Dealer = Text where it.size > 0
+
 // Who sent a sheet, and when, if the mail says. A sheet may be cut if no closing boundary follows
 // it.
-pub data Origin { dealer: Text, sent: Moment?, may_be_cut: Bool = false }
+pub data Origin { dealer: Dealer, sent: Moment?, may_be_cut: Bool = false }
 
 // A quote from the future would win every comparison, and replace its dealer's real ones. This
 // much allows for a wrong clock or time zone.
