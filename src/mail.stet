@@ -2,7 +2,7 @@
 import zone
 import extra/mime
 import ./book { Book }
-import ./sheet { Origin }
+import ./sheet { Dealer, Origin }
 
 pub type Inbox {
   pub readonly book: Book,
@@ -104,7 +104,7 @@ fn origin_of(headers: mime.Headers, may_be_cut: Bool) -> Origin? {
   senders = mime.parse_mailboxes_strict(field) catch _ { return none }
   [sender] = senders else return none
   sent = sent_at(headers.get_text("date") else "")
-  Origin { dealer: sender.address.lower_ascii(), sent, may_be_cut }
+  Origin { dealer: try Dealer.of(sender.address.lower_ascii()), sent, may_be_cut }
 }
 
 // A date whose zone isn't known is taken at the latest that it could be, which is in UTC-12.
