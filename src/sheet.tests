@@ -65,3 +65,17 @@ test "wherever a sheet is cut, in whichever column, a quote that's read is the o
     expect read.quotes == sent or (read.quotes.is_empty() and read.bad_rows.size == 1)
   }
 }
+
+test "a footer with commas doesn't spoil a sheet that's separated by semicolons" {
+  text = """
+    pair;bid;ask;time
+    EUR/USD;1.08;1.09;1970-01-01T00:00:00Z
+    Indicative only, not an offer
+    Call us, any time
+    Alder Bank, London
+    """
+  expect parse(text, from_ann) == Sheet {
+    quotes: [quoted("EUR/USD 1.08 1.09")],
+    bad_rows: [3, 4, 5].map(line => BadRow { line, problem: :cell_count }),
+  }
+}
