@@ -79,3 +79,25 @@ test "a footer with commas doesn't spoil a sheet that's separated by semicolons"
     bad_rows: [3, 4, 5].map(line => BadRow { line, problem: :cell_count }),
   }
 }
+
+table Mark  | text: Str {
+  comma     | ","
+  semicolon | ";"
+  tab       | "\t"
+  bar       | "|"
+}
+
+// A line of prose, which this many of one mark divide.
+data Stray { mark: Mark, count: Few }
+type Few = u8 where it <= 5
+
+test "stray lines cost only themselves, whatever the separator" (mark: Mark, strays: List<Stray>) {
+  header = each("pair,bid,ask,time", "\"pair\",\"bid\",\"ask\",\"time\"")
+  var text = "{header}\nEUR/USD,1,2,1970-01-01T00:00:00Z\n".replace(",", mark.text)
+  for stray in strays {
+    text += "word{stray.mark.text} ".repeat(stray.count) + "end\n"
+  }
+
+  read = parse(text, from_ann)
+  expect read.quotes == [quoted("EUR/USD 1 2")] and read.bad_rows.size == strays.size
+}
