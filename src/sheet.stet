@@ -16,7 +16,8 @@ pub data Origin { dealer: Dealer, sent: Moment?, may_be_cut: Bool = false }
 const clock_allowance = 24h
 
 const column_names: List<Text> = ["pair", "bid", "ask", "time"]
-const separators = ascii_set(",;\t|")
+const separators: List<csv.Separator> = [',', ';', '\t', '|']
+const any_separator = ascii_set_where(c => separators.any(separator => separator == c))
 const padding = ascii_set(" \"")
 const not_letters = ascii_set_where(c => c is not 'a'..='z')
 
@@ -57,7 +58,7 @@ pub fn parse(text: Str, origin: Origin) -> Sheet {
       and result.bad_rows.size == parse_row.calls.count(call => call.result is none)
   }
 
-  var reader = csv.reader(text, csv.guess_separator(text))
+  var reader = csv.reader(text, separator_of(text))
   columns = find_columns(if reader.next() { reader.row } else { [] })
 
   last_line = text.count("\n") + 1  // It's empty if the last row was ended.
@@ -76,6 +77,18 @@ pub fn parse(text: Str, origin: Origin) -> Sheet {
   sheet
 }
 
+// The header alone decides, so that no bad row can spoil the others.
+fn separator_of(text: Str) -> csv.Separator {
+  separators.max_by(separator => count_named_columns(text, separator))
+    else panic("there are separators")
+}
+
+fn count_named_columns(text: Str, separator: csv.Separator) -> Size {
+  var reader = csv.reader(text, separator)
+  _ = reader.next() catch _ { return 0 }  // Quoting can look broken under the wrong separator.
+  column_names.count(name => reader.row.any(cell => cell.trim().lower_ascii() == name))
+}
+
 fn end_line(reader: csv.Reader) -> Int { reader.line + reader.row.sum(cell => cell.count("\n")) }
 
 // Whether the first line that isn't blank has the words bid and ask, as a sheet's header does.
@@ -89,7 +102,7 @@ pub fn has_header(text: Str) -> Bool {
   text.lower_ascii().lines().any(line => {
     column_names.all(name => {
       line.contains(name)
-        and line.split_in(separators).any(cell => cell.trim_chars(padding) == name)
+        and line.split_in(any_separator).any(cell => cell.trim_chars(padding) == name)
     })
   })
 }
