@@ -56,16 +56,22 @@ fn screen(quotes: [Quote], tolerance: Tolerance, limit: Duration) -> Market {
 fn warn(message: Str) { Log.line("crossrate: {system.unquoted_line(message)}") }
 
 fn run(options: Options) -> Exit {
-  // A rate comes from the book's quotes and the options that were given, and is printed as it is.
+  // A rate comes from the mail's quotes and the options that were given, and is printed as it is.
   claim before Market.price(market, _, places) {
     places == options.places
       and market.tolerance.basis_points == options.tolerance_bp
-      and last Book.quotes(_) returned standing
+      and last read_mailbox(_) returned inbox
+      and last Book.quotes(inbox.book) returned standing
       and market.quotes == standing
   }
 
   claim before report.rate(pair, priced) {
     last Market.price(_, asked, _) returned answer and asked == pair and answer == priced
+  }
+
+  // The treasurer is told that a pair has no rate only if the market has none.
+  claim before report.no_rate(pair, _) {
+    last Market.price(_, asked, _) returned answer and asked == pair and answer is none
   }
 
   // A clean exit means that nothing was skipped.
