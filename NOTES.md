@@ -8,11 +8,32 @@
   shortest loops would give more rates, but would leave some loops unflagged.
 - **Does a dealer's later quote replace their earlier one?** SPEC.md doesn't say. It does here, since
   otherwise a dealer's morning and afternoon sheets would form a loop. An old quote that its dealer
-  never updates still stands, and can form a loop with a newer one from someone else.
+  never updates still stands, and can form a loop with a newer one from someone else. So can one whose
+  update is skipped as a bad row, is written the other way around, or is a correction with the same
+  time. The later mail could win those, but then the order of the mail would matter.
 - **Is 10 basis points the right tolerance, and is CSV what dealers send?** SPEC.md gives neither a
   figure nor a format.
 - **Should a quote from the future be trusted?** It would win every comparison, so one that's stamped
-  more than a day after its mail's Date is skipped. Without a readable Date, every stamp is trusted.
+  more than a day after its mail's Date is skipped. Within that day it's trusted, so Tokyo time that's
+  marked Z outlasts its dealer's real quotes for nine hours. Without a readable Date, every stamp is
+  trusted. A few minutes' allowance would be safer, but would skip sheets from a dealer's wrong clock.
+- **Should a search that gives up still give rates?** It gives none, since a loop may have been missed.
+  That can happen at the default settings, on a day of 5,000 quotes whose best loops gain about the
+  tolerance. Leaving out the unsettled quotes would give safe rates, but perhaps not the freshest.
+- **Should every attachment that isn't read be reported?** A sheet in a PDF, an archive or the
+  message's own text is passed over in silence, so its dealer's older quotes can set a rate with exit
+  code 0. Reporting them would turn every brochure into exit code 3.
+- **Do dealers send forwards beside spot rates?** Other columns are ignored, so a row with a tenor or
+  an amount is taken as the pair's one price. Such sheets could be refused, given those columns' names.
+- **Which program writes the mailbox, and who can send to it?** These all go unreported today:
+  - A message that's marked as deleted is still read, until the mail program compacts the file.
+  - A message of one part that's cut at the end of a row loses the rest. One that's cut in the middle
+    of a line hides the next message, if that's added straight after it. Requiring a blank line at the
+    mailbox's end would catch the first, but would refuse mailboxes that are written without one.
+  - Anyone can use a dealer's address. A sender who guesses the next message's size can also hide it
+    with a Content-Length field, which is trusted because mutt and Dovecot rely on it.
+  - Sheets that a colleague sends on, other than inside the dealer's attached message, are all that
+    colleague's, and replace each other.
 
 ## Rules that must always hold
 1. My rate comes from the freshest path: no other accepted path for the pair has a more recent

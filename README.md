@@ -36,9 +36,9 @@ The first argument is an mbox file, or `-` for standard input. EUR/JPY is the pr
 | 2 | A wrong command, an unreadable mailbox, lost output, or a search that gave up |
 | 3 | Every pair has a rate, but some mail was skipped. Standard error says what and why |
 
-Five thousand quotes in 170 currencies are searched in a second or two. But the search is exact, and
-can reach its limit when many currencies are quoted against each other and the tolerance is close to
-what the best loop gains. Another tolerance then helps.
+Five thousand quotes in 170 currencies are usually searched in a second or two. But the search is
+exact, and can reach its limit when many currencies are quoted against each other and the tolerance,
+even the default one, is close to what the best loop gains. Another tolerance then helps.
 
 ## Rate sheets
 
@@ -77,8 +77,9 @@ Only tested:
 - That the search finishes, that those two checks pass, and its speed. It's compared with trying
   every loop, on markets of up to 40 currencies with long decimals, at tolerances on either side of
   what a loop gains.
-- Finding and decoding the sheets in the mail, splitting them into rows and cells, reading a pair, a
-  time and a sender, and which rows are refused. From there, it's proved that no quote is lost on the
-  way to the rule for which stand, and that each sheet or row that's refused leaves a report.
-- How ties are settled, the order of the loops, the rest of the text that's printed, writing it out,
-  and the exit codes.
+- Going through the mailbox, noticing mail that's cut off, finding and decoding the sheets, splitting
+  them into rows and cells, reading a pair, a time and a sender, and which rows are refused. For a
+  sheet that's found, it's proved that each quote read from it is kept, and that the sheet or a row
+  leaves a report if it's refused.
+- That every pair you ask for is answered, how ties are settled, the order of the loops, the rest of
+  the text that's printed, writing it out, and the exit codes.
