@@ -134,3 +134,32 @@ test "a mailbox that was cut off before a message's body says so" with scenarios
     expect ran.exit_code == 3 and ran.stdout.starts_with("EUR/USD bid 1.08")
   })
 }
+
+// A message from Alder Bank that was sent at this time on 7 January, as it stands in a mailbox.
+fn from_alder(sent: Str, parts: [Text]) -> Text {
+  mail = message("fx@alder.example", parts, date: "Thu, 07 Jan 2027 {sent}")
+  "From fx@alder.example Thu Jan  7 18:00:00 2027\n{mail}\n"
+}
+
+// The warning for something in one of Alder Bank's messages.
+fn warning(number: Int, what: Str) -> Text {
+  "crossrate: skipped message {number} from fx@alder.example, {what}\n"
+}
+
+test "a forward isn't priced as spot" with scenarios {
+  rows = """
+    USD/TRY,SPOT,32.10,32.14,2027-01-07T09:00:00Z
+    USD/TRY,3M,35.20,35.40,2027-01-07T09:01:00Z
+    EUR/USD,SPOT,1.0850,1.0852,2027-01-07T09:00:00Z
+    """
+  input = from_alder("09:05:00 +0000", [attached(rows, header: "pair,tenor,bid,ask,time")])
+  with_tool(() => {
+    expect run_command("- EUR/TRY --places 4", input: input) == CommandResult {
+      exit_code: 3,
+      stdout: "EUR/TRY bid 34.8285 ask 34.8784 oldest 2027-01-07T09:00:00Z\n"
+        + "  EUR > USD  EUR/USD 1.0850 1.0852  2027-01-07T09:00:00Z  fx@alder.example\n"
+        + "  USD > TRY  USD/TRY 32.10 32.14  2027-01-07T09:00:00Z  fx@alder.example\n",
+      stderr: warning(1, "rates.csv, line 3: the tenor isn't spot"),
+    }
+  })
+}

@@ -21,15 +21,15 @@ pub fn quoted(text: Str, minute: u16 = 0, dealer: Str = "ann") -> Quote {
 }
 
 // A message with a short text and these parts, each of which is a header, a blank line and a body.
-pub fn message(from: Str, parts: [Text]) -> Text {
+pub fn message(from: Str, parts: [Text], date: Str = "Thu, 7 Jan 2027 12:00:00 +0000") -> Text {
   boundary = "part-of-{from.size}-{parts.sum(part => part.size)}"
-  var text = "From: {from}\nDate: Thu, 7 Jan 2027 12:00:00 +0000\n"
+  var text = "From: {from}\nDate: {date}\n"
   text += "Content-Type: multipart/mixed; boundary={boundary}\n\n--{boundary}\n\nGood morning.\n"
   for part in parts { text += "--{boundary}\n{part}\n" }
   text + "--{boundary}--\n"
 }
 
 // A part that holds a sheet with these rows.
-pub fn attached(rows: Str) -> Text {
-  "Content-Type: text/csv; name=rates.csv\n\npair,bid,ask,time\n{rows}"
+pub fn attached(rows: Str, header: Str = "pair,bid,ask,time") -> Text {
+  "Content-Type: text/csv; name=rates.csv\n\n{header}\n{rows}"
 }
