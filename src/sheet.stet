@@ -45,6 +45,15 @@ pub ColumnError is Shown {
 
 data Columns { count: Size, pair: Size, bid: Size, ask: Size, time: Size }
 
+// Whether the row says SP or SPOT under every heading that says tenor.
+spec fn is_spot_row(header: [Text], cells: [Text]) -> Bool {
+  every at, name in header {
+    if name.trim().lower_ascii() == "tenor" {
+      at < cells.size and cells[at].trim().lower_ascii() is "sp" | "spot"
+    }
+  }
+}
+
 // A bad row spoils only itself. A bad header, or quoting that hides where rows end, fails the
 // sheet.
 pub fn parse(text: Str, origin: Origin) -> Sheet {
@@ -56,6 +65,15 @@ pub fn parse(text: Str, origin: Origin) -> Sheet {
   claim if succeeds {
     parse_row.calls.size == result.quotes.size + result.bad_rows.size
       and result.bad_rows.size == parse_row.calls.count(call => call.result is none)
+  }
+
+  // Every quote comes from a row, and only a spot row gives one.
+  claim if succeeds {
+    every quote in result.quotes { parse_row returned quote }
+  }
+
+  claim every parse_row(cells, _, _, _) returned _ {
+    every find_columns(header) returned _ { is_spot_row(header, cells) }
   }
 
   var reader = csv.reader(text, separator_of(text))
