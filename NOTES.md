@@ -23,8 +23,6 @@
 - **Should every attachment that isn't read be reported?** A sheet in a PDF, an archive or the
   message's own text is passed over in silence, so its dealer's older quotes can set a rate with exit
   code 0. Reporting them would turn every brochure into exit code 3.
-- **Do dealers send forwards beside spot rates?** Other columns are ignored, so a row with a tenor or
-  an amount is taken as the pair's one price. Such sheets could be refused, given those columns' names.
 - **Which program writes the mailbox, and who can send to it?** These all go unreported today:
   - A message that's marked as deleted is still read, until the mail program compacts the file.
   - A message of one part that's cut at the end of a row loses the rest. One that's cut in the middle
@@ -43,6 +41,7 @@
 4. A rate is exact until one final rounding, which goes against me: down for a bid, up for an ask.
 5. A cross rate's bid never exceeds its ask.
 6. A sheet or a row that can't be read is never guessed at, and I'm told that it was skipped.
+7. No row whose tenor isn't spot ever sets a rate, joins a loop or replaces a quote.
 
 ## Other rules
 - A loop visits no currency twice, and trades at the dealers' prices, so it pays each spread. Two
@@ -67,9 +66,10 @@
 - A workbook, such as .xlsx, is reported as skipped. So is mail that's packed or encrypted: winmail.dat,
   S/MIME, PGP/MIME, or an attached .pgp, .gpg, .msg or .mbox file. Other attachments, including PDFs
   and archives, and the message's own text, are passed over in silence.
+- A row whose cells are all blank is passed over in silence, even in a sheet with a tenor column.
 - A bad row is skipped alone, such as one with a zero rate, a missing side or a bid above its ask. A
   bad header, broken quoting or a damaged encoding skips the sheet. A message that's malformed or cut
   off is skipped whole. One that has only a header, with no blank line after it, counts as cut off.
-- A message of one part doesn't show where it ends. So if its sheet's last column is the bid or the
-  ask, a last row with no line end is skipped, since that rate may have lost digits. So is one that
-  ends in an offset with no minutes, such as +05.
+- A message of one part doesn't show where it ends. So if its sheet's last column is the bid, the ask
+  or the tenor, a last row with no line end is skipped, since that cell may have lost its end. So is
+  one that ends in an offset with no minutes, such as +05.

@@ -43,12 +43,17 @@ even the default one, is close to what the best loop gains. Another tolerance th
 ## Rate sheets
 
 A sheet is a CSV attachment, separated by commas, semicolons, tabs or bars. Its first row names these
-columns, in any order or case. Other columns are ignored.
+columns, in any order or case.
 
     pair,bid,ask,time
     EUR/USD,1.0850,1.0852,2027-01-07T09:00:00Z
 
 A rate has a decimal point and up to 5,000 digits. A time is in RFC 3339 form, with its zone.
+
+If there's a column named `tenor`, only rows whose tenor is `SP` or `SPOT`, in any case, are quotes.
+Any other row is skipped, even if its tenor is blank, and two such columns skip the sheet. Other
+columns are ignored, including an amount, or a tenor under another name.
+
 [NOTES.md](NOTES.md) has the finer rules, and the open questions.
 
 ## What's proved, and what's tested

@@ -1,4 +1,5 @@
-// Reads a rate sheet: a table whose first row names the columns pair, bid, ask and time.
+// Reads a rate sheet: a table whose first row names the columns pair, bid, ask and time. It may
+// have a tenor column too.
 import csv
 import time
 import ./fixed { Fixed }
@@ -26,6 +27,7 @@ pub data BadRow { line: Size, problem: RowProblem }
 
 pub table RowProblem | message: Str {
   cell_count         | "the row doesn't have one cell for each column"
+  tenor              | "the tenor isn't spot"
   pair               | "the pair isn't two different currencies, such as EUR/USD"
   bid                | "the bid isn't a decimal number, such as 1.0850"
   ask                | "the ask isn't a decimal number, such as 1.0852"
@@ -43,7 +45,7 @@ pub ColumnError is Shown {
   fn text(self) -> Text { "its first row needs one column named {@name}" }
 }
 
-data Columns { count: Size, pair: Size, bid: Size, ask: Size, time: Size }
+data Columns { count: Size, pair: Size, bid: Size, ask: Size, time: Size, tenor: Size? }
 
 // Whether the row says SP or SPOT under every heading that says tenor.
 spec fn is_spot_row(header: [Text], cells: [Text]) -> Bool {
@@ -131,6 +133,12 @@ fn find_columns(header: [Text]) -> Columns {
       and header[result.ask].trim().lower_ascii() == "ask"
   }
 
+  claim if succeeds {
+    every at, name in header {
+      (name.trim().lower_ascii() == "tenor") == (result.tenor == at)
+    }
+  }
+
   names = header.map(name => name.trim().lower_ascii())
   Columns {
     count: names.size,
@@ -138,6 +146,7 @@ fn find_columns(header: [Text]) -> Columns {
     bid: find_column(names, "bid"),
     ask: find_column(names, "ask"),
     time: find_column(names, "time"),
+    tenor: if names.has("tenor") { find_column(names, "tenor") } else { none },
   }
 }
 
@@ -156,7 +165,16 @@ fn parse_row(cells: [Text], columns: Columns, origin: Origin, may_be_cut: Bool) 
       and result.ask.is_written_as(cells[columns.ask].trim())
   }
 
+  claim if succeeds and columns.tenor is some(at) {
+    at < cells.size and cells[at].trim().lower_ascii() is "sp" | "spot"
+  }
+
   if cells.size != columns.count { fail RowProblem.cell_count }
+
+  // This comes before the rates, since a forward may be quoted in points, which can be negative.
+  if columns.tenor is some(at) and cells[at].trim().lower_ascii() is not "sp" | "spot" {
+    fail RowProblem.tenor
+  }
 
   if may_be_cut and could_go_on(cells, columns) { fail RowProblem.unfinished }
 
@@ -175,10 +193,10 @@ fn parse_row(cells: [Text], columns: Columns, origin: Origin, may_be_cut: Bool) 
 }
 
 // Whether the row's last cell could have lost its end and still be valid. Any rate could, and so
-// could a time whose offset has no minutes.
+// could a time whose offset has no minutes, or a tenor such as SPOT/NEXT.
 fn could_go_on(cells: [Text], columns: Columns) -> Bool {
   last = columns.count - 1
   if last == columns.time { return time.parse("{cells[last].trim()}30") is not none }
 
-  last == columns.bid or last == columns.ask
+  last == columns.bid or last == columns.ask or columns.tenor == last
 }

@@ -101,3 +101,41 @@ test "stray lines cost only themselves, whatever the separator" (mark: Mark, str
   read = parse(text, from_ann)
   expect read.quotes == [quoted("EUR/USD 1 2")] and read.bad_rows.size == strays.size
 }
+
+// A sheet of one row, whose tenor column is at this position.
+fn with_tenor(position: Size, heading: Str, tenor: Str) -> Text {
+  var header: List<Text> = ["pair", "bid", "ask", "time"]
+  var cells: List<Text> = ["EUR/USD", "1", "2", "1970-01-01T00:00:00Z"]
+  header.insert(position, heading)
+  cells.insert(position, tenor)
+  "{header.join(",")}\n{cells.join(",")}\n"
+}
+
+test "a spot row is a quote, in any case and with spaces around its tenor" {
+  text = with_tenor(each(0..=4), each("tenor", " TENOR "), each("SP", "SPOT", " sp ", "Spot"))
+  expect parse(text, from_ann) == Sheet { quotes: [quoted("EUR/USD 1 2")] }
+}
+
+test "a row with any other tenor, or a blank one, is a bad row" {
+  tenor = each("3M", "TOM", "", " ", "S", "SPO", "SP OT", "SPOT/NEXT")
+  text = with_tenor(each(0..=4), each("tenor", " Tenor "), tenor)
+  expect parse(text, from_ann) == Sheet { bad_rows: [BadRow { line: 2, problem: :tenor }] }
+}
+
+test "a forward that's quoted in points is reported for its tenor, and a blank row isn't" {
+  text = "pair,tenor,bid,ask,time\n,,,,\nUSD/JPY,3M,-152,-151,1970-01-01T00:00:00Z\n"
+  expect parse(text, from_ann) == Sheet { bad_rows: [BadRow { line: 3, problem: :tenor }] }
+}
+
+test "two tenor columns fail the sheet, and a tenor under another name is ignored" {
+  expect parse(with_tenor(0, "tenor,Tenor", "SP,SP"), from_ann) fails ColumnError { name: "tenor" }
+  expect parse(with_tenor(0, each("term", "tenors"), "3M"), from_ann)
+    == Sheet { quotes: [quoted("EUR/USD 1 2")] }
+}
+
+test "a tenor that's cut off isn't taken for spot" {
+  may_be_cut = Origin { ..from_ann, may_be_cut: true }
+  cut = with_tenor(4, "tenor", "SPOT/NEXT").cut_text(each("OT/NEXT", "/NEXT")).0
+  expect parse(cut, may_be_cut) == Sheet { bad_rows: [BadRow { line: 2, problem: :unfinished }] }
+  expect parse("{cut}\n", may_be_cut) == Sheet { quotes: [quoted("EUR/USD 1 2")] }
+}
