@@ -2,7 +2,7 @@ import codec
 import time
 import zone { Zone }
 import extra/mbox
-import ./samples { attached, message }
+import ./samples { attached, base64_part, message }
 
 const row = "EUR/USD,1.08,1.09,2027-01-07T09:00:00Z"
 const table_text = "pair,bid,ask,time\r\n{row}\r\n"
@@ -13,10 +13,6 @@ fn outcome(text: Str) -> List<Text> {
   var inbox = Inbox()
   inbox.add_message(text)
   inbox.book.quotes().map(quote => "{quote.dealer} {quote.pair} {quote.bid}") + inbox.skipped
-}
-
-fn base64_part(content_type: Str, bytes: [u8]) -> Text {
-  "Content-Type: {content_type}\nContent-Transfer-Encoding: base64\n\n{codec.base64(bytes)}"
 }
 
 test "a sheet is found by its name, its type or its header, in any encoding" {

@@ -1,6 +1,6 @@
 // These tests run the real main on a simulated machine.
 import server/scenarios { CommandResult, run_command }
-import ./samples { attached, message }
+import ./samples { attached, base64_part, message }
 
 const example: Str = embed "../examples/day.mbox"
 
@@ -160,6 +160,54 @@ test "a forward isn't priced as spot" with scenarios {
         + "  EUR > USD  EUR/USD 1.0850 1.0852  2027-01-07T09:00:00Z  fx@alder.example\n"
         + "  USD > TRY  USD/TRY 32.10 32.14  2027-01-07T09:00:00Z  fx@alder.example\n",
       stderr: warning(1, "rates.csv, line 3: the tenor isn't spot"),
+    }
+  })
+}
+
+const too_late = "the time is more than 15 minutes after the mail was sent"
+
+test "Tokyo time that's marked Z doesn't beat the dealer's real update" with scenarios {
+  input = from_alder("09:05:00 +0900", [attached("USD/JPY,149.51,149.54,2027-01-07T09:00:00Z")])
+    + from_alder("15:05:00 +0900", [attached("USD/JPY,150.51,150.54,2027-01-07T15:00:00+09:00")])
+  with_tool(() => {
+    expect run_command("- USD/JPY --places 4", input: input) == CommandResult {
+      exit_code: 3,
+      stdout: "USD/JPY bid 150.5100 ask 150.5400 oldest 2027-01-07T06:00:00Z\n"
+        + "  USD > JPY  USD/JPY 150.51 150.54  2027-01-07T06:00:00Z  fx@alder.example\n",
+      stderr: warning(1, "rates.csv, line 2: {too_late}"),
+    }
+  })
+}
+
+test "a spot quote from exactly 15 minutes after its mail is used" with scenarios {
+  rows = """
+    EUR/USD,1.0850,1.0852,2027-01-07T09:00:00Z, sp\u{20}
+    USD/JPY,149.51,149.54,2027-01-07T09:20:00Z,Spot
+    """
+  input = from_alder("09:05:00 +0000", [
+    attached(rows, header: "pair,bid,ask,time,Tenor"),
+    base64_part("application/pdf; name=outlook.pdf", "%PDF-1.4\n%%EOF\n"),
+  ])
+
+  with_tool(() => {
+    expect run_command("- EUR/JPY --places 4", input: input) == CommandResult {
+      stdout: "EUR/JPY bid 162.2183 ask 162.2809 oldest 2027-01-07T09:00:00Z\n"
+        + "  EUR > USD  EUR/USD 1.0850 1.0852  2027-01-07T09:00:00Z  fx@alder.example\n"
+        + "  USD > JPY  USD/JPY 149.51 149.54  2027-01-07T09:20:00Z  fx@alder.example\n",
+    }
+  })
+}
+
+test "a quote from a second later than that is skipped" with scenarios {
+  rows = "EUR/USD,1.0850,1.0852,2027-01-07T09:00:00Z\nUSD/JPY,149.51,149.54,2027-01-07T09:20:01Z"
+  input = from_alder("09:05:00 +0000", [attached(rows)])
+  with_tool(() => {
+    expect run_command("- EUR/JPY USD/EUR --places 4", input: input) == CommandResult {
+      exit_code: 1,
+      stdout: "EUR/JPY no rate: no quotes link these currencies\n"
+        + "USD/EUR bid 0.9214 ask 0.9217 oldest 2027-01-07T09:00:00Z\n"
+        + "  USD > EUR  EUR/USD 1.0850 1.0852  2027-01-07T09:00:00Z  fx@alder.example\n",
+      stderr: warning(1, "rates.csv, line 3: {too_late}"),
     }
   })
 }

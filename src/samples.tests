@@ -1,4 +1,5 @@
 // Short ways to write the values that tests need.
+import codec
 import ./fixed { Fixed }
 import ./quote { Pair, Quote }
 
@@ -32,4 +33,8 @@ pub fn message(from: Str, parts: [Text], date: Str = "Thu, 7 Jan 2027 12:00:00 +
 // A part that holds a sheet with these rows.
 pub fn attached(rows: Str, header: Str = "pair,bid,ask,time") -> Text {
   "Content-Type: text/csv; name=rates.csv\n\n{header}\n{rows}"
+}
+
+pub fn base64_part(content_type: Str, bytes: [u8]) -> Text {
+  "Content-Type: {content_type}\nContent-Transfer-Encoding: base64\n\n{codec.base64(bytes)}"
 }
