@@ -328,3 +328,49 @@ test "an empty address isn't a sender" {
   expect outcome(message("Alder Bank <>", [attached(row)]))
     == ["message 1, rates.csv: the message doesn't have one From address"]
 }
+
+// A Date, and the latest moment at which a mail that has it could have been sent.
+table Dated         | date: Str                         | latest: Str {
+  with_offset       | "Thu, 07 Jan 2027 09:05:07 +0900" | "2027-01-07T00:05:07Z"
+  named_zone        | "7 Jan 2027 09:05 EST"            | "2027-01-07T14:05:00Z"
+  with_comment      | "7 Jan 2027 09:05 +0100 (W. Europe Standard Time)" | "2027-01-07T08:05:00Z"
+  iso               | "2027-01-07T09:05:07+05:30"       | "2027-01-07T03:35:07Z"
+  midnight          | "Thu, 07 Jan 2027 00:00:00 +0000" | "2027-01-07T00:00:00Z"
+  iso_midnight      | "20270107T000000Z"                | "2027-01-07T00:00:00Z"
+  ambiguous_zone    | "7 Jan 2027 09:05:07 IST"         | "2027-01-07T21:05:07Z"
+  no_zone           | "7 Jan 2027 09:05"                | "2027-01-07T21:05:00Z"
+  in_words          | "January 7th, 2027 at 9:05 p.m."  | "2027-01-08T09:05:00Z"
+  midnight_no_zone  | "Thu Jan  7 00:00:00 2027"        | "2027-01-07T12:00:00Z"
+  iso_no_zone       | "2027-01-07 00:00"                | "2027-01-07T12:00:00Z"
+  no_time           | "Thu, 07 Jan 2027 +0900"          | "2027-01-07T14:59:59Z"
+  no_time_named     | "7 Jan 2027 GMT"                  | "2027-01-07T23:59:59Z"
+  iso_no_time       | "2027-01-07-05:00"                | "2027-01-08T04:59:59Z"
+  day_alone         | "Thu, 07 Jan 2027"                | "2027-01-08T11:59:59Z"
+  day_in_words      | "January 7th, 2027"               | "2027-01-08T11:59:59Z"
+  day_with_comment  | "7 Jan 2027 (sent at 00:00)"      | "2027-01-08T11:59:59Z"
+  iso_day_alone     | "2027-01-07"                      | "2027-01-08T11:59:59Z"
+  compact_day_alone | "20270107"                        | "2027-01-08T11:59:59Z"
+}
+
+test "a Date admits quotes until 15 minutes after the latest that it could be, and no later" {
+  sent = each(Dated.all)
+  limit = (time.parse(sent.latest) else panic("that's a time")) + 15m
+  rows = "EUR/USD,1,1,{time.format(limit)}\nEUR/USD,2,2,{time.format(limit + 1s)}"
+  expect outcome(dated(sent.date, rows)) == [
+    "ann@bank.example EUR/USD 1",
+    "message 1 from ann@bank.example, rates.csv, line 3: {sheet.RowProblem.future.message}",
+  ]
+}
+
+test "a forwarded sheet is held to its own mail's Date" {
+  inner = message(ann, [attached(row)], date: "7 Jan 2027 08:44:59 +0000")
+  [reported] = outcome(message("desk@us.example", ["Content-Type: message/rfc822\n\n{inner}"]))
+    else panic("there's one report, and no quote")
+  expect reported.ends_with(sheet.RowProblem.future.message)
+}
+
+test "with no readable Date, every stamp is trusted" {
+  rows = row.replace("2027", "2072")
+  text = each("From: {ann}\n{attached(rows)}\n", dated("", rows), dated("this morning", rows))
+  expect outcome(text) == ["ann@bank.example EUR/USD 1.08"]
+}

@@ -78,6 +78,11 @@ pub fn parse(text: Str, origin: Origin) -> Sheet {
     every find_columns(header) returned _ { is_spot_row(header, cells) }
   }
 
+  // No quote is from more than 15 minutes after its mail.
+  claim if succeeds and origin.sent is some(sent) {
+    every quote in result.quotes { quote.time <= sent + 15m }
+  }
+
   var reader = csv.reader(text, separator_of(text))
   columns = find_columns(if reader.next() { reader.row } else { [] })
 
