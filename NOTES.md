@@ -13,10 +13,6 @@
   time. The later mail could win those, but then the order of the mail would matter.
 - **Is 10 basis points the right tolerance, and is CSV what dealers send?** SPEC.md gives neither a
   figure nor a format.
-- **Should a quote from the future be trusted?** It would win every comparison, so one that's stamped
-  more than a day after its mail's Date is skipped. Within that day it's trusted, so Tokyo time that's
-  marked Z outlasts its dealer's real quotes for nine hours. Without a readable Date, every stamp is
-  trusted. A few minutes' allowance would be safer, but would skip sheets from a dealer's wrong clock.
 - **Should a search that gives up still give rates?** It gives none, since a loop may have been missed.
   That can happen at the default settings, on a day of 5,000 quotes whose best loops gain about the
   tolerance. Leaving out the unsettled quotes would give safe rates, but perhaps not the freshest.
@@ -41,7 +37,8 @@
 4. A rate is exact until one final rounding, which goes against me: down for a bid, up for an ask.
 5. A cross rate's bid never exceeds its ask.
 6. A sheet or a row that can't be read is never guessed at, and I'm told that it was skipped.
-7. No row whose tenor isn't spot ever sets a rate, joins a loop or replaces a quote.
+7. No row whose tenor isn't spot, or whose time is over 15 minutes after its mail's Date, ever sets a
+   rate, joins a loop or replaces a quote.
 
 ## Other rules
 - A loop visits no currency twice, and trades at the dealers' prices, so it pays each spread. Two
@@ -53,7 +50,8 @@
 - Among equally fresh paths, the fewest legs win, and then the narrowest spread. The order of the mail
   never matters. Times are compared to the microsecond.
 - A mail's Date may be in ISO 8601 form too. If its zone is missing or unknown, such as IST, it's taken
-  to be UTC-12, the latest that it could be.
+  to be UTC-12. If it has no time of day, that's taken to be 23:59:59. Seconds or minutes that a time
+  leaves out count as zero. A forwarded sheet is held to its own message's Date.
 - A bid below the last decimal place is printed as zero.
 - A dealer is the From address, in any case. It isn't authenticated. A message that's forwarded as an
   attachment belongs to its own sender. A sheet with no sender, or with several, is skipped.

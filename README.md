@@ -54,6 +54,9 @@ If there's a column named `tenor`, only rows whose tenor is `SP` or `SPOT`, in a
 Any other row is skipped, even if its tenor is blank, and two such columns skip the sheet. Other
 columns are ignored, including an amount, or a tenor under another name.
 
+A row is skipped if its time is more than 15 minutes after its mail's Date. A Date whose zone or time
+of day isn't known counts as the latest that it could be. With no readable Date, every stamp is trusted.
+
 [NOTES.md](NOTES.md) has the finer rules, and the open questions.
 
 ## What's proved, and what's tested

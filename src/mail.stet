@@ -107,11 +107,24 @@ fn origin_of(headers: mime.Headers, may_be_cut: Bool) -> Origin? {
   Origin { dealer: try Dealer.of(sender.address.lower_ascii()), sent, may_be_cut }
 }
 
-// A date whose zone isn't known is taken at the latest that it could be, which is in UTC-12.
+// A date whose time of day or zone isn't known is taken at the latest that it could be, which is at
+// the end of the day, or in UTC-12.
 fn sent_at(date: Str) -> Moment? {
-  written = try (zone.parse_email_date(date) else zone.parse_iso8601(date))
+  written = try (end_of_day(date) else zone.parse_email_date(date) else zone.parse_iso8601(date))
   :unique(moment) = written.moment_in(zone.Zone.new_utc()) else panic("UTC's clocks never change")
   if written.offset is none { moment + 12h } else { moment }
+}
+
+// Reads a date that has no time of day, by giving it one at its end or before its zone. Left alone,
+// the parsers would take it for midnight. They refuse a second time, so any other date keeps its
+// own.
+fn end_of_day(date: Str) -> zone.ParsedTime? {
+  (other_words, last_word) = date.cut_last(' ')
+  iso_day = date.first_bytes("YYYY-MM-DD".size)
+  zone.parse_email_date("{date} 23:59:59")
+    else zone.parse_email_date("{other_words} 23:59:59 {last_word else ""}")
+    else zone.parse_iso8601("{iso_day}T23:59:59{date[iso_day.size..]}")
+    else zone.parse_iso8601("{date}T235959")
 }
 
 // A wrapper is what a mail system has made of a message and its attachments, such as winmail.dat.

@@ -136,7 +136,7 @@ test "what can't be read is reported, and the rest is used" {
     "{place}, a.csv: a part's Base64, quoted-printable or uuencode is damaged",
     "{place}, b.csv: its first row needs one column named pair",
     "{place}, c.xlsx: a workbook can't be read, so ask for it as CSV",
-    "{place}, rates.csv, line 2: the time is more than a day after the mail was sent",
+    "{place}, rates.csv, line 2: the time is more than 15 minutes after the mail was sent",
   ]
 }
 

@@ -13,8 +13,8 @@ pub type Dealer = Text where it.size > 0
 pub data Origin { dealer: Dealer, sent: Moment?, may_be_cut: Bool = false }
 
 // A quote from the future would win every comparison, and replace its dealer's real ones. This
-// much allows for a wrong clock or time zone.
-const clock_allowance = 24h
+// much allows for a wrong clock.
+const clock_allowance = 15m
 
 const column_names: List<Text> = ["pair", "bid", "ask", "time"]
 const separators: List<csv.Separator> = [',', ';', '\t', '|']
@@ -34,7 +34,7 @@ pub table RowProblem | message: Str {
   zero               | "a rate is zero"
   bid_above_ask      | "the bid is above the ask"
   time               | "the time isn't a date and time with a zone, such as 2027-01-07T09:30:00Z"
-  future             | "the time is more than a day after the mail was sent"
+  future             | "the time is more than 15 minutes after the mail was sent"
   unfinished         | "the mail ends in this row's last cell, which may have been cut short"
 }
 
@@ -173,6 +173,8 @@ fn parse_row(cells: [Text], columns: Columns, origin: Origin, may_be_cut: Bool) 
   claim if succeeds and columns.tenor is some(at) {
     at < cells.size and cells[at].trim().lower_ascii() is "sp" | "spot"
   }
+
+  claim if succeeds and origin.sent is some(sent) { result.time <= sent + 15m }
 
   if cells.size != columns.count { fail RowProblem.cell_count }
 

@@ -21,14 +21,14 @@ table Flawed    | row: Str                                 | problem: RowProblem
   zero          | "EUR/USD,0,1,1970-01-01T00:00:00Z"       | :zero
   crossed       | "EUR/USD,1.09,1.08,1970-01-01T00:00:00Z" | :bid_above_ask
   no_zone       | "EUR/USD,1,1,1970-01-01T00:00:00"        | :time
-  too_late      | "EUR/USD,1,1,1970-01-02T00:00:01Z"       | :future
+  too_late      | "EUR/USD,1,1,1970-01-01T00:15:01Z"       | :future
 }
 
 test "a bad row is reported by its line, and the others are kept" {
   flawed = each(Flawed.all)
-  text = "pair,bid,ask,time\n{flawed.row}\nGBP/USD,1.2,1.3,1970-01-02T00:00:00Z\n"
+  text = "pair,bid,ask,time\n{flawed.row}\nGBP/USD,1.2,1.3,1970-01-01T00:15:00Z\n"
   expect parse(text, from_ann) == Sheet {
-    quotes: [quoted("GBP/USD 1.2 1.3", 24 * 60)],
+    quotes: [quoted("GBP/USD 1.2 1.3", 15)],
     bad_rows: [BadRow { line: 2, problem: flawed.problem }],
   }
 }
@@ -57,7 +57,7 @@ test "wherever a sheet is cut, in whichever column, a quote that's read is the o
   header = "{turned.map(column => column.0).join(",")}\n"
   text = "{header}{turned.map(column => column.1).join(",")}\n"
 
-  may_be_cut = Origin { ..from_ann, may_be_cut: true }
+  may_be_cut = Origin { ..from_ann, sent: Moment.epoch() + 24h, may_be_cut: true }
   sent = parse(text, may_be_cut).quotes
   expect sent.size == 1
   for size in header.size + 1..text.size {
