@@ -211,3 +211,31 @@ test "a quote from a second later than that is skipped" with scenarios {
     }
   })
 }
+
+test "a zipped update is reported, and the sheet beside it is read" with scenarios {
+  zipped = """
+    Content-Type: application/zip
+    Content-Disposition: attachment; filename="rates.zip"
+    Content-Transfer-Encoding: base64
+
+    UEsDBBQAAAAIAAB4J17Whc+fOQAAAD0AAAAJAAAAcmF0ZXMuY3N2K0jMLNJJykzRSSzO1inJzE3l
+    Cg120fcKiNQxNDXQMzWEUCY6RgZG5roGhroG5iGGplYGBkAUxQUAUEsBAhQDFAAAAAgAAHgnXtaF
+    z585AAAAPQAAAAkAAAAAAAAAAAAAAIABAAAAAHJhdGVzLmNzdlBLBQYAAAAAAQABADcAAABgAAAA
+    AAA=
+    """
+  input = from_alder("09:05:00 +0000", [attached("USD/JPY,149.51,149.54,2027-01-07T09:00:00Z")])
+    + from_alder("15:05:00 +0000", [zipped, attached("GBP/USD,1.2700,1.2703,2027-01-07T15:00:00Z")])
+  with_tool(() => {
+    expect run_command("- USD/JPY GBP/USD --places 4", input: input) == CommandResult {
+      exit_code: 3,
+      stdout: "USD/JPY bid 149.5100 ask 149.5400 oldest 2027-01-07T09:00:00Z\n"
+        + "  USD > JPY  USD/JPY 149.51 149.54  2027-01-07T09:00:00Z  fx@alder.example\n"
+        + "GBP/USD bid 1.2700 ask 1.2703 oldest 2027-01-07T15:00:00Z\n"
+        + "  GBP > USD  GBP/USD 1.2700 1.2703  2027-01-07T15:00:00Z  fx@alder.example\n",
+      stderr: warning(
+        2,
+        "rates.zip: what's packed or encrypted can't be read, so ask for a plain CSV",
+      ),
+    }
+  })
+}
