@@ -374,3 +374,58 @@ test "with no readable Date, every stamp is trusted" {
   text = each("From: {ann}\n{attached(rows)}\n", dated("", rows), dated("this morning", rows))
   expect outcome(text) == ["ann@bank.example EUR/USD 1.08"]
 }
+
+// The types and names that mail programs give to zip, gzip, 7z and rar files.
+table Archive | content_type: Str               | file: Str {
+  zip         | "application/zip"               | "rates.zip"
+  windows_zip | "application/x-zip-compressed"  | "RATES.ZIP"
+  old_zip     | "application/x-zip"             | "rates.csv.zip"
+  other_zip   | "application/zip-compressed"    | "rates.zipx"
+  gzip        | "application/gzip"              | "rates.csv.gz"
+  old_gzip    | "application/x-gzip"            | "rates.gzip"
+  other_gzip  | "application/x-gzip-compressed" | "rates.tar.gz"
+  gzipped_tar | "application/x-compressed-tar"  | "rates.tgz"
+  seven_zip   | "application/x-7z-compressed"   | "rates.7z"
+  windows_7z  | "application/x-compressed"      | "Rates.7Z"
+  rar         | "application/vnd.rar"           | "rates.rar"
+  old_rar     | "Application/X-RAR-Compressed"  | "rates.part1.rar"
+  other_rar   | "application/x-rar"             | "RATES.RAR"
+}
+
+test "an archive is reported by its name or its type, unopened, and the sheets around it are read" {
+  archive = each(Archive.all)
+  label = each(
+    "{archive.content_type}",
+    "{archive.content_type}; name=rates.csv",
+    "application/octet-stream; name={archive.file}",
+    "text/csv; name={archive.file}",
+  )
+
+  // An archive needn't compress its sheet, which can then pass for a plain one.
+  stored = "PK\u{3}\u{4}note,pair,bid,ask,time\n,{row.replace("EUR", "CHF")}\n"
+  part = base64_part(label, each("PK", stored))
+  parts = [attached(row), part, attached(row.replace("EUR", "GBP"))]
+  [before, after, reported] = outcome(message(ann, parts)) else panic("two quotes and a report")
+  expect before == "ann@bank.example EUR/USD 1.08" and after == "ann@bank.example GBP/USD 1.08"
+  expect reported.contains("packed or encrypted")
+}
+
+test "an archive is reported when it's the whole message, or is forwarded" {
+  part = base64_part("application/zip; name=rates.zip", "PK")
+  text = each("From: {ann}\n{part}\n", message("desk@us.example", [
+    "Content-Type: message/rfc822\n\n{message(ann, [part])}",
+  ]))
+
+  [reported] = outcome(text) else panic("there's one report")
+  expect reported.contains("from ann@bank.example, rates.zip: what's packed or encrypted")
+}
+
+test "a document isn't reported for being a zip file inside" {
+  label = each(
+    "application/vnd.openxmlformats-officedocument.wordprocessingml.document; name=outlook.docx",
+    "application/epub+zip; name=outlook.epub",
+    "application/pdf; name=rates.zip.pdf",
+  )
+
+  expect outcome(message(ann, [base64_part(label, "PK\u{3}\u{4}")])).is_empty()
+}
