@@ -16,9 +16,6 @@
 - **Should a search that gives up still give rates?** It gives none, since a loop may have been missed.
   That can happen at the default settings, on a day of 5,000 quotes whose best loops gain about the
   tolerance. Leaving out the unsettled quotes would give safe rates, but perhaps not the freshest.
-- **Should every attachment that isn't read be reported?** A sheet in a PDF, an archive or the
-  message's own text is passed over in silence, so its dealer's older quotes can set a rate with exit
-  code 0. Reporting them would turn every brochure into exit code 3.
 - **Which program writes the mailbox, and who can send to it?** These all go unreported today:
   - A message that's marked as deleted is still read, until the mail program compacts the file.
   - A message of one part that's cut at the end of a row loses the rest. One that's cut in the middle
@@ -62,8 +59,10 @@
   or if it's plain text that's damaged or has the words bid and ask in its first line. Blank lines
   above the header are allowed, but a title there gets the sheet skipped.
 - A workbook, such as .xlsx, is reported as skipped. So is mail that's packed or encrypted: winmail.dat,
-  S/MIME, PGP/MIME, or an attached .pgp, .gpg, .msg or .mbox file. Other attachments, including PDFs
-  and archives, and the message's own text, are passed over in silence.
+  S/MIME, PGP/MIME, or an attached .pgp, .gpg, .msg or .mbox file.
+- An archive's name ends in .zip, .zipx, .gz, .gzip, .tgz, .7z or .rar. One that has an archive's type
+  is reported even if it's named rates.csv. A type such as multipart/x-zip, with no boundary, makes its
+  message malformed.
 - A row whose cells are all blank is passed over in silence, even in a sheet with a tenor column.
 - A bad row is skipped alone, such as one with a zero rate, a missing side or a bid above its ask. A
   bad header, broken quoting or a damaged encoding skips the sheet. A message that's malformed or cut

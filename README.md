@@ -57,6 +57,10 @@ columns are ignored, including an amount, or a tenor under another name.
 A row is skipped if its time is more than 15 minutes after its mail's Date. A Date whose zone or time
 of day isn't known counts as the latest that it could be. With no readable Date, every stamp is trusted.
 
+A zip, gzip, 7z or rar attachment is reported as skipped, and isn't opened. Other attachments that
+aren't sheets, workbooks or packed mail, such as PDFs, and the message's own text, are passed over in
+silence.
+
 [NOTES.md](NOTES.md) has the finer rules, and the open questions.
 
 ## What's proved, and what's tested

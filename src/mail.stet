@@ -127,7 +127,7 @@ fn end_of_day(date: Str) -> zone.ParsedTime? {
     else zone.parse_iso8601("{date}T235959")
 }
 
-// A wrapper is what a mail system has made of a message and its attachments, such as winmail.dat.
+// A wrapper packs or encrypts other files, as winmail.dat and rates.zip do.
 type Kind = sheet | message | workbook | wrapper | other
 
 // Mail programs label a CSV file with all sorts of types, so its name and contents count too.
@@ -137,9 +137,11 @@ fn kind_of(part: mime.Part) -> Kind {
 
   name = (part.headers.file_name() else "").lower_ascii()
   match name.cut_last('.').1 else "" {
+    "xls" | "xlsx" | "xlsm" | "xlsb" | "ods" => :workbook  // It may have a zip file's type.
+    "zip" | "zipx" | "gz" | "gzip" | "tgz" | "7z" | "rar" => :wrapper
+    _ if is_archive_type(content_type) => :wrapper
     "csv" | "tsv" => :sheet
     "eml" => :message
-    "xls" | "xlsx" | "xlsm" | "xlsb" | "ods" => :workbook
     "p7m" | "pgp" | "gpg" | "msg" | "mbox" => :wrapper
     "dat" if name == "winmail.dat" => :wrapper
     else => match content_type {
@@ -168,6 +170,12 @@ fn may_hold_sheet(part: mime.Part) -> Bool {
   // UTF-16 with no byte-order mark comes out with a NUL beside each letter.
   text = part.text_lossy().replace("\0", "")
   (is_usual and sheet.is_likely(text)) or sheet.has_header(text)
+}
+
+fn is_archive_type(content_type: Str) -> Bool {
+  subtype = content_type.strip_prefix("application/") else return false
+  subtype.trim_prefix("x-") is "zip" | "zip-compressed" | "gzip" | "gzip-compressed"
+    | "7z-compressed" | "vnd.rar" | "rar" | "rar-compressed" | "compressed" | "compressed-tar"
 }
 
 fn is_workbook_type(content_type: Str) -> Bool {
