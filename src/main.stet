@@ -40,6 +40,12 @@ table Exit     | code: u8 {
 }
 
 fn read_mailbox(mailbox: cli.FileOrDash) -> Inbox {
+  // Every message is read, to the mailbox's end, whatever was wrong with an earlier one.
+  claim if succeeds { last mbox.Reader.next returned none }
+  claim if succeeds {
+    after mbox.Reader.next returned some(message) { Inbox.add_message(bytes: message.bytes) called }
+  }
+
   var file = io.reader_or_stdin(mailbox.path()), messages = mbox.Reader.new(), inbox = Inbox()
   messages.max_message_bytes = system.no_limit
   while messages.next(() => file.next()) is some(message) { inbox.add_message(message.bytes) }

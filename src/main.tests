@@ -239,3 +239,17 @@ test "a zipped update is reported, and the sheet beside it is read" with scenari
     }
   })
 }
+
+test "a bad row in the morning doesn't stop the afternoon's mail from being read" with scenarios {
+  morning = "USD/JPY,149.51,149.54,2027-01-07T09:00:00Z\nGBP/USD,1.2703,1.2700,2027-01-07T09:00:00Z"
+  input = from_alder("09:05:00 +0000", [attached(morning)])
+    + from_alder("15:05:00 +0000", [attached("USD/JPY,150.51,150.54,2027-01-07T15:00:00Z")])
+  with_tool(() => {
+    expect run_command("- USD/JPY --places 4", input: input) == CommandResult {
+      exit_code: 3,
+      stdout: "USD/JPY bid 150.5100 ask 150.5400 oldest 2027-01-07T15:00:00Z\n"
+        + "  USD > JPY  USD/JPY 150.51 150.54  2027-01-07T15:00:00Z  fx@alder.example\n",
+      stderr: warning(1, "rates.csv, line 3: the bid is above the ask"),
+    }
+  })
+}
