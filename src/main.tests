@@ -253,3 +253,19 @@ test "a bad row in the morning doesn't stop the afternoon's mail from being read
     }
   })
 }
+
+test "a row of blank cells doesn't end its sheet" with scenarios {
+  rows = """
+    EUR/USD,1.0850,1.0852,2027-01-07T09:00:00Z
+    ,,,
+    USD/JPY,149.51,149.54,2027-01-07T09:00:00Z
+    """
+  input = from_alder("09:05:00 +0000", [attached(rows)])
+  with_tool(() => {
+    expect run_command("- EUR/JPY --places 4", input: input) == CommandResult {
+      stdout: "EUR/JPY bid 162.2183 ask 162.2809 oldest 2027-01-07T09:00:00Z\n"
+        + "  EUR > USD  EUR/USD 1.0850 1.0852  2027-01-07T09:00:00Z  fx@alder.example\n"
+        + "  USD > JPY  USD/JPY 149.51 149.54  2027-01-07T09:00:00Z  fx@alder.example\n",
+    }
+  })
+}

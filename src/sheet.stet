@@ -59,6 +59,16 @@ spec fn is_spot_row(header: [Text], cells: [Text]) -> Bool {
 // A bad row spoils only itself. A bad header, or quoting that hides where rows end, fails the
 // sheet.
 pub fn parse(text: Str, origin: Origin) -> Sheet {
+  // Every row below the header is tried, to the sheet's end, unless all its cells are blank.
+  claim if succeeds { last csv.Reader.next returned false }
+  claim if succeeds {
+    after find_columns returned _ {
+      after csv.Reader.next(rows) returned true {
+        rows.row.all(cell => cell.is_blank()) or parse_row(cells: rows.row) called
+      }
+    }
+  }
+
   // Each row that's tried gives its quote, or else is reported.
   claim if succeeds {
     every parse_row(_, _, _, _) returned quote { result.quotes.has(quote) }
@@ -89,6 +99,9 @@ pub fn parse(text: Str, origin: Origin) -> Sheet {
   last_line = text.count("\n") + 1  // It's empty if the last row was ended.
   var sheet = Sheet {}
   while reader.next() {
+    invariant parse_row.calls.size == sheet.quotes.size + sheet.bad_rows.size
+    invariant sheet.bad_rows.size == parse_row.calls.count(call => call.result is none)
+
     if reader.row.all(cell => cell.is_blank()) { continue }
     may_be_cut = origin.may_be_cut and end_line(reader) == last_line
     quote = parse_row(reader.row, columns, origin, may_be_cut) catch problem {
