@@ -80,6 +80,11 @@ fn run(options: Options) -> Exit {
     last Market.price(_, asked, _) returned answer and asked == pair and answer is none
   }
 
+  // The treasurer is told of everything that was skipped, however the run ends.
+  claim after read_mailbox(_) returned inbox {
+    every line in inbox.skipped { warn("skipped {line}") called }
+  }
+
   // A clean exit means that nothing was skipped.
   claim if result is :priced {
     last read_mailbox(_) returned inbox and inbox.skipped.is_empty()

@@ -269,3 +269,21 @@ test "a row of blank cells doesn't end its sheet" with scenarios {
     }
   })
 }
+
+test "each bad row is reported" with scenarios {
+  rows = """
+    GBP/USD,1.2703,1.2700,2027-01-07T09:00:00Z
+    EUR/USD,1.0850,1.0852,2027-01-07T09:00:00Z
+    USD/CHF,0,0.8852,2027-01-07T09:00:00Z
+    """
+  input = from_alder("09:05:00 +0000", [attached(rows)])
+  with_tool(() => {
+    expect run_command("- EUR/USD --places 4", input: input) == CommandResult {
+      exit_code: 3,
+      stdout: "EUR/USD bid 1.0850 ask 1.0852 oldest 2027-01-07T09:00:00Z\n"
+        + "  EUR > USD  EUR/USD 1.0850 1.0852  2027-01-07T09:00:00Z  fx@alder.example\n",
+      stderr: warning(1, "rates.csv, line 2: the bid is above the ask")
+        + warning(1, "rates.csv, line 4: a rate is zero"),
+    }
+  })
+}
