@@ -287,3 +287,89 @@ test "each bad row is reported" with scenarios {
     }
   })
 }
+
+// The makings of a day that mixes sound mail with each kind that's skipped.
+type Day = List<Mail> where it.size <= 4
+type Mail = whole(Parts) | cut_off
+type Parts = List<Part> where it.size <= 4
+type Part = sheet(Rows) | two_tenors | archive | workbook | pdf
+type Rows = List<Row> where it.size <= 4
+type Row = spot | blank | forward | future
+
+// What should come of a day's mail, which is worked out as the mail is written.
+data Expected { pairs: List<Text> = [], skips: List<Text> = [] }
+
+// Each spot row has its own pair, at 1. A bad row quotes the latest of those pairs, at 9 and with a
+// later time, so it would replace that quote if it were read.
+fn write_sheet(rows: [Row], place: Str, edit expected: Expected) -> Text {
+  var lines = List<Text>()
+  for at, row in rows {
+    if row is :spot {
+      count = expected.pairs.size
+      expected.pairs.push("USD/X{Char(u8(65 + count / 26))}{Char(u8(65 + count % 26))}")
+    }
+
+    pair = expected.pairs.last() else "USD/XAA"
+    lines.push(match row {
+      :spot => "{pair},SP,1,1,2027-01-07T12:00:00Z"
+      :blank => ",,,,"
+      :forward => "{pair},3M,9,9,2027-01-07T12:01:00Z"
+      :future => "{pair},SP,9,9,2027-01-07T12:15:01Z"
+    })
+
+    if row is :forward | :future { expected.skips.push("{place}, rates.csv, line {at + 2}") }
+  }
+
+  attached(lines.join("\n"), header: "pair,tenor,bid,ask,time")
+}
+
+fn write_part(part: Part, place: Str, edit expected: Expected) -> Text {
+  (name, contents) = match part {
+    :sheet(rows) => return write_sheet(rows, place, edit expected)
+    :pdf => return base64_part("application/pdf; name=outlook.pdf", "%PDF")
+    :two_tenors => ("rates.csv", "pair,tenor,tenor,bid,ask,time\n")
+    :archive => ("rates.zip", "PK")
+    :workbook => ("rates.xlsx", "PK")
+  }
+
+  expected.skips.push("{place}, {name}")
+  base64_part("application/octet-stream; name={name}", contents)
+}
+
+fn write_day(day: Day, edit expected: Expected) -> Text {
+  var text = ""
+  for at, mail in day {
+    place = "message {at + 1} from fx@alder.example"
+    match mail {
+      :whole(parts) => {
+        text += from_alder(
+          "12:00:00 +0000",
+          parts.map(part => write_part(part, place, edit expected)),
+        )
+      }
+      :cut_off => {
+        text += from_alder("12:00:00 +0000", []).replace("--\n", "\n")
+        expected.skips.push(place)
+      }
+    }
+  }
+
+  text
+}
+
+test "whatever is skipped, the rest is read, and each skip is told once" (day: Day) with scenarios {
+  var expected = Expected {}
+  input = write_day(day, edit expected)
+  with_tool(() => {
+    // The command needs a pair, even on a day with no quotes.
+    ran = run_command("- EUR/CHF {expected.pairs.join(" ")}".trim(), input: input)
+    rates = expected.pairs.map(pair => {
+      "{pair} bid 1.0000000000 ask 1.0000000000 oldest 2027-01-07T12:00:00Z\n"
+        + "  USD > {pair[4..]}  {pair} 1 1  2027-01-07T12:00:00Z  fx@alder.example\n"
+    })
+
+    expect ran.stdout == "EUR/CHF no rate: no quotes link these currencies\n" + rates.join("")
+    expect ran.stderr.lines().map(line => copy line.trim_prefix("crossrate: skipped ").cut(':').0)
+      == expected.skips
+  })
+}
