@@ -46,6 +46,14 @@ fn read_mailbox(mailbox: cli.FileOrDash) -> Inbox {
     after mbox.Reader.next returned some(message) { Inbox.add_message(bytes: message.bytes) called }
   }
 
+  // No message's quotes or reports are dropped afterwards.
+  claim if succeeds {
+    every Inbox.add_message(earlier, _) returned _ {
+      earlier.book.received.is_prefix_of(result.book.received)
+        and earlier.skipped.is_prefix_of(result.skipped)
+    }
+  }
+
   var file = io.reader_or_stdin(mailbox.path()), messages = mbox.Reader.new(), inbox = Inbox()
   messages.max_message_bytes = system.no_limit
   while messages.next(() => file.next()) is some(message) { inbox.add_message(message.bytes) }
