@@ -1,30 +1,7 @@
 # Notes
 
 ## Open questions
-- **Should one wrong quote take so many sound ones with it?** SPEC.md rejects the quotes of *any*
-  loop that gains too much, and the program does just that. Where the currencies are well linked, a
-  badly mistyped quote is on a loop with nearly every other, so nearly all are rejected until its
-  dealer sends a newer one. The report names the quote that most loops share. Rejecting only the
-  shortest loops would give more rates, but would leave some loops unflagged.
-- **Does a dealer's later quote replace their earlier one?** SPEC.md doesn't say. It does here, since
-  otherwise a dealer's morning and afternoon sheets would form a loop. An old quote that its dealer
-  never updates still stands, and can form a loop with a newer one from someone else. So can one whose
-  update is skipped as a bad row, is written the other way around, or is a correction with the same
-  time. The later mail could win those, but then the order of the mail would matter.
-- **Is 10 basis points the right tolerance, and is CSV what dealers send?** SPEC.md gives neither a
-  figure nor a format.
-- **Should a search that gives up still give rates?** It gives none, since a loop may have been missed.
-  That can happen at the default settings, on a day of 5,000 quotes whose best loops gain about the
-  tolerance. Leaving out the unsettled quotes would give safe rates, but perhaps not the freshest.
-- **Which program writes the mailbox, and who can send to it?** These all go unreported today:
-  - A message that's marked as deleted is still read, until the mail program compacts the file.
-  - A message of one part that's cut at the end of a row loses the rest. One that's cut in the middle
-    of a line hides the next message, if that's added straight after it. Requiring a blank line at the
-    mailbox's end would catch the first, but would refuse mailboxes that are written without one.
-  - Anyone can use a dealer's address. A sender who guesses the next message's size can also hide it
-    with a Content-Length field, which is trusted because mutt and Dovecot rely on it.
-  - Sheets that a colleague sends on, other than inside the dealer's attached message, are all that
-    colleague's, and replace each other.
+None.
 
 ## Rules that must always hold
 1. My rate comes from the freshest path: no other accepted path for the pair has a more recent
@@ -36,6 +13,7 @@
 6. A sheet or a row that can't be read is never guessed at, and I'm told that it was skipped.
 7. No row whose tenor isn't spot, or whose time is over 15 minutes after its mail's Date, ever sets a
    rate, joins a loop or replaces a quote.
+8. Skipping a row, a sheet or a message never stops the rest from being read, and I'm told of each skip.
 
 ## Other rules
 - A loop visits no currency twice, and trades at the dealers' prices, so it pays each spread. Two
@@ -50,10 +28,8 @@
   to be UTC-12. If it has no time of day, that's taken to be 23:59:59. Seconds or minutes that a time
   leaves out count as zero. A forwarded sheet is held to its own message's Date.
 - A bid below the last decimal place is printed as zero.
-- A dealer is the From address, in any case. It isn't authenticated. A message that's forwarded as an
-  attachment belongs to its own sender. A sheet with no sender, or with several, is skipped.
-- A quote is replaced only by a later one from the same dealer for the same pair, written the same
-  way around. Quotes with the same time all stand.
+- A dealer is the From address, in any case. A message that's forwarded as an attachment belongs to its
+  own sender. A sheet with no sender, or with several, is skipped.
 - A currency is any three letters. A pair may be written EUR/USD or EURUSD, in either case.
 - An attachment is a sheet if its name or type says CSV or TSV, if any line of it is a sheet's header,
   or if it's plain text that's damaged or has the words bid and ask in its first line. Blank lines

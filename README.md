@@ -51,17 +51,32 @@ columns, in any order or case.
 A rate has a decimal point and up to 5,000 digits. A time is in RFC 3339 form, with its zone.
 
 If there's a column named `tenor`, only rows whose tenor is `SP` or `SPOT`, in any case, are quotes.
-Any other row is skipped, even if its tenor is blank, and two such columns skip the sheet. Other
-columns are ignored, including an amount, or a tenor under another name.
+Any other row is skipped, even if its tenor is blank, and two such columns skip the sheet.
 
 A row is skipped if its time is more than 15 minutes after its mail's Date. A Date whose zone or time
-of day isn't known counts as the latest that it could be. With no readable Date, every stamp is trusted.
+of day isn't known counts as the latest that it could be.
 
-A zip, gzip, 7z or rar attachment is reported as skipped, and isn't opened. Other attachments that
-aren't sheets, workbooks or packed mail, such as PDFs, and the message's own text, are passed over in
-silence.
+A zip, gzip, 7z or rar attachment is reported as skipped, and isn't opened.
 
-[NOTES.md](NOTES.md) has the finer rules, and the open questions.
+[NOTES.md](NOTES.md) has the finer rules.
+
+## Limits
+
+- The quotes of every loop beyond the tolerance are rejected. So one mistyped quote can take nearly all
+  the others with it, until its dealer sends a later one. The report names the likeliest culprit.
+- A search that gives up gives no rates.
+- A later quote replaces its dealer's earlier one for that pair. A correction with the same time, or
+  written the other way around, stands beside it, and the two can form a loop.
+- With no readable Date, every stamp is trusted.
+- Rates in a PDF, or in the message's own text, are passed over in silence.
+- Other columns are ignored, including an amount, or a tenor under another name.
+- The mailbox is trusted as it's written, so none of these is reported:
+  - Deleted mail is read until the mail program compacts the file.
+  - From isn't authenticated. Sheets that a colleague sends on count as theirs, unless they're inside
+    the dealer's attached message.
+  - A forged Content-Length can hide the next message, and so can a message that's cut in the middle of
+    a line, if the next is added straight after it.
+  - A message of one part that's cut at a row's end loses the rows after it.
 
 ## What's proved, and what's tested
 
