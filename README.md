@@ -81,6 +81,11 @@ A zip, gzip, 7z or rar attachment is reported as skipped, and isn't opened.
 ## What's proved, and what's tested
 
 Proved, for any run that finishes:
+- **Reading.** Each message that's found in the mailbox is taken up, to the last, and what it gives is
+  kept. In a sheet that's read, each row that isn't blank gives a quote or a report. A sheet that's
+  refused gives a report and no quotes. Every report is passed on to be printed.
+- **Forwards and future stamps.** A sheet gives no quote from a row whose tenor isn't spot, and none
+  from over 15 minutes after the moment that's taken for its mail's Date.
 - **Quotes.** Of the quotes that were read, just those stand that no later one from the same dealer,
   for the same pair, replaces. Rates are worked out from those, with the tolerance and places given.
 - **Loops.** A quote is rejected if, and only if, it's on a loop of standing quotes that gains more
@@ -104,9 +109,10 @@ Only tested:
 - That the search finishes, that those two checks pass, and its speed. It's compared with trying
   every loop, on markets of up to 40 currencies with long decimals, at tolerances on either side of
   what a loop gains.
-- Going through the mailbox, noticing mail that's cut off, finding and decoding the sheets, splitting
-  them into rows and cells, reading a pair, a time and a sender, and which rows are refused. For a
-  sheet that's found, it's proved that each quote read from it is kept, and that the sheet or a row
-  leaves a report if it's refused.
+- Splitting the mailbox into messages, noticing mail that's cut off, going through a message's
+  attachments, telling sheets and archives from the rest, and decoding them.
+- Splitting a sheet into its header, rows and cells, and reading a pair, a time and a sender. Working
+  out the moment of a mail's Date, and holding its sheets to that one. That a sound row isn't refused,
+  and the other reasons for which a row is.
 - That every pair you ask for is answered, how ties are settled, the order of the loops, the rest of
   the text that's printed, writing it out, and the exit codes.
