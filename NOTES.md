@@ -1,19 +1,25 @@
 # Notes
 
 ## Open questions
-None.
+- Should a repeated `--tolerance-bp` or `--places` be refused? The last value is used, as it always
+  was, so their order can change a rate, against rule 11. Refusing would break commands that work today.
 
 ## Rules that must always hold
 1. My rate comes from the freshest path: no other accepted path for the pair has a more recent
    oldest quote. If any accepted path exists, I get a rate.
 2. My rate never uses a quote that belongs to a rejected loop.
-3. Every quote on a loop that gains more than the tolerance is rejected, and no other quote is.
+3. Of the quotes that remain after my options, every one on a loop that gains more than the tolerance is
+   rejected, and no other is.
 4. A rate is exact until one final rounding, which goes against me: down for a bid, up for an ask.
 5. A cross rate's bid never exceeds its ask.
 6. A sheet or a row that can't be read is never guessed at, and I'm told that it was skipped.
 7. No row whose tenor isn't spot, or whose time is over 15 minutes after its mail's Date, ever sets a
    rate, joins a loop or replaces a quote.
 8. Skipping a row, a sheet or a message never stops the rest from being read, and I'm told of each skip.
+9. A quote that's excluded, or after my as-of time, has no effect on any rate or loop. An overtaken one
+   never sets a rate or joins a loop.
+10. No other standing quote is set aside, and overtaking never unlinks two currencies.
+11. The order of the mail and of the options never changes the rates.
 
 ## Other rules
 - A loop visits no currency twice, and trades at the dealers' prices, so it pays each spread. Two
@@ -46,3 +52,12 @@ None.
 - A message of one part doesn't show where it ends. So if its sheet's last column is the bid, the ask
   or the tenor, a last row with no line end is skipped, since that cell may have lost its end. So is
   one that ends in an offset with no minutes, such as +05.
+- Two different values for `--as-of`, or for `--overtaken-after`, are a wrong command. The as-of time is
+  cut to the microsecond, as a sheet's times are.
+- Every `--exclude` that matches no quote is named, as it was typed, after the skips are reported. A row
+  that was skipped isn't a quote, so it's no match.
+- In `--exclude`, the pair follows the last colon, unless that's inside the address's quotes or brackets.
+  As in From, only the letters A to Z may differ in case.
+- For the counts, a quote was sent twice if its dealer, pair, time and digits are the same. So 1.085 and
+  1.0850 make two quotes, and so does a pair that's written both ways around.
+- A dealer's own newer quotes can overtake their older one.
