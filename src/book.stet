@@ -3,13 +3,15 @@
 import ./quote { Pair, Quote }
 
 pub type Book {
+  pub readonly as_of: Moment?,  // A quote that's stamped after this neither stands nor replaces.
   latest: Map<(Text, Pair), Standing>,
   pub readonly received: ProofOnly<List<Quote>> = proof_only([]),  // every quote that was added
 }
   claim every key, standing in @latest {
-    (any quote in @received {
-      (quote.dealer, quote.pair) == key and quote.time == standing.time
-    })
+    is_in_time(standing.time, @as_of)
+      and (any quote in @received {
+        (quote.dealer, quote.pair) == key and quote.time == standing.time
+      })
       and every quote: Quote {
         standing.quotes.has(quote)
           == (@received.has(quote)
@@ -18,28 +20,44 @@ pub type Book {
       }
   }
   claim every quote in @received {
-    @latest.get((quote.dealer, quote.pair)) is some(standing) and quote.time <= standing.time
+    if is_in_time(quote.time, @as_of) {
+      @latest.get((quote.dealer, quote.pair)) is some(standing) and quote.time <= standing.time
+    }
   }
+  claim every method { @as_of == old @as_of }
 
-pub spec fn is_replaced(quote: Quote, received: [Quote]) -> Bool {
-  any later in received {
-    later.dealer == quote.dealer and later.pair == quote.pair and later.time > quote.time
+spec fn is_in_time(time: Moment, as_of: Moment?) -> Bool {
+  if as_of is some(limit) { time <= limit }
+}
+
+spec fn Book.is_replaced(self, quote: Quote) -> Bool {
+  any later in @received {
+    later.dealer == quote.dealer
+      and later.pair == quote.pair
+      and later.time > quote.time
+      and is_in_time(later.time, @as_of)
   }
+}
+
+spec fn Book.stands(self, quote: Quote) -> Bool {
+  @received.has(quote) and is_in_time(quote.time, @as_of) and not @is_replaced(quote)
 }
 
 // A dealer's latest quotes for a pair. There are several only if they have the same time.
 data Standing { time: Moment, quotes: Set<Quote> = Set() }
 
-pub fn Book.new() -> Book {
-  claim result.received.is_empty()
+pub fn Book.new(as_of: Moment? = none) -> Book {
+  claim result.received.is_empty() and result.as_of == as_of
 
-  Book { latest: Map() }
+  Book { as_of, latest: Map() }
 }
 
 pub fn Book.add(edit self, take quote: Quote) {
   claim @received == old @received + [old quote]
 
   @received = proof_only(@received + [quote])
+  if @as_of is some(limit) and quote.time > limit { return }
+
   edit standing = @latest.get_or_insert((quote.dealer, quote.pair), Standing { time: quote.time })
   if quote.time > standing.time { standing = Standing { time: quote.time } }
   if quote.time == standing.time { standing.quotes.add(quote) }
@@ -47,9 +65,7 @@ pub fn Book.add(edit self, take quote: Quote) {
 
 // They're sorted, so that no tie is settled by the order of the mail.
 pub fn Book.quotes(self) -> List<Quote> {
-  claim every quote: Quote {
-    result.has(quote) == (@received.has(quote) and not is_replaced(quote, @received))
-  }
+  claim every quote: Quote { result.has(quote) == @stands(quote) }
 
   groups = @latest.values()
   quotes = groups.flat_map(standing => standing.quotes.keys())
@@ -57,11 +73,11 @@ pub fn Book.quotes(self) -> List<Quote> {
     any standing in groups { standing.quotes.has(quote) }
   }
 
-  prove every quote in quotes { @received.has(quote) and not is_replaced(quote, @received) }
+  prove every quote in quotes { @stands(quote) }
   prove every quote in @received {
-    is_replaced(quote, @received) or any standing in groups { standing.quotes.has(quote) }
+    not @stands(quote) or any standing in groups { standing.quotes.has(quote) }
   }
 
-  prove every quote in @received { is_replaced(quote, @received) or quotes.has(quote) }
+  prove every quote in @received { not @stands(quote) or quotes.has(quote) }
   quotes.sorted_by(quote => (quote.pair.text(), quote.dealer, quote.bid.text(), quote.ask.text()))
 }

@@ -1,7 +1,7 @@
 import ./samples { quoted }
 
-fn standing(quotes: [Quote]) -> List<Quote> {
-  var book = Book()
+fn standing(quotes: [Quote], as_of: Moment? = none) -> List<Quote> {
+  var book = Book(as_of)
   for quote in quotes { book.add(quote) }
   book.quotes()
 }
@@ -17,6 +17,15 @@ test "quotes of the same time all stand, but a repeat counts once" {
   first = quoted("EUR/USD 1.1 1.2")
   second = quoted("EUR/USD 1.1 1.3")
   expect standing([second, first, second]) == [first, second]
+}
+
+test "a quote after the as-of time neither stands nor replaces, but one at that time does" {
+  early = quoted("EUR/USD 1.1 1.2", 1)
+  late = quoted("EUR/USD 1.3 1.4", 2)
+  quotes = each([early, late], [late, early])
+  expect standing(quotes, late.time) == [late]
+  expect standing(quotes, late.time - 1us) == [early]
+  expect standing(quotes, early.time - 1us) == []
 }
 
 type Few = u8 where 1 <= it <= 3

@@ -13,8 +13,9 @@ pub type Inbox {
   claim every method {
     (old @book.received).is_prefix_of(@book.received) and (old @skipped).is_prefix_of(@skipped)
   }
+  claim every method { @book.as_of == old @book.as_of }
 
-pub fn Inbox.new() -> Inbox { Inbox { book: Book() } }
+pub fn Inbox.new(as_of: Moment? = none) -> Inbox { Inbox { book: Book(as_of) } }
 
 pub fn Inbox.add_message(edit self, bytes: [u8]) {
   @message_count += 1

@@ -1,4 +1,5 @@
 // crossrate MAILBOX PAIR... [--tolerance-bp N] [--places N] [--search-limit TIME]
+//   [--as-of TIME]
 import big
 import cli
 import io
@@ -22,15 +23,19 @@ data Options {
   tolerance_bp: Fixed = default_tolerance_bp,  // how many basis points a loop may gain
   places: Places = 10,  // how many decimal places to round to
   search_limit: SearchLimit = 1m,  // how long to search for loops before giving up
+  as_of: AsOf,  // ignore quotes that are stamped after this; any repeats must agree
 }
 
 Options is cli.Cli {
-  mailbox as "MAILBOX", pairs as "PAIR", tolerance_bp as "--tolerance-bp N"
+  mailbox as "MAILBOX", pairs as "PAIR", tolerance_bp as "--tolerance-bp N", as_of as "--as-of TIME"
 }
 
 type Pairs = List<Pair> where it.size > 0
 type SearchLimit = Duration where it > 0s
 type Places = Int where 0 <= it <= 5_000  // as many digits as a rate on a sheet may have
+
+// If the last of several values won, the order of the options would change the rates.
+type AsOf = List<Moment> where it.min() == it.max(), "two different values were given"
 
 table Exit     | code: u8 {
   priced       | 0
@@ -39,7 +44,9 @@ table Exit     | code: u8 {
   mail_skipped | 3
 }
 
-fn read_mailbox(mailbox: cli.FileOrDash) -> Inbox {
+fn read_mailbox(mailbox: cli.FileOrDash, as_of: Moment?) -> Inbox {
+  claim if succeeds { result.book.as_of == as_of }
+
   // Every message is read, to the mailbox's end, whatever was wrong with an earlier one.
   claim if succeeds { last mbox.Reader.next returned none }
   claim if succeeds {
@@ -54,7 +61,8 @@ fn read_mailbox(mailbox: cli.FileOrDash) -> Inbox {
     }
   }
 
-  var file = io.reader_or_stdin(mailbox.path()), messages = mbox.Reader.new(), inbox = Inbox()
+  var file = io.reader_or_stdin(mailbox.path()), messages = mbox.Reader.new()
+  var inbox = Inbox(as_of)
   messages.max_message_bytes = system.no_limit
   while messages.next(() => file.next()) is some(message) { inbox.add_message(message.bytes) }
   inbox
@@ -74,7 +82,8 @@ fn run(options: Options) -> Exit {
   claim before Market.price(market, _, places) {
     places == options.places
       and market.tolerance.basis_points == options.tolerance_bp
-      and last read_mailbox(_) returned inbox
+      and last read_mailbox(_, _) returned inbox
+      and inbox.book.as_of == options.as_of.first()
       and last Book.quotes(inbox.book) returned standing
       and market.quotes == standing
   }
@@ -89,16 +98,16 @@ fn run(options: Options) -> Exit {
   }
 
   // The treasurer is told of everything that was skipped, however the run ends.
-  claim after read_mailbox(_) returned inbox {
+  claim after read_mailbox(_, _) returned inbox {
     every line in inbox.skipped { warn("skipped {line}") called }
   }
 
   // A clean exit means that nothing was skipped.
   claim if result is :priced {
-    last read_mailbox(_) returned inbox and inbox.skipped.is_empty()
+    last read_mailbox(_, _) returned inbox and inbox.skipped.is_empty()
   }
 
-  inbox = read_mailbox(options.mailbox) catch e {
+  inbox = read_mailbox(options.mailbox, options.as_of.first()) catch e {
     warn("can't read the mailbox: {e}")
     return :failed
   }
@@ -118,7 +127,7 @@ fn run(options: Options) -> Exit {
     return :failed
   }
 
-  var output = report.arbitrage(market.loops)
+  var output = report.heading(inbox.book.as_of) + report.arbitrage(market.loops)
   var exit: Exit = if inbox.skipped.is_empty() { :priced } else { :mail_skipped }
   for pair in options.pairs {
     if market.price(pair, options.places) is some(priced) {

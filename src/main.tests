@@ -108,14 +108,18 @@ test "an empty mailbox gives no rates" with scenarios {
   })
 }
 
-table Mistake  | arguments: Str                       | complaint: Str {
-  no_file      | "x EUR/USD"                          | "can't read the mailbox: \"x\": no such file or folder"
-  not_mail     | "notes EUR/USD"                      | "the file isn't an mbox"
-  no_pair      | "day.mbox"                           | "too few arguments"
-  one_currency | "day.mbox USD/USD"                   | "PAIR must be two different currencies"
-  tolerance    | "day.mbox EUR/USD --tolerance-bp -1" | "must be a decimal number"
-  places       | "day.mbox EUR/USD --places 5001"     | "--places"
-  limit        | "day.mbox EUR/USD --search-limit 0s" | "--search-limit"
+table Mistake  | arguments: Str                                 | complaint: Str {
+  no_file      | "x EUR/USD"                                    | "can't read the mailbox: \"x\": no such file or folder"
+  not_mail     | "notes EUR/USD"                                | "the file isn't an mbox"
+  no_pair      | "day.mbox"                                     | "too few arguments"
+  one_currency | "day.mbox USD/USD"                             | "PAIR must be two different currencies"
+  tolerance    | "day.mbox EUR/USD --tolerance-bp -1"           | "must be a decimal number"
+  places       | "day.mbox EUR/USD --places 5001"               | "--places"
+  limit        | "day.mbox EUR/USD --search-limit 0s"           | "--search-limit"
+  no_zone      | "day.mbox EUR/USD --as-of 2027-01-07T16:00:00" | "--as-of"
+  no_time      | "day.mbox EUR/USD --as-of 2027-01-07"          | "--as-of"
+  no_date      | "day.mbox EUR/USD --as-of 1600"                | "--as-of"
+  two_times    | "day.mbox EUR/USD --as-of 2027-01-07T16:00:00Z --as-of 2027-01-07T10:00:00Z" | "two different values"
 }
 
 test "a mistake in the command prints no rates, and exits with 2" with scenarios {
@@ -371,5 +375,60 @@ test "whatever is skipped, the rest is read, and each skip is told once" (day: D
     expect ran.stdout == "EUR/CHF no rate: no quotes link these currencies\n" + rates.join("")
     expect ran.stderr.lines().map(line => copy line.trim_prefix("crossrate: skipped ").cut(':').0)
       == expected.skips
+  })
+}
+
+const alder = "fx@alder.example"
+
+// A dealer's message that was sent at this time on 7 January. A row is written as in
+// "EUR/USD,1.0850,1.0852,09:00:00", and is of that day too. Both times are in UTC.
+fn sent(dealer: Str, time: Str, rows: [Str]) -> Text {
+  lines = rows.map(row => {
+    (prices, stamp) = row.cut_last(',')
+    "{prices},2027-01-07T{stamp else panic("a row ends in its time")}Z"
+  })
+
+  mail = message(dealer, [attached(lines.join("\n"))], date: "Thu, 07 Jan 2027 {time} +0000")
+  "From {dealer} Thu Jan  7 18:00:00 2027\n{mail}\n"
+}
+
+test "a quote after the as-of time was never sent, and one at that time counts" with scenarios {
+  input = sent(alder, "09:02", ["EUR/USD,1.0850,1.0852,09:00:00", "USD/JPY,149.50,149.53,09:00:00"])
+    + sent(alder, "16:32", [
+      "EUR/USD,1.0900,1.0902,16:00:01",
+      "USD/JPY,150.10,150.13,16:00:00",
+      "USD/TRY,32.10,32.14,16:30:00",
+    ])
+  expected = """
+    As of 2027-01-07T16:00:00Z
+
+    EUR/JPY bid 162.8585 ask 162.9211 oldest 2027-01-07T09:00:00Z
+      EUR > USD  EUR/USD 1.0850 1.0852  2027-01-07T09:00:00Z  fx@alder.example
+      USD > JPY  USD/JPY 150.10 150.13  2027-01-07T16:00:00Z  fx@alder.example
+    EUR/TRY no rate: no quotes link these currencies
+
+    """
+
+  // Each of these is a way that a sheet may write the same time.
+  time = each(
+    "2027-01-07T17:00:00+01:00",
+    "2027-01-07T17:00:00+0100",
+    "2027-01-07T11:00:00-05",
+    "2027-01-07t16:00:00z",
+    "'2027-01-07 16:00:00Z'",
+    "2027-01-07T16:00:00.0000009Z",
+    "2027-01-07T16:00:00Z --as-of 2027-01-07T17:00:00+01:00",
+  )
+  with_tool(() => {
+    expect run_command("- EUR/JPY EUR/TRY --places 4 --as-of {time}", input: input)
+      == CommandResult { exit_code: 1, stdout: expected }
+  })
+}
+
+test "the as-of time is kept to the microsecond" with scenarios {
+  input = sent(alder, "16:00", ["EUR/USD,1,1,16:00:00.000001", "EUR/USD,2,2,16:00:00.000002"])
+  with_tool(() => {
+    expect run_command("- EUR/USD --as-of 2027-01-07T16:00:00.000001Z", input: input).stdout
+      .starts_with("As of 2027-01-07T16:00:00.000001Z\n\nEUR/USD bid 1.0")
   })
 }

@@ -8,6 +8,11 @@ import ./market { Market, Priced }
 import ./quote { Leg, Pair, Quote }
 import ./route
 
+// Says which quotes count, above the loops and rates. It's empty if no option chose among them.
+pub fn heading(as_of: Moment?) -> Text {
+  if as_of is some(time) { "As of {Timestamp.of(time)}\n\n" } else { "" }
+}
+
 pub fn rate(pair: Pair, priced: Priced) -> Text {
   claim result.starts_with("{pair} bid {priced.rate.bid.text()} ask {priced.rate.ask.text()} ")
 
