@@ -56,8 +56,8 @@
   cut to the microsecond, as a sheet's times are.
 - Every `--exclude` that matches no quote is named, as it was typed, after the skips are reported. A row
   that was skipped isn't a quote, so it's no match.
-- In `--exclude`, the pair follows the last colon, unless that's inside the address's quotes or brackets.
-  As in From, only the letters A to Z may differ in case.
+- An address may have a colon. So if no pair follows the last one in an `--exclude`, all of it is taken
+  for the address. As in From, only the letters A to Z may differ in case.
 - For the counts, a quote was sent twice if its dealer, pair, time and digits are the same. So 1.085 and
   1.0850 make two quotes, and so does a pair that's written both ways around.
 - A dealer's own newer quotes can overtake their older one.

@@ -1,10 +1,12 @@
 // The quotes that still stand. A dealer's later quote for a pair replaces their earlier ones, or
 // else any move in the market during the day would look like arbitrage.
+import ./exclusion { Exclusion }
 import ./quote { Pair, Quote }
 
 pub type Book {
   pub readonly as_of: Moment?,  // A quote that's stamped after this neither stands nor replaces.
   latest: Map<(Text, Pair), Standing>,
+  too_late: Set<(Text, Pair)> = Set(),  // the dealer and pair of each quote after `as_of`
   pub readonly received: ProofOnly<List<Quote>> = proof_only([]),  // every quote that was added
 }
   claim every key, standing in @latest {
@@ -22,7 +24,12 @@ pub type Book {
   claim every quote in @received {
     if is_in_time(quote.time, @as_of) {
       @latest.get((quote.dealer, quote.pair)) is some(standing) and quote.time <= standing.time
+    } else {
+      @too_late.has((quote.dealer, quote.pair))
     }
+  }
+  claim every key in @too_late {
+    any quote in @received { (quote.dealer, quote.pair) == key }
   }
   claim every method { @as_of == old @as_of }
 
@@ -56,11 +63,22 @@ pub fn Book.add(edit self, take quote: Quote) {
   claim @received == old @received + [old quote]
 
   @received = proof_only(@received + [quote])
-  if @as_of is some(limit) and quote.time > limit { return }
+  if @as_of is some(limit) and quote.time > limit {
+    @too_late.add((quote.dealer, quote.pair))
+    return
+  }
 
   edit standing = @latest.get_or_insert((quote.dealer, quote.pair), Standing { time: quote.time })
   if quote.time > standing.time { standing = Standing { time: quote.time } }
   if quote.time == standing.time { standing.quotes.add(quote) }
+}
+
+// Whether the exclusion matches any quote that was added, even one that doesn't stand.
+pub fn Book.has_match(self, exclusion: Exclusion) -> Bool {
+  claim result == any quote in @received { exclusion.matches(quote.dealer, quote.pair) }
+
+  @latest.any(((dealer, pair), _) => exclusion.matches(dealer, pair))
+    or @too_late.any(((dealer, pair)) => exclusion.matches(dealer, pair))
 }
 
 // They're sorted, so that no tie is settled by the order of the mail.

@@ -1,5 +1,5 @@
 // crossrate MAILBOX PAIR... [--tolerance-bp N] [--places N] [--search-limit TIME]
-//   [--as-of TIME]
+//   [--as-of TIME] [--exclude DEALER[:PAIR]]...
 import big
 import cli
 import io
@@ -8,11 +8,13 @@ import tasks
 import extra/mbox
 import ./arbitrage { Tolerance }
 import ./book { Book }
+import ./exclusion { Exclusion }
 import ./fixed { Fixed }
 import ./mail { Inbox }
 import ./market { Market }
 import ./quote { Pair, Quote }
 import ./report
+import ./selection { select }
 
 const default_tolerance_bp = Fixed { units: big.Nat.from_u64(10), places: 0 }
 
@@ -24,10 +26,15 @@ data Options {
   places: Places = 10,  // how many decimal places to round to
   search_limit: SearchLimit = 1m,  // how long to search for loops before giving up
   as_of: AsOf,  // ignore quotes that are stamped after this; any repeats must agree
+  exclude: List<Exclusion>,  // set aside a dealer's quotes, or with DEALER:PAIR those for one pair
 }
 
 Options is cli.Cli {
-  mailbox as "MAILBOX", pairs as "PAIR", tolerance_bp as "--tolerance-bp N", as_of as "--as-of TIME"
+  mailbox as "MAILBOX",
+  pairs as "PAIR",
+  tolerance_bp as "--tolerance-bp N",
+  as_of as "--as-of TIME",
+  exclude as "--exclude DEALER"
 }
 
 type Pairs = List<Pair> where it.size > 0
@@ -85,7 +92,8 @@ fn run(options: Options) -> Exit {
       and last read_mailbox(_, _) returned inbox
       and inbox.book.as_of == options.as_of.first()
       and last Book.quotes(inbox.book) returned standing
-      and market.quotes == standing
+      and last select(standing, options.exclude) returned selected
+      and market.quotes == selected.remaining
   }
 
   claim before report.rate(pair, priced) {
@@ -93,13 +101,19 @@ fn run(options: Options) -> Exit {
   }
 
   // The treasurer is told that a pair has no rate only if the market has none.
-  claim before report.no_rate(pair, _) {
+  claim before report.no_rate(pair, _, _) {
     last Market.price(_, asked, _) returned answer and asked == pair and answer is none
   }
 
   // The treasurer is told of everything that was skipped, however the run ends.
   claim after read_mailbox(_, _) returned inbox {
     every line in inbox.skipped { warn("skipped {line}") called }
+  }
+
+  // A misspelled exclusion never gets as far as printing a rate.
+  claim before report.rate(_, _) {
+    last read_mailbox(_, _) returned inbox
+      and every exclusion in options.exclude { inbox.book.has_match(exclusion) }
   }
 
   // A clean exit means that nothing was skipped.
@@ -114,8 +128,13 @@ fn run(options: Options) -> Exit {
 
   for line in inbox.skipped { warn("skipped {line}") }
 
+  unmatched = options.exclude.filter(exclusion => not inbox.book.has_match(exclusion))
+  for exclusion in unmatched { warn("--exclude {exclusion} matches no quote that was read") }
+  if not unmatched.is_empty() { return :failed }
+
+  selection = select(inbox.book.quotes(), options.exclude)
   tolerance = Tolerance { basis_points: options.tolerance_bp }
-  market = screen(inbox.book.quotes(), tolerance, options.search_limit) catch stop {
+  market = screen(selection.remaining, tolerance, options.search_limit) catch stop {
     warn(
       if stop.reason is :cpu {
         "no rates: the search for loops took over {options.search_limit}; "
@@ -127,13 +146,16 @@ fn run(options: Options) -> Exit {
     return :failed
   }
 
-  var output = report.heading(inbox.book.as_of) + report.arbitrage(market.loops)
+  shows_counts = not options.exclude.is_empty()
+  var output = report.heading(inbox.book.as_of, selection, shows_counts)
+  output += report.arbitrage(market.loops)
+
   var exit: Exit = if inbox.skipped.is_empty() { :priced } else { :mail_skipped }
   for pair in options.pairs {
     if market.price(pair, options.places) is some(priced) {
       output += report.rate(pair, priced)
     } else {
-      output += report.no_rate(pair, market)
+      output += report.no_rate(pair, market, selection)
       exit = :no_rate
     }
   }

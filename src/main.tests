@@ -108,18 +108,20 @@ test "an empty mailbox gives no rates" with scenarios {
   })
 }
 
-table Mistake  | arguments: Str                                 | complaint: Str {
-  no_file      | "x EUR/USD"                                    | "can't read the mailbox: \"x\": no such file or folder"
-  not_mail     | "notes EUR/USD"                                | "the file isn't an mbox"
-  no_pair      | "day.mbox"                                     | "too few arguments"
-  one_currency | "day.mbox USD/USD"                             | "PAIR must be two different currencies"
-  tolerance    | "day.mbox EUR/USD --tolerance-bp -1"           | "must be a decimal number"
-  places       | "day.mbox EUR/USD --places 5001"               | "--places"
-  limit        | "day.mbox EUR/USD --search-limit 0s"           | "--search-limit"
-  no_zone      | "day.mbox EUR/USD --as-of 2027-01-07T16:00:00" | "--as-of"
-  no_time      | "day.mbox EUR/USD --as-of 2027-01-07"          | "--as-of"
-  no_date      | "day.mbox EUR/USD --as-of 1600"                | "--as-of"
+table Mistake  | arguments: Str                                    | complaint: Str {
+  no_file      | "x EUR/USD"                                       | "can't read the mailbox: \"x\": no such file or folder"
+  not_mail     | "notes EUR/USD"                                   | "the file isn't an mbox"
+  no_pair      | "day.mbox"                                        | "too few arguments"
+  one_currency | "day.mbox USD/USD"                                | "PAIR must be two different currencies"
+  tolerance    | "day.mbox EUR/USD --tolerance-bp -1"              | "must be a decimal number"
+  places       | "day.mbox EUR/USD --places 5001"                  | "--places"
+  limit        | "day.mbox EUR/USD --search-limit 0s"              | "--search-limit"
+  no_zone      | "day.mbox EUR/USD --as-of 2027-01-07T16:00:00"    | "--as-of"
+  no_time      | "day.mbox EUR/USD --as-of 2027-01-07"             | "--as-of"
+  no_date      | "day.mbox EUR/USD --as-of 1600"                   | "--as-of"
   two_times    | "day.mbox EUR/USD --as-of 2027-01-07T16:00:00Z --as-of 2027-01-07T10:00:00Z" | "two different values"
+  no_dealer    | "day.mbox EUR/USD --exclude :EUR/USD"             | "--exclude must be a dealer's address"
+  half_a_pair  | "day.mbox EUR/USD --exclude fx@alder.example:EUR" | "--exclude fx@alder.example:EUR matches no quote"
 }
 
 test "a mistake in the command prints no rates, and exits with 2" with scenarios {
@@ -379,6 +381,8 @@ test "whatever is skipped, the rest is read, and each skip is told once" (day: D
 }
 
 const alder = "fx@alder.example"
+const birch = "rates@birch.example"
+const cedar = "desk@cedar.example"
 
 // A dealer's message that was sent at this time on 7 January. A row is written as in
 // "EUR/USD,1.0850,1.0852,09:00:00", and is of that day too. Both times are in UTC.
@@ -430,5 +434,91 @@ test "the as-of time is kept to the microsecond" with scenarios {
   with_tool(() => {
     expect run_command("- EUR/USD --as-of 2027-01-07T16:00:00.000001Z", input: input).stdout
       .starts_with("As of 2027-01-07T16:00:00.000001Z\n\nEUR/USD bid 1.0")
+  })
+}
+
+test "excluding a mistyped quote doesn't bring back the one that it replaced" with scenarios {
+  input = sent(alder, "09:02", ["EUR/USD,1.0850,1.0852,09:00:00"])
+    + sent(alder, "09:06", ["EUR/USD,1.0950,1.0952,09:04:00", "USD/JPY,149.50,149.53,09:04:00"])
+    + sent(birch, "09:00", ["EUR/USD,1.0849,1.0853,08:58:00", "EUR/JPY,162.15,162.30,08:55:00"])
+  expected = """
+    Set aside 1 of 4 standing quotes: 1 excluded, 0 overtaken.
+
+    EUR/JPY bid 162.1925 ask 162.2850 oldest 2027-01-07T08:58:00Z
+      EUR > USD  EUR/USD 1.0849 1.0853  2027-01-07T08:58:00Z  rates@birch.example
+      USD > JPY  USD/JPY 149.50 149.53  2027-01-07T09:04:00Z  fx@alder.example
+
+    """
+  with_tool(() => {
+    expect run_command("- EUR/JPY --places 4 --exclude FX@Alder.example:usdeur", input: input)
+      == CommandResult { stdout: expected }
+  })
+}
+
+test "exclusions may overlap, and a pair that they unlink says so" with scenarios {
+  input = sent(alder, "09:02", ["EUR/USD,1.0850,1.0852,09:00:00"])
+    + sent(birch, "09:05", ["EUR/USD,1.0950,1.0952,09:03:00", "USD/TRY,32.10,32.14,09:03:00"])
+    + sent(cedar, "09:03", ["USD/MXN,17.20,17.22,09:01:00", "USD/JPY,149.50,149.53,09:01:00"])
+  expected = """
+    Set aside 3 of 5 standing quotes: 3 excluded, 0 overtaken.
+
+    EUR/JPY bid 162.2075 ask 162.2700 oldest 2027-01-07T09:00:00Z
+      EUR > USD  EUR/USD 1.0850 1.0852  2027-01-07T09:00:00Z  fx@alder.example
+      USD > JPY  USD/JPY 149.50 149.53  2027-01-07T09:01:00Z  desk@cedar.example
+    EUR/TRY no rate: every path uses an excluded quote
+    EUR/CHF no rate: no quotes link these currencies
+
+    """
+  options = "--exclude {birch} --exclude {birch}:USD/TRY --exclude {cedar}:USD/MXN"
+  with_tool(() => {
+    expect run_command("- EUR/JPY EUR/TRY EUR/CHF --places 4 {options}", input: input)
+      == CommandResult { exit_code: 1, stdout: expected }
+  })
+}
+
+fn no_match(typed: Str) -> Text {
+  "crossrate: --exclude {typed} matches no quote that was read\n"
+}
+
+test "an exclusion that matches no quote is named, and nothing is printed" with scenarios {
+  input = sent(alder, "09:02", [
+    "EUR/USD,1.0850,1.0852,09:00:00",
+    "USD/JPY,149.50,149.53,09:00:00",
+    "USD/TRY,32.10,32.14,09:00:00",
+  ]) + sent(birch, "09:04", ["EUR/USD,1.0849,1.0853,09:02:00"])
+  options = "--exclude {alder} --exclude {birch}:USD/JPY"
+  with_tool(() => {
+    expect run_command("- EUR/USD --places 4 {options}", input: input)
+      == CommandResult { exit_code: 2, stderr: no_match("{birch}:USD/JPY") }
+  })
+}
+
+test "a skipped row is no match, and each such exclusion is named after the skips" with scenarios {
+  input = sent(alder, "09:02", ["EUR/USD,1.0850,1.0852,09:00:00", "USD/CHF,0,1,09:00:00"])
+  with_tool(() => {
+    expect run_command("- EUR/USD --exclude {alder}:usdchf --exclude FX@Adler", input: input)
+      == CommandResult {
+        exit_code: 2,
+        stderr: warning(1, "rates.csv, line 3: a rate is zero")
+          + no_match("{alder}:usdchf")
+          + no_match("FX@Adler"),
+      }
+  })
+}
+
+test "an exclusion may match only after the as-of time, and then sets nothing aside"
+    with scenarios {
+  input = sent(alder, "16:32", ["EUR/USD,1.0900,1.0902,16:30:00"])
+  expected = """
+    As of 2027-01-07T16:00:00Z
+    Set aside 0 of 0 standing quotes: 0 excluded, 0 overtaken.
+
+    EUR/USD no rate: no quotes link these currencies
+
+    """
+  named = each("{alder}", "{alder}:USD/EUR")
+  with_tool(() => {
+    expect run_command("- EUR/USD --exclude {named} --as-of 2027-01-07T16:00:00Z", input: input)
+      == CommandResult { exit_code: 1, stdout: expected }
   })
 }

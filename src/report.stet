@@ -7,10 +7,20 @@ import ./fixed { Fixed }
 import ./market { Market, Priced }
 import ./quote { Leg, Pair, Quote }
 import ./route
+import ./selection { Selection }
 
 // Says which quotes count, above the loops and rates. It's empty if no option chose among them.
-pub fn heading(as_of: Moment?) -> Text {
-  if as_of is some(time) { "As of {Timestamp.of(time)}\n\n" } else { "" }
+pub fn heading(as_of: Moment?, selection: Selection, shows_counts: Bool) -> Text {
+  var text = ""
+  if as_of is some(time) { text += "As of {Timestamp.of(time)}\n" }
+  if shows_counts { text += counts(selection) }
+  if text.is_empty() { text } else { text + "\n" }
+}
+
+fn counts(selection: Selection) -> Text {
+  excluded = selection.excluded.size
+  "Set aside {excluded} of {excluded + selection.remaining.size} standing quotes: "
+    + "{excluded} excluded, 0 overtaken.\n"
 }
 
 pub fn rate(pair: Pair, priced: Priced) -> Text {
@@ -20,9 +30,11 @@ pub fn rate(pair: Pair, priced: Priced) -> Text {
   "{pair} bid {priced.rate.bid} ask {priced.rate.ask} oldest {oldest}\n{leg_lines(priced.path)}"
 }
 
-pub fn no_rate(pair: Pair, market: Market) -> Text {
+pub fn no_rate(pair: Pair, market: Market, selection: Selection) -> Text {
   reason = if market.links(pair) {
     "every path uses a quote from an arbitrage loop"
+  } else if selection.links(pair) {
+    "every path uses an excluded quote"
   } else {
     "no quotes link these currencies"
   }

@@ -1,11 +1,16 @@
 // Short ways to write the values that tests need.
 import codec
+import ./exclusion { Exclusion }
 import ./fixed { Fixed }
 import ./quote { Pair, Quote }
 
 pub fn number(text: Str) -> Fixed { Fixed.read(text) else panic("that's a number") }
 
 pub fn pair(text: Str) -> Pair { Pair.read(text) else panic("that's a pair") }
+
+pub fn exclusion(text: Str) -> Exclusion {
+  Exclusion.read(text) else panic("that's a dealer, with or without a pair")
+}
 
 // Reads a quote such as "EUR/USD 1.08 1.09", which was made at this minute of the day.
 pub fn quoted(text: Str, minute: u16 = 0, dealer: Str = "ann") -> Quote {
