@@ -1,8 +1,8 @@
 // Sets aside the standing quotes that the treasurer's options rule out, before loops are looked
 // for.
 import ./exclusion { Exclusion }
+import ./links { Links }
 import ./quote { Pair, Quote }
-import ./route
 
 // Each standing quote is in one of these lists, which keep the book's order.
 pub data Selection { remaining: List<Quote>, excluded: List<Quote> }
@@ -22,5 +22,8 @@ fn is_excluded(quote: Quote, exclusions: [Exclusion]) -> Bool {
 
 // Whether the pair would have a path if no quote were set aside or rejected.
 pub fn Selection.links(self, pair: Pair) -> Bool {
-  route.freshest_path(quote.legs_of(@remaining + @excluded), pair) is not none
+  var linked = Links()
+  for quote in @remaining { linked.add(quote) }
+  for quote in @excluded { linked.add(quote) }
+  linked.has(pair)
 }
