@@ -1,5 +1,5 @@
 // crossrate MAILBOX PAIR... [--tolerance-bp N] [--places N] [--search-limit TIME]
-//   [--as-of TIME] [--exclude DEALER[:PAIR]]...
+//   [--as-of TIME] [--exclude DEALER[:PAIR]]... [--overtaken-after DURATION]
 import big
 import cli
 import io
@@ -12,6 +12,7 @@ import ./exclusion { Exclusion }
 import ./fixed { Fixed }
 import ./mail { Inbox }
 import ./market { Market }
+import ./overtaking { Lead }
 import ./quote { Pair, Quote }
 import ./report
 import ./selection { select }
@@ -25,8 +26,9 @@ data Options {
   tolerance_bp: Fixed = default_tolerance_bp,  // how many basis points a loop may gain
   places: Places = 10,  // how many decimal places to round to
   search_limit: SearchLimit = 1m,  // how long to search for loops before giving up
-  as_of: AsOf,  // ignore quotes that are stamped after this; any repeats must agree
+  as_of: AsOf,  // ignore quotes that are stamped after this; repeats must agree
   exclude: List<Exclusion>,  // set aside a dealer's quotes, or with DEALER:PAIR those for one pair
+  overtaken_after: OvertakenAfter,  // let quotes over this much newer overtake; repeats must agree
 }
 
 Options is cli.Cli {
@@ -34,7 +36,8 @@ Options is cli.Cli {
   pairs as "PAIR",
   tolerance_bp as "--tolerance-bp N",
   as_of as "--as-of TIME",
-  exclude as "--exclude DEALER"
+  exclude as "--exclude DEALER",
+  overtaken_after as "--overtaken-after DURATION"
 }
 
 type Pairs = List<Pair> where it.size > 0
@@ -43,6 +46,7 @@ type Places = Int where 0 <= it <= 5_000  // as many digits as a rate on a sheet
 
 // If the last of several values won, the order of the options would change the rates.
 type AsOf = List<Moment> where it.min() == it.max(), "two different values were given"
+type OvertakenAfter = List<Lead> where it.min() == it.max(), "two different values were given"
 
 table Exit     | code: u8 {
   priced       | 0
@@ -92,7 +96,7 @@ fn run(options: Options) -> Exit {
       and last read_mailbox(_, _) returned inbox
       and inbox.book.as_of == options.as_of.first()
       and last Book.quotes(inbox.book) returned standing
-      and last select(standing, options.exclude) returned selected
+      and last select(standing, options.exclude, options.overtaken_after.first()) returned selected
       and market.quotes == selected.remaining
   }
 
@@ -132,7 +136,7 @@ fn run(options: Options) -> Exit {
   for exclusion in unmatched { warn("--exclude {exclusion} matches no quote that was read") }
   if not unmatched.is_empty() { return :failed }
 
-  selection = select(inbox.book.quotes(), options.exclude)
+  selection = select(inbox.book.quotes(), options.exclude, options.overtaken_after.first())
   tolerance = Tolerance { basis_points: options.tolerance_bp }
   market = screen(selection.remaining, tolerance, options.search_limit) catch stop {
     warn(
@@ -146,7 +150,7 @@ fn run(options: Options) -> Exit {
     return :failed
   }
 
-  shows_counts = not options.exclude.is_empty()
+  shows_counts = not options.exclude.is_empty() or not options.overtaken_after.is_empty()
   var output = report.heading(inbox.book.as_of, selection, shows_counts)
   output += report.arbitrage(market.loops)
 

@@ -122,6 +122,9 @@ table Mistake  | arguments: Str                                    | complaint: 
   two_times    | "day.mbox EUR/USD --as-of 2027-01-07T16:00:00Z --as-of 2027-01-07T10:00:00Z" | "two different values"
   no_dealer    | "day.mbox EUR/USD --exclude :EUR/USD"             | "--exclude must be a dealer's address"
   half_a_pair  | "day.mbox EUR/USD --exclude fx@alder.example:EUR" | "--exclude fx@alder.example:EUR matches no quote"
+  negative     | "day.mbox EUR/USD --overtaken-after -1s"          | "--overtaken-after"
+  no_unit      | "day.mbox EUR/USD --overtaken-after 10"           | "--overtaken-after"
+  two_leads    | "day.mbox EUR/USD --overtaken-after 1m --overtaken-after 2m" | "two different values"
 }
 
 test "a mistake in the command prints no rates, and exits with 2" with scenarios {
@@ -520,5 +523,133 @@ test "an exclusion may match only after the as-of time, and then sets nothing as
   with_tool(() => {
     expect run_command("- EUR/USD --exclude {named} --as-of 2027-01-07T16:00:00Z", input: input)
       == CommandResult { exit_code: 1, stdout: expected }
+  })
+}
+
+test "the morning's quotes give way, unless nothing newer links their currencies" with scenarios {
+  morning = sent(alder, "09:02", [
+    "EUR/USD,1.0850,1.0852,09:00:00",
+    "USD/JPY,149.50,149.53,09:00:00",
+    "USD/TRY,32.10,32.14,09:00:00",
+  ])
+  input = morning + morning + sent(birch, "15:03", [
+    "EUR/GBP,0.8541,0.8544,15:00:00",
+    "GBP/USD,1.2750,1.2753,15:00:00",
+    "USD/JPY,150.10,150.13,15:01:00",
+  ])
+  expected = """
+    Set aside 2 of 6 standing quotes: 0 excluded, 2 overtaken.
+
+    EUR/JPY bid 163.4555 ask 163.5841 oldest 2027-01-07T15:00:00Z
+      EUR > GBP  EUR/GBP 0.8541 0.8544  2027-01-07T15:00:00Z  rates@birch.example
+      GBP > USD  GBP/USD 1.2750 1.2753  2027-01-07T15:00:00Z  rates@birch.example
+      USD > JPY  USD/JPY 150.10 150.13  2027-01-07T15:01:00Z  rates@birch.example
+    EUR/TRY bid 34.9561 ask 35.0203 oldest 2027-01-07T09:00:00Z
+      EUR > GBP  EUR/GBP 0.8541 0.8544  2027-01-07T15:00:00Z  rates@birch.example
+      GBP > USD  GBP/USD 1.2750 1.2753  2027-01-07T15:00:00Z  rates@birch.example
+      USD > TRY  USD/TRY 32.10 32.14  2027-01-07T09:00:00Z  fx@alder.example
+
+    """
+  with_tool(() => {
+    expect run_command("- EUR/JPY EUR/TRY --places 4 --overtaken-after 10m", input: input)
+      == CommandResult { stdout: expected }
+  })
+}
+
+test "quotes that are exactly the duration newer overtake nothing" with scenarios {
+  input = sent(alder, "09:02", [
+    "USD/TRY,32.10,32.14,09:00:00",
+    "USD/CHF,0.8850,0.8853,09:00:00",
+    "EUR/USD,1.0850,1.0852,09:00:00",
+  ])
+    + sent(birch, "09:32", [
+      "USD/TRY,32.41,32.45,09:10:00",
+      "CHF/USD,1.1350,1.1354,09:10:01",
+      "EUR/GBP,0.8541,0.8544,09:10:00",
+      "GBP/USD,1.2701,1.2704,09:30:00",
+    ])
+  expected = """
+    Set aside 1 of 7 standing quotes: 0 excluded, 1 overtaken.
+
+    Arbitrage loop gains 84.01 bp
+      TRY > USD  USD/TRY 32.10 32.14  2027-01-07T09:00:00Z  fx@alder.example
+      USD > TRY  USD/TRY 32.41 32.45  2027-01-07T09:10:00Z  rates@birch.example
+    2 quotes are left out of every path.
+
+    USD/TRY no rate: every path uses a quote from an arbitrage loop
+    USD/CHF bid 0.8807 ask 0.8811 oldest 2027-01-07T09:10:01Z
+      USD > CHF  CHF/USD 1.1350 1.1354  2027-01-07T09:10:01Z  rates@birch.example
+    EUR/USD bid 1.0847 ask 1.0855 oldest 2027-01-07T09:10:00Z
+      EUR > GBP  EUR/GBP 0.8541 0.8544  2027-01-07T09:10:00Z  rates@birch.example
+      GBP > USD  GBP/USD 1.2701 1.2704  2027-01-07T09:30:00Z  rates@birch.example
+
+    """
+  with_tool(() => {
+    expect run_command("- USD/TRY USD/CHF EUR/USD --places 4 --overtaken-after 10m", input: input)
+      == CommandResult { exit_code: 1, stdout: expected }
+  })
+}
+
+test "an overtaken quote stays out when those that overtook it are rejected" with scenarios {
+  input = sent(alder, "09:02", ["EUR/USD,1.0850,1.0852,09:00:00"])
+    + sent(birch, "15:02", ["EUR/GBP,0.8541,0.8544,15:00:00", "GBP/USD,1.2701,1.2704,15:00:00"])
+    + sent(cedar, "15:02", ["GBP/USD,1.2801,1.2804,15:00:00"])
+  expected = """
+    Set aside 1 of 4 standing quotes: 0 excluded, 1 overtaken.
+
+    Arbitrage loop gains 76.36 bp
+      GBP > USD  GBP/USD 1.2801 1.2804  2027-01-07T15:00:00Z  desk@cedar.example
+      USD > GBP  GBP/USD 1.2701 1.2704  2027-01-07T15:00:00Z  rates@birch.example
+    2 quotes are left out of every path.
+
+    EUR/USD no rate: every path uses a quote from an arbitrage loop
+    EUR/GBP bid 0.8541 ask 0.8544 oldest 2027-01-07T15:00:00Z
+      EUR > GBP  EUR/GBP 0.8541 0.8544  2027-01-07T15:00:00Z  rates@birch.example
+
+    """
+  with_tool(() => {
+    expect run_command("- EUR/USD EUR/GBP --places 4 --overtaken-after 0s", input: input)
+      == CommandResult { exit_code: 1, stdout: expected }
+  })
+}
+
+test "an excluded or later quote overtakes nothing, but its mail's skips count" with scenarios {
+  input = sent(alder, "09:02", [
+    "EUR/USD,1.0850,1.0852,09:00:00",
+    "USD/JPY,149.50,149.53,09:00:00",
+    "USD/TRY,32.10,32.14,09:00:00",
+  ])
+    + sent(birch, "15:02", ["EUR/USD,1.0990,1.0992,15:00:00", "GBP/USD,1.2704,1.2701,15:00:00"])
+    + sent(cedar, "15:32", ["USD/JPY,150.10,150.13,15:30:00"])
+    + sent(cedar, "16:32", ["USD/TRY,32.41,32.45,16:30:00", "USD/CHF,0.8850,0.8853,16:30:00"])
+  expected = """
+    As of 2027-01-07T16:00:00Z
+    Set aside 2 of 5 standing quotes: 1 excluded, 1 overtaken.
+
+    EUR/JPY bid 162.8585 ask 162.9211 oldest 2027-01-07T09:00:00Z
+      EUR > USD  EUR/USD 1.0850 1.0852  2027-01-07T09:00:00Z  fx@alder.example
+      USD > JPY  USD/JPY 150.10 150.13  2027-01-07T15:30:00Z  desk@cedar.example
+    EUR/TRY bid 34.8285 ask 34.8784 oldest 2027-01-07T09:00:00Z
+      EUR > USD  EUR/USD 1.0850 1.0852  2027-01-07T09:00:00Z  fx@alder.example
+      USD > TRY  USD/TRY 32.10 32.14  2027-01-07T09:00:00Z  fx@alder.example
+
+    """
+  options = "--overtaken-after 10m --exclude {birch} --as-of 2027-01-07T16:00:00Z "
+    + "--exclude {cedar}:USD/CHF"
+  with_tool(() => {
+    expect run_command("- EUR/JPY EUR/TRY --places 4 {options}", input: input) == CommandResult {
+      exit_code: 3,
+      stdout: expected,
+      stderr: "crossrate: skipped message 2 from {birch}, rates.csv, line 3: the bid is above the ask\n",
+    }
+  })
+}
+
+test "the first year that a sheet can name is overtaken by the last" with scenarios {
+  rows = "EUR/USD,1,1,0000-01-01T00:00:00Z\nUSD/EUR,1,1,9999-12-31T23:59:59Z"
+  input = "From x Thu Jan  7 12:00:00 2027\n{message("ann@x", [attached(rows)], date: "")}\n"
+  with_tool(() => {
+    expect run_command("- EUR/USD --overtaken-after 2000000h", input: input).stdout
+      .starts_with("Set aside 1 of 2 standing quotes: 0 excluded, 1 overtaken.\n")
   })
 }

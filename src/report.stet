@@ -19,8 +19,10 @@ pub fn heading(as_of: Moment?, selection: Selection, shows_counts: Bool) -> Text
 
 fn counts(selection: Selection) -> Text {
   excluded = selection.excluded.size
-  "Set aside {excluded} of {excluded + selection.remaining.size} standing quotes: "
-    + "{excluded} excluded, 0 overtaken.\n"
+  overtaken = selection.overtaken.size
+  standing = selection.remaining.size + excluded + overtaken
+  "Set aside {excluded + overtaken} of {standing} standing quotes: "
+    + "{excluded} excluded, {overtaken} overtaken.\n"
 }
 
 pub fn rate(pair: Pair, priced: Priced) -> Text {

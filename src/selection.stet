@@ -2,18 +2,31 @@
 // for.
 import ./exclusion { Exclusion }
 import ./links { Links }
+import ./overtaking { Lead, find_overtaken, is_overtaken }
 import ./quote { Pair, Quote }
 
 // Each standing quote is in one of these lists, which keep the book's order.
-pub data Selection { remaining: List<Quote>, excluded: List<Quote> }
+pub data Selection { remaining: List<Quote>, excluded: List<Quote>, overtaken: List<Quote> }
 
-pub fn select(take standing: List<Quote>, exclusions: [Exclusion]) -> Selection {
+// With no lead, nothing is overtaken.
+pub fn select(take standing: List<Quote>, exclusions: [Exclusion], lead: Lead?) -> Selection {
+  spec kept = (old standing).filter(quote => not is_excluded(quote, exclusions))
   claim result.excluded == (old standing).filter(quote => is_excluded(quote, exclusions))
-  claim result.remaining == (old standing).filter(quote => not is_excluded(quote, exclusions))
+  claim result.overtaken == kept.filter(quote => gives_way(quote, kept, lead))
+  claim result.remaining == kept.filter(quote => not gives_way(quote, kept, lead))
 
   excluded = standing.filter(quote => is_excluded(quote, exclusions))
   standing.retain(quote => not is_excluded(quote, exclusions))
-  Selection { remaining: standing, excluded }
+  after = lead else return Selection { remaining: standing, excluded, overtaken: [] }
+
+  found = find_overtaken(standing, after)
+  overtaken = standing.filter(quote => found.has(quote))
+  standing.retain(quote => not found.has(quote))
+  Selection { remaining: standing, excluded, overtaken }
+}
+
+spec fn gives_way(quote: Quote, quotes: [Quote], lead: Lead?) -> Bool {
+  lead is some(after) and is_overtaken(quote, quotes, after)
 }
 
 fn is_excluded(quote: Quote, exclusions: [Exclusion]) -> Bool {
@@ -25,5 +38,6 @@ pub fn Selection.links(self, pair: Pair) -> Bool {
   var linked = Links()
   for quote in @remaining { linked.add(quote) }
   for quote in @excluded { linked.add(quote) }
+  for quote in @overtaken { linked.add(quote) }
   linked.has(pair)
 }
