@@ -1,5 +1,7 @@
 // These tests run the real main on a simulated machine.
+import random
 import server/scenarios { CommandResult, run_command }
+import ./choice_model as model
 import ./samples { attached, base64_part, message }
 
 const example: Str = embed "../examples/day.mbox"
@@ -651,5 +653,68 @@ test "the first year that a sheet can name is overtaken by the last" with scenar
   with_tool(() => {
     expect run_command("- EUR/USD --overtaken-after 2000000h", input: input).stdout
       .starts_with("Set aside 1 of 2 standing quotes: 0 excluded, 1 overtaken.\n")
+  })
+}
+
+fn mail_of(rows: [model.Row]) -> Text {
+  rows
+    .map(row => {
+      prices = "{row.base}/{row.counter},{row.price},{row.price}"
+      sent(row.dealer, "09:10", ["{prices},09:0{row.minute}:00"])
+    })
+    .join("")
+}
+
+fn options_of(choice: model.Choice) -> List<Text> {
+  var options = choice.excluded.map(named => {
+    pair = if named.currencies.is_empty() { "" } else { ":{named.currencies.join("/")}" }
+    " --exclude {named.dealer}{pair}"
+  })
+
+  if choice.as_of is some(minute) { options.push(" --as-of 2027-01-07T09:0{minute}:00Z") }
+  if choice.overtaken_after is some(minutes) { options.push(" --overtaken-after {minutes}m") }
+  options
+}
+
+fn heading_of(choice: model.Choice, stages: model.Stages) -> Text {
+  var text = ""
+  if choice.as_of is some(minute) { text += "As of 2027-01-07T09:0{minute}:00Z\n" }
+  if choice.excluded.size > 0 or choice.overtaken_after is not none {
+    (standing, kept, remaining) = (stages.standing.size, stages.kept.size, stages.remaining.size)
+    text += "Set aside {standing - remaining} of {standing} standing quotes: "
+    text += "{standing - kept} excluded, {kept - remaining} overtaken.\n"
+  }
+
+  if text == "" { text } else { text + "\n" }
+}
+
+test "the options give what editing the mailbox would, in any order" (seed: u64) with scenarios {
+  var rng = random.new(seed)
+  rows = List.filled_by(rng.below(20), _ => model.draw_row(edit rng))
+  choice = model.draw_choice(edit rng)
+  stages = model.choose(rows, choice)
+  command = "- EUR/USD USD/JPY JPY/GBP GBP/CHF CHF/EUR"
+  with_tool(() => {
+    options = options_of(choice)
+    ran = run_command(command + options.join(""), input: mail_of(rows))
+    if choice.excluded.any(named => not rows.any(row => named.has(row))) {
+      expect ran.exit_code == 2 and ran.stdout == "" and ran.stderr.contains("matches no quote")
+      return
+    }
+
+    expect run_command(command + options.reversed().join(""), input: mail_of(rows.reversed()))
+      == ran
+
+    var edited = run_command(command, input: mail_of(stages.remaining))
+    for pair in command.words().list()[1..] {
+      if model.links(stages.standing, pair[..3], pair[4..]) {
+        edited.stdout = edited.stdout.replace(
+          "{pair} no rate: no quotes link these currencies",
+          "{pair} no rate: every path uses an excluded quote",
+        )
+      }
+    }
+
+    expect ran == CommandResult { ..edited, stdout: heading_of(choice, stages) + edited.stdout }
   })
 }
