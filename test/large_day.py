@@ -8,6 +8,7 @@ import mailbox
 import math
 import os
 import random
+import resource
 import string
 import subprocess
 import sys
@@ -24,10 +25,10 @@ pairs = [(a, b) for i, a in enumerate(currencies) for j, b in enumerate(currenci
          if i < j and (i < 2 or j < 30)]
 
 
-def make_sheet(dealer, hour, noise):
+def make_sheet(dealer, hour, noise, drift=1):
     sheet = []
     for a, b in pairs:
-        mid = worth[a] / worth[b] * (1 + rng.uniform(-noise, noise))
+        mid = worth[a] / worth[b] * drift * (1 + rng.uniform(-noise, noise))
         time = f"2027-01-07T{hour}:{rng.randrange(60):02}:{rng.randrange(60):02}Z"
         sheet.append(Quote(f"{a}/{b}", f"{mid * 0.9998:.18f}", f"{mid * 1.0002:.18f}", time, dealer))
     return sheet
@@ -122,6 +123,58 @@ def check_wild_day():
     assert " ".join(sections[-1][0]) == "XAA/XAB no rate: every path uses a quote from an arbitrage loop"
 
 
+def seconds(quote):
+    return sum(int(part) * unit for part, unit in zip(quote.time[11:19].split(":"), (3600, 60, 1)))
+
+
+def not_overtaken(quotes, lead):
+    """Finds when each two currencies were last linked, and keeps the quotes within `lead` of that."""
+    group, linked_at = {currency: {currency} for currency in currencies}, {}
+    for quote in sorted(quotes, key=seconds, reverse=True):
+        left, right = group[quote.pair[:3]], group[quote.pair[4:]]
+        if left is not right:
+            for a, b in itertools.product(left, right):
+                linked_at[f"{a}/{b}"] = linked_at[f"{b}/{a}"] = seconds(quote)
+            joined = left | right
+            group.update((currency, joined) for currency in joined)
+    return {quote for quote in quotes if linked_at[quote.pair] - seconds(quote) <= lead}
+
+
+def timed_run(name, words):
+    """Returns what a run printed, and the processor time that it took."""
+    before = resource.getrusage(resource.RUSAGE_CHILDREN).ru_utime
+    sections = run(name, words, exit_code=0)
+    return sections, resource.getrusage(resource.RUSAGE_CHILDREN).ru_utime - before
+
+
+def check_drifting_day():
+    """140 dealers send a sheet each, so over 100,000 quotes stand. Those before 13:00 are far off."""
+    hours = [10 + n % 5 for n in range(140)]
+    sheets = [make_sheet(f"fx@bank{n}.example", hour, 0.0001, drift=1.01 if hour < 13 else 1)
+              for n, hour in enumerate(hours)]
+    write_mailbox("drifting", sheets)
+    standing = {quote for sheet in sheets for quote in sheet if quote.time <= "2027-01-07T14:30:00Z"}
+    kept = {quote for quote in standing if quote.dealer != "fx@bank4.example"
+            and (quote.dealer, quote.pair) != ("fx@bank3.example", "XAA/XAB")}
+    remaining = not_overtaken(kept, lead=600)
+
+    wanted = ["/".join(rng.sample(currencies, 2)) for _ in range(3)]
+    options = ["--as-of", "2027-01-07T14:30:00Z", "--overtaken-after", "10m",
+               "--exclude", "fx@bank4.example", "--exclude", "fx@bank3.example:XAB/XAA"]
+    (_, (counts, _), *rates), took = timed_run("drifting", wanted + options)
+    assert " ".join(counts) == (
+        f"Set aside {len(standing - remaining)} of {len(standing)} standing quotes: "
+        f"{len(standing - kept)} excluded, {len(kept - remaining)} overtaken.")
+    assert [heading[0] for heading, _ in rates] == wanted
+    for heading, legs in rates:
+        stops, _, _, _ = follow(legs, remaining)
+        assert heading[-1] == freshest_link(remaining, stops[0], stops[-1])
+
+    # Without the options, it takes a vast tolerance to get rates from this day.
+    _, took_without = timed_run("drifting", wanted + ["--tolerance-bp", "1000000"])
+    assert took < 2 * took_without, (took, took_without)
+
+
 def check_longest_rates():
     """Each rate has all 5,000 digits that it may, and the cross is printed to 5,000 places."""
     sheet = []
@@ -145,3 +198,4 @@ if hasattr(sys, "set_int_max_str_digits"):
 check_calm_day()
 check_wild_day()
 check_longest_rates()
+check_drifting_day()
