@@ -1,8 +1,7 @@
-// Sets aside the standing quotes that the treasurer's options rule out, before loops are looked
-// for.
+// Sets aside the standing quotes that the treasurer's options rule out, before the loop search.
 import ./exclusion { Exclusion }
-import ./links { Links }
-import ./overtaking { Lead, find_overtaken, is_overtaken }
+import ./links { Links, are_linked, carries_over, quote_links }
+import ./overtaking { Lead, find_overtaken, is_overtaken, stays_linked }
 import ./quote { Pair, Quote }
 
 // Each standing quote is in one of these lists, which keep the book's order.
@@ -10,10 +9,19 @@ pub data Selection { remaining: List<Quote>, excluded: List<Quote>, overtaken: L
 
 // With no lead, nothing is overtaken.
 pub fn select(take standing: List<Quote>, exclusions: [Exclusion], lead: Lead?) -> Selection {
-  spec kept = (old standing).filter(quote => not is_excluded(quote, exclusions))
-  claim result.excluded == (old standing).filter(quote => is_excluded(quote, exclusions))
+  spec kept = (old standing).filter(quote => not is_named(quote, exclusions))
+  claim result.excluded == (old standing).filter(quote => is_named(quote, exclusions))
   claim result.overtaken == kept.filter(quote => gives_way(quote, kept, lead))
   claim result.remaining == kept.filter(quote => not gives_way(quote, kept, lead))
+
+  // Overtaking never unlinks two currencies.
+  claim every pair: Pair {
+    if are_linked(pair.base, pair.counter, kept) {
+      are_linked(pair.base, pair.counter, result.remaining)
+    }
+  } by {
+    keeps_links(pair, kept, result.remaining, lead)
+  }
 
   excluded = standing.filter(quote => is_excluded(quote, exclusions))
   standing.retain(quote => not is_excluded(quote, exclusions))
@@ -23,6 +31,10 @@ pub fn select(take standing: List<Quote>, exclusions: [Exclusion], lead: Lead?) 
   overtaken = standing.filter(quote => found.has(quote))
   standing.retain(quote => not found.has(quote))
   Selection { remaining: standing, excluded, overtaken }
+}
+
+spec fn is_named(quote: Quote, exclusions: [Exclusion]) -> Bool {
+  any exclusion in exclusions { exclusion.matches(quote.dealer, quote.pair) }
 }
 
 spec fn gives_way(quote: Quote, quotes: [Quote], lead: Lead?) -> Bool {
@@ -35,9 +47,28 @@ fn is_excluded(quote: Quote, exclusions: [Exclusion]) -> Bool {
 
 // Whether the pair would have a path if no quote were set aside or rejected.
 pub fn Selection.links(self, pair: Pair) -> Bool {
+  claim result == are_linked(pair.base, pair.counter, @remaining + @excluded + @overtaken)
+
   var linked = Links()
   for quote in @remaining { linked.add(quote) }
   for quote in @excluded { linked.add(quote) }
   for quote in @overtaken { linked.add(quote) }
   linked.has(pair)
+}
+
+proof fn keeps_links(pair: Pair, kept: [Quote], remaining: [Quote], lead: Lead?) {
+  require every quote in kept { remaining.has(quote) or gives_way(quote, kept, lead) }
+  claim if are_linked(pair.base, pair.counter, kept) {
+    are_linked(pair.base, pair.counter, remaining)
+  }
+
+  prove every quote in kept { are_linked(quote.pair.base, quote.pair.counter, remaining) } by {
+    if lead is some(after) {
+      stays_linked(quote, kept, remaining, after)
+    } else {
+      quote_links(quote, remaining)
+    }
+  }
+
+  carries_over(pair.base, pair.counter, kept, remaining)
 }
