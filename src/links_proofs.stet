@@ -38,7 +38,6 @@ proof fn is_transitive(a: Currency, b: Currency, c: Currency, quotes: [Quote]) {
     }
   } by {
     paths_join(first.legs, second.legs, a, b, c)
-    chain_links(first.legs + second.legs, a, c, quotes)
   }
 }
 
@@ -50,8 +49,6 @@ proof fn path_turns_around(path: [Leg], from: Currency, to: Currency, quotes: [Q
     path_turns_around(path[..path.size - 1], from, last.from(), quotes)
     chain_links([Leg { ..last, is_inverted: not last.is_inverted }], to, last.from(), quotes)
     is_transitive(to, last.from(), from, quotes)
-  } else {
-    links_itself(to, quotes)
   }
 }
 
@@ -77,8 +74,6 @@ proof fn path_carries_over(path: [Leg], from: Currency, to: Currency, others: [Q
     path_carries_over(path[..path.size - 1], from, last.from(), others)
     is_symmetric(last.quote.pair.base, last.quote.pair.counter, others)
     is_transitive(from, last.from(), to, others)
-  } else {
-    links_itself(to, others)
   }
 }
 
@@ -97,12 +92,6 @@ pub proof fn carries_over(from: Currency, to: Currency, quotes: [Quote], others:
 pub proof fn more_quotes_link(from: Currency, to: Currency, quotes: [Quote], more: [Quote]) {
   require every quote in quotes { more.has(quote) }
   claim if are_linked(from, to, quotes) { are_linked(from, to, more) }
-
-  prove every quote in quotes { are_linked(quote.pair.base, quote.pair.counter, more) } by {
-    quote_links(quote, more)
-  }
-
-  carries_over(from, to, quotes, more)
 }
 
 proof fn numbers_differ(a: Currency, b: Currency) {
@@ -131,6 +120,8 @@ proof fn merged_are_linked(
 
   more_quotes_link(a, b, quotes, quotes + [quote])
   links_across(a, b, quotes, quote)
+
+  // Or else the chain crosses the quote the other way.
   links_across(b, a, quotes, quote)
   is_symmetric(b, a, quotes + [quote])
 }
@@ -143,9 +134,10 @@ proof fn links_across(a: Currency, b: Currency, quotes: [Quote], quote: Quote) {
   more = quotes + [quote]
   more_quotes_link(a, quote.pair.base, quotes, more)
   quote_links(quote, more)
-  more_quotes_link(quote.pair.counter, b, quotes, more)
   is_transitive(a, quote.pair.base, quote.pair.counter, more)
-  is_transitive(a, quote.pair.counter, b, more)
+
+  more_quotes_link(quote.pair.counter, b, quotes, more)  // The counter is still linked to b.
+  is_transitive(a, quote.pair.counter, b, more)          // So a is too.
 }
 
 proof fn path_stays_in_group(

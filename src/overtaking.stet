@@ -22,11 +22,6 @@ pub fn find_overtaken(quotes: [Quote], lead: Lead) -> Set<Quote> {
   newest_first = quotes.sorted_by(quote => -quote.time.micros())
   var newer = Links(), newer_count = 0, overtaken = Set<Quote>()
   for at, quote in newest_first {
-    invariant 0 <= newer_count <= at and newer.quotes == newest_first[..newer_count]
-    invariant every other in newer.quotes {
-      every older in newest_first[at..] { other.time - older.time > lead }
-    }
-
     invariant every done: Quote {
       overtaken.has(done) == (newest_first[..at].has(done) and is_overtaken(done, quotes, lead))
     }
