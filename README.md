@@ -28,17 +28,84 @@ The first argument is an mbox file, or `-` for standard input. EUR/JPY is the pr
 | `--tolerance-bp N` | 10 | How much a loop may gain, in basis points (10 is 0.1%) |
 | `--places N` | 10 | The decimal places that a rate is rounded to, up to 5,000 |
 | `--search-limit TIME` | 60s | How long to search for loops before giving up with no rates |
+| `--as-of TIME` | | Treat quotes that are stamped after this time as never sent |
+| `--exclude DEALER[:PAIR]` | | Set aside a dealer's quotes, or those for one pair. It may be repeated |
+| `--overtaken-after DURATION` | | Set aside a quote if ones that are over this much newer link its currencies |
 
 | Exit code | Meaning |
 |-|-|
 | 0 | Every pair has a rate |
 | 1 | Some pair has no rate |
-| 2 | A wrong command, an unreadable mailbox, lost output, or a search that gave up |
+| 2 | A wrong command, an `--exclude` that matches no quote, an unreadable mailbox, lost output, or a search that gave up |
 | 3 | Every pair has a rate, but some mail was skipped. Standard error says what and why |
 
 Five thousand quotes in 170 currencies are usually searched in a second or two. But the search is
 exact, and can reach its limit when many currencies are quoted against each other and the tolerance,
 even the default one, is close to what the best loop gains. Another tolerance then helps.
+
+## Choosing which quotes count
+
+Three options apply in this order, before loops are looked for.
+
+1. `--as-of` takes a time as a sheet writes it. A quote that's stamped later was never sent, so its
+   dealer's earlier one stands again. One that's stamped exactly then counts, whenever it was mailed.
+2. `--exclude` sets aside standing quotes, and no earlier one comes back. The address may be in any
+   case, and the pair either way around. If it matches no quote that was read, before or after the
+   as-of time, it's named on standard error, nothing is printed, and the exit code is 2.
+3. `--overtaken-after` takes a duration such as `10m` or `0s`. A quote is set aside if its two
+   currencies are linked by a quote, or a chain of them, each more than that much newer. Only standing
+   quotes that aren't excluded take part. It stays out even if those are then rejected for a loop.
+
+In examples/drifting.mbox, dealers send sheets at 09:00, 15:00 and 17:00. The market's drift between
+them looks like arbitrage, so with no options EUR/TRY and EUR/JPY get no rate. Let the early quotes give
+way, and the morning's only USD/TRY still counts:
+
+    tmp/main examples/drifting.mbox EUR/TRY --places 4 --overtaken-after 10m
+
+prints
+
+    Set aside 4 of 7 standing quotes: 0 excluded, 4 overtaken.
+
+    EUR/TRY bid 35.0211 ask 35.0712 oldest 2027-01-07T09:00:00Z
+      EUR > USD  EUR/USD 1.0910 1.0912  2027-01-07T17:00:00Z  desk@cedar.example
+      USD > TRY  USD/TRY 32.10 32.14  2027-01-07T09:00:00Z  fx@alder.example
+
+But the 17:00 sheet has USD/JPY at 105.40 for 150.40, and that would go unchecked into EUR/JPY. Exclude
+it, and it overtakes nothing:
+
+    tmp/main examples/drifting.mbox EUR/JPY --places 4 --overtaken-after 10m --exclude desk@cedar.example:USD/JPY
+
+prints
+
+    Set aside 4 of 7 standing quotes: 1 excluded, 3 overtaken.
+
+    EUR/JPY bid 163.7591 ask 163.8219 oldest 2027-01-07T15:00:00Z
+      EUR > USD  EUR/USD 1.0910 1.0912  2027-01-07T17:00:00Z  desk@cedar.example
+      USD > JPY  USD/JPY 150.10 150.13  2027-01-07T15:00:00Z  rates@birch.example
+
+Or ask for the rates of 16:00:
+
+    tmp/main examples/drifting.mbox EUR/JPY --places 4 --overtaken-after 10m --as-of 2027-01-07T16:00:00Z
+
+prints
+
+    As of 2027-01-07T16:00:00Z
+    Set aside 2 of 5 standing quotes: 0 excluded, 2 overtaken.
+
+    EUR/JPY bid 163.4589 ask 163.5216 oldest 2027-01-07T15:00:00Z
+      EUR > USD  EUR/USD 1.0890 1.0892  2027-01-07T15:00:00Z  rates@birch.example
+      USD > JPY  USD/JPY 150.10 150.13  2027-01-07T15:00:00Z  rates@birch.example
+
+A pair with no rate gets the first reason that fits:
+
+| If | The reason is |
+|-|-|
+| The remaining quotes link it | every path uses a quote from an arbitrage loop |
+| The standing quotes link it | every path uses an excluded quote |
+| Neither do | no quotes link these currencies |
+
+Setting a quote aside doesn't itself change the exit code. Skipped mail is still reported, and still
+changes it, even from an excluded dealer or after the as-of time.
 
 ## Rate sheets
 
@@ -63,7 +130,10 @@ A zip, gzip, 7z or rar attachment is reported as skipped, and isn't opened.
 ## Limits
 
 - The quotes of every loop beyond the tolerance are rejected. So one mistyped quote can take nearly all
-  the others with it, until its dealer sends a later one. The report names the likeliest culprit.
+  the others with it, until its dealer sends a later one or you exclude it. The report names the
+  likeliest culprit.
+- With `--overtaken-after`, a typo in a fresh quote isn't checked against the quotes that it overtakes.
+  It's caught only if it makes a loop with those that remain.
 - A search that gives up gives no rates.
 - A later quote replaces its dealer's earlier one for that pair. A correction with the same time, or
   written the other way around, stands beside it, and the two can form a loop.
@@ -86,9 +156,14 @@ Proved, for any run that finishes:
   refused gives a report and no quotes. Every report is passed on to be printed.
 - **Forwards and future stamps.** A sheet gives no quote from a row whose tenor isn't spot, and none
   from over 15 minutes after the moment that's taken for its mail's Date.
-- **Quotes.** Of the quotes that were read, just those stand that no later one from the same dealer,
-  for the same pair, replaces. Rates are worked out from those, with the tolerance and places given.
-- **Loops.** A quote is rejected if, and only if, it's on a loop of standing quotes that gains more
+- **Quotes.** Of the quotes that were read and aren't after the as-of time, just those stand that no
+  later one of them replaces, from the same dealer and for the same pair.
+- **Setting aside.** Just the standing quotes that an `--exclude` matches are excluded. Of the rest,
+  just those are overtaken whose currencies are linked by others of them, each more than the duration
+  newer. Overtaking never unlinks two currencies. Rates are worked out from the quotes that remain, and
+  no others, with the tolerance and places given. No pair gets a rate if an `--exclude` matches no
+  quote that was read.
+- **Loops.** A quote is rejected if, and only if, it's on a loop of remaining quotes that gains more
   than the tolerance. Each flagged loop is such a loop: it closes, and visits no currency twice. This
   holds for any number of currencies and digits.
 - **Paths.** The chosen path links the pair, and uses no rejected quote. If any such path exists, the
@@ -114,5 +189,8 @@ Only tested:
 - Splitting a sheet into its header, rows and cells, and reading a pair, a time and a sender. Working
   out the moment of a mail's Date, and holding its sheets to that one. That a sound row isn't refused,
   and the other reasons for which a row is.
+- Reading the options' values, and that a sound `--exclude` isn't refused. The counts, the reason for
+  no rate, and that the order of the mail and of the options doesn't matter. The three options are
+  compared with editing the mailbox by a plain model, and timed on a day of 100,000 rows.
 - That every pair you ask for is answered, how ties are settled, the order of the loops, the rest of
   the text that's printed, writing it out, and the exit codes.

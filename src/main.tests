@@ -5,6 +5,7 @@ import ./choice_model as model
 import ./samples { attached, base64_part, message }
 
 const example: Str = embed "../examples/day.mbox"
+const drifting_example: Str = embed "../examples/drifting.mbox"
 
 fn with_tool(scene: fn()) {
   scenarios.run(main, autostart: false, files: [("day.mbox", example), ("notes", "hello\n")], scene)
@@ -716,5 +717,48 @@ test "the options give what editing the mailbox would, in any order" (seed: u64)
     }
 
     expect ran == CommandResult { ..edited, stdout: heading_of(choice, stages) + edited.stdout }
+  })
+}
+
+fn on_drifting_day(arguments: Str) -> CommandResult {
+  run_command("- {arguments} --places 4", input: drifting_example)
+}
+
+test "the drifting example has no rates until its early quotes give way" with scenarios {
+  with_tool(() => {
+    expect on_drifting_day("EUR/TRY").exit_code == 1 and on_drifting_day("EUR/JPY").exit_code == 1
+    expect on_drifting_day("EUR/TRY --overtaken-after 10m").stdout == """
+      Set aside 4 of 7 standing quotes: 0 excluded, 4 overtaken.
+
+      EUR/TRY bid 35.0211 ask 35.0712 oldest 2027-01-07T09:00:00Z
+        EUR > USD  EUR/USD 1.0910 1.0912  2027-01-07T17:00:00Z  desk@cedar.example
+        USD > TRY  USD/TRY 32.10 32.14  2027-01-07T09:00:00Z  fx@alder.example
+
+      """
+  })
+}
+
+test "the drifting example's fresh typo sets a rate, unless it's excluded or too late"
+    with scenarios {
+  command = "EUR/JPY --overtaken-after 10m"
+  with_tool(() => {
+    expect on_drifting_day(command).stdout.contains("EUR/JPY bid 114.9914 ")
+    expect on_drifting_day("{command} --exclude {cedar}:USD/JPY").stdout == """
+      Set aside 4 of 7 standing quotes: 1 excluded, 3 overtaken.
+
+      EUR/JPY bid 163.7591 ask 163.8219 oldest 2027-01-07T15:00:00Z
+        EUR > USD  EUR/USD 1.0910 1.0912  2027-01-07T17:00:00Z  desk@cedar.example
+        USD > JPY  USD/JPY 150.10 150.13  2027-01-07T15:00:00Z  rates@birch.example
+
+      """
+    expect on_drifting_day("{command} --as-of 2027-01-07T16:00:00Z").stdout == """
+      As of 2027-01-07T16:00:00Z
+      Set aside 2 of 5 standing quotes: 0 excluded, 2 overtaken.
+
+      EUR/JPY bid 163.4589 ask 163.5216 oldest 2027-01-07T15:00:00Z
+        EUR > USD  EUR/USD 1.0890 1.0892  2027-01-07T15:00:00Z  rates@birch.example
+        USD > JPY  USD/JPY 150.10 150.13  2027-01-07T15:00:00Z  rates@birch.example
+
+      """
   })
 }
