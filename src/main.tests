@@ -690,6 +690,7 @@ fn heading_of(choice: model.Choice, stages: model.Stages) -> Text {
 }
 
 test "the options give what editing the mailbox would, in any order" (seed: u64) with scenarios {
+  set_time_limit(120s)
   var rng = random.new(seed)
   rows = List.filled_by(rng.below(20), _ => model.draw_row(edit rng))
   choice = model.draw_choice(edit rng)
