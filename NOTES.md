@@ -1,8 +1,7 @@
 # Notes
 
 ## Open questions
-- Should a repeated `--tolerance-bp` or `--places` be refused? The last value is used, as it always
-  was, so their order can change a rate, against rule 11. Refusing would break commands that work today.
+None.
 
 ## Rules that must always hold
 1. My rate comes from the freshest path: no other accepted path for the pair has a more recent
@@ -10,7 +9,8 @@
 2. My rate never uses a quote that belongs to a rejected loop.
 3. Of the quotes that remain after my options, every one on a loop that gains more than the tolerance is
    rejected, and no other is.
-4. A rate is exact until one final rounding, which goes against me: down for a bid, up for an ask.
+4. A rate, or what an amount comes to, is exact until one final rounding, which goes against me: down
+   for a bid or a sale, up for an ask or a purchase.
 5. A cross rate's bid never exceeds its ask.
 6. A sheet or a row that can't be read is never guessed at, and I'm told that it was skipped.
 7. No row whose tenor isn't spot, or whose time is over 15 minutes after its mail's Date, ever sets a
@@ -20,6 +20,8 @@
    never sets a rate or joins a loop.
 10. No other standing quote is set aside, and overtaking never unlinks two currencies.
 11. The order of the mail and of the options never changes the rates.
+12. An amount is converted along the same path as its pair's rate.
+13. A well-written `--amount` only adds its lines. It never changes another line, or the exit code.
 
 ## Other rules
 - A loop visits no currency twice, and trades at the dealers' prices, so it pays each spread. Two
@@ -33,7 +35,9 @@
 - A mail's Date may be in ISO 8601 form too. If its zone is missing or unknown, such as IST, it's taken
   to be UTC-12. If it has no time of day, that's taken to be 23:59:59. Seconds or minutes that a time
   leaves out count as zero. A forwarded sheet is held to its own message's Date.
-- A bid below the last decimal place is printed as zero.
+- A bid below the last decimal place is printed as zero, and so is a sale that brings under 0.01.
+- An amount's places are counted as they're written, so 1.500 is refused. Like a rate, it may have
+  zeros in front, and up to 5,000 digits.
 - A dealer is the From address, in any case. A message that's forwarded as an attachment belongs to its
   own sender. A sheet with no sender, or with several, is skipped.
 - A currency is any three letters. A pair may be written EUR/USD or EURUSD, in either case.
@@ -52,8 +56,9 @@
 - A message of one part doesn't show where it ends. So if its sheet's last column is the bid, the ask
   or the tenor, a last row with no line end is skipped, since that cell may have lost its end. So is
   one that ends in an offset with no minutes, such as +05.
-- Two different values for `--as-of`, or for `--overtaken-after`, are a wrong command. The as-of time is
-  cut to the microsecond, as a sheet's times are.
+- Repeats of an option are compared by value, so 60s and 1m agree. Each has to be well written by
+  itself, so `--places 10.0` is a wrong command, even beside `--places 10`.
+- The as-of time is cut to the microsecond, as a sheet's times are.
 - Every `--exclude` that matches no quote is named, as it was typed, after the skips are reported. A row
   that was skipped isn't a quote, so it's no match.
 - An address may have a colon. So if no pair follows the last one in an `--exclude`, all of it is taken
