@@ -32,6 +32,9 @@ The first argument is an mbox file, or `-` for standard input. EUR/JPY is the pr
 | `--exclude DEALER[:PAIR]` | | Set aside a dealer's quotes, or those for one pair. It may be repeated |
 | `--overtaken-after DURATION` | | Set aside a quote if ones that are over this much newer link its currencies |
 
+Two different values for any option but `--exclude` are a wrong command. The same value twice is fine,
+as in `--tolerance-bp 10 --tolerance-bp 10.0`.
+
 | Exit code | Meaning |
 |-|-|
 | 0 | Every pair has a rate |

@@ -77,6 +77,13 @@ pub fn power_of_ten(places: Size) -> Nat {
   Nat.from_u64(10).pow(places)
 }
 
+// Whether they're the same number, such as 10 and 10.0, which `==` tells apart.
+pub fn Fixed.equals(self, other: Fixed) -> Bool {
+  claim result == (@units.value() * scale(other.places) == other.units.value() * scale(@places))
+
+  @units.mul(power_of_ten(other.places)).compare(other.units.mul(power_of_ten(@places))) == 0
+}
+
 pub fn Fixed.fraction(self) -> Fraction {
   proved require @units.value() > 0
   claim result.top() == @units.value() and result.bottom() == scale(@places)

@@ -18,17 +18,20 @@ import ./report
 import ./selection { select }
 
 const default_tolerance_bp = Fixed { units: big.Nat.from_u64(10), places: 0 }
+const default_places: Places = 10
+const default_search_limit: SearchLimit = 1m
 
 // Derives cross rates from the rate sheets attached to dealers' mail.
+// Repeats of any option but --exclude must agree.
 data Options {
   mailbox: cli.FileOrDash,  // the day's mail as an mbox file, or - for standard input
   pairs: Pairs,  // the pairs to price, such as EUR/JPY
-  tolerance_bp: Fixed = default_tolerance_bp,  // how many basis points a loop may gain
-  places: Places = 10,  // how many decimal places to round to
-  search_limit: SearchLimit = 1m,  // how long to search for loops before giving up
-  as_of: AsOf,  // ignore quotes that are stamped after this; repeats must agree
+  tolerance_bp: AgreedNumber,  // how many basis points a loop may gain (10 by default)
+  places: Agreed<Places>,  // how many decimal places to round to (10 by default)
+  search_limit: Agreed<SearchLimit>,  // how long the search for loops may take (60s by default)
+  as_of: Agreed<Moment>,  // ignore quotes that are stamped after this
   exclude: List<Exclusion>,  // set aside a dealer's quotes, or with DEALER:PAIR those for one pair
-  overtaken_after: OvertakenAfter,  // let quotes over this much newer overtake; repeats must agree
+  overtaken_after: Agreed<Lead>,  // let quotes over this much newer overtake
 }
 
 Options is cli.Cli {
@@ -45,8 +48,12 @@ type SearchLimit = Duration where it > 0s
 type Places = Int where 0 <= it <= 5_000  // as many digits as a rate on a sheet may have
 
 // If the last of several values won, the order of the options would change the rates.
-type AsOf = List<Moment> where it.min() == it.max(), "two different values were given"
-type OvertakenAfter = List<Lead> where it.min() == it.max(), "two different values were given"
+type Agreed<T: Equal> = List<T>
+  where it.all(value => value == it[0]), "two different values were given"
+
+// The same for decimals, where 10 and 10.0 agree though they aren't `==`.
+type AgreedNumber = List<Fixed>
+  where it.all(value => value.equals(it[0])), "two different values were given"
 
 table Exit     | code: u8 {
   priced       | 0
@@ -91,8 +98,8 @@ fn warn(message: Str) { Log.line("crossrate: {system.unquoted_line(message)}") }
 fn run(options: Options) -> Exit {
   // A rate comes from the mail's quotes and the options that were given, and is printed as it is.
   claim before Market.price(market, _, places) {
-    places == options.places
-      and market.tolerance.basis_points == options.tolerance_bp
+    places == (options.places.first() else default_places)
+      and market.tolerance.basis_points == (options.tolerance_bp.first() else default_tolerance_bp)
       and last read_mailbox(_, _) returned inbox
       and inbox.book.as_of == options.as_of.first()
       and last Book.quotes(inbox.book) returned standing
@@ -137,11 +144,12 @@ fn run(options: Options) -> Exit {
   if not unmatched.is_empty() { return :failed }
 
   selection = select(inbox.book.quotes(), options.exclude, options.overtaken_after.first())
-  tolerance = Tolerance { basis_points: options.tolerance_bp }
-  market = screen(selection.remaining, tolerance, options.search_limit) catch stop {
+  tolerance = Tolerance { basis_points: options.tolerance_bp.first() else default_tolerance_bp }
+  search_limit = options.search_limit.first() else default_search_limit
+  market = screen(selection.remaining, tolerance, search_limit) catch stop {
     warn(
       if stop.reason is :cpu {
-        "no rates: the search for loops took over {options.search_limit}; "
+        "no rates: the search for loops took over {search_limit}; "
           + "raise --search-limit, or try another --tolerance-bp"
       } else {
         "no rates: the search for loops was stopped: {stop}"
@@ -156,7 +164,7 @@ fn run(options: Options) -> Exit {
 
   var exit: Exit = if inbox.skipped.is_empty() { :priced } else { :mail_skipped }
   for pair in options.pairs {
-    if market.price(pair, options.places) is some(priced) {
+    if market.price(pair, options.places.first() else default_places) is some(priced) {
       output += report.rate(pair, priced)
     } else {
       output += report.no_rate(pair, market, selection)

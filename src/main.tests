@@ -128,6 +128,8 @@ table Mistake  | arguments: Str                                    | complaint: 
   negative     | "day.mbox EUR/USD --overtaken-after -1s"          | "--overtaken-after"
   no_unit      | "day.mbox EUR/USD --overtaken-after 10"           | "--overtaken-after"
   two_leads    | "day.mbox EUR/USD --overtaken-after 1m --overtaken-after 2m" | "two different values"
+  tolerances   | "day.mbox EUR/JPY --tolerance-bp 5 --tolerance-bp 50" | "--tolerance-bp: two different values"
+  point        | "day.mbox EUR/USD --places 10 --places 10.0"      | "--places has to be an integer"
 }
 
 test "a mistake in the command prints no rates, and exits with 2" with scenarios {
@@ -135,6 +137,47 @@ test "a mistake in the command prints no rates, and exits with 2" with scenarios
   with_tool(() => {
     ran = run_command(mistake.arguments)
     expect ran.exit_code == 2 and ran.stdout == "" and ran.stderr.contains(mistake.complaint)
+  })
+}
+
+table Repeat   | option: Str         | value: Str             | same: Str                   | other: Str {
+  tolerance    | "--tolerance-bp"    | "10"                   | "10.0"                      | "1.0"
+  no_tolerance | "--tolerance-bp"    | "0"                    | "0.00"                      | "0.01"
+  places       | "--places"          | "4"                    | "04"                        | "10"
+  limit        | "--search-limit"    | "1m"                   | "60s"                       | "61s"
+  as_of        | "--as-of"           | "2027-01-07T10:00:00Z" | "2027-01-07T11:00:00+01:00" | "2027-01-07T11:00:00Z"
+  lead         | "--overtaken-after" | "1h"                   | "60m"                       | "1m"
+}
+
+fn run_with_each(option: Str, values: [Str]) -> CommandResult {
+  run_command("day.mbox EUR/JPY" + values.map(value => " {option} {value}").join(""))
+}
+
+test "the same value twice is as good as once, however it's written" with scenarios {
+  repeat = each(Repeat.all)
+  (option, value, same) = (repeat.option, repeat.value, repeat.same)
+  with_tool(() => {
+    once = run_with_each(option, [value])
+    expect once.exit_code == 0
+    expect run_with_each(option, [value, value]) == once
+    expect run_with_each(option, [value, same]) == once
+    expect run_with_each(option, [same, value]) == once
+  })
+}
+
+test "two different values are a wrong command, wherever the odd one is" with scenarios {
+  repeat = each(Repeat.all)
+  (option, value, other) = (repeat.option, repeat.value, repeat.other)
+  refused = CommandResult {
+    exit_code: 2,
+    stderr: "crossrate: {option}: two different values were given (see --help)\n",
+  }
+
+  with_tool(() => {
+    expect run_with_each(option, [value, other]) == refused
+    expect run_with_each(option, [other, value]) == refused
+    expect run_with_each(option, [value, other, value]) == refused
+    expect run_with_each(option, [value, value, other]) == refused
   })
 }
 
