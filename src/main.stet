@@ -1,11 +1,12 @@
 // crossrate MAILBOX PAIR... [--tolerance-bp N] [--places N] [--search-limit TIME]
-//   [--as-of TIME] [--exclude DEALER[:PAIR]]... [--overtaken-after DURATION]
+//   [--as-of TIME] [--exclude DEALER[:PAIR]]... [--overtaken-after DURATION] [--amount N]
 import big
 import cli
 import io
 import system
 import tasks
 import extra/mbox
+import ./amount { Amount }
 import ./arbitrage { Tolerance }
 import ./book { Book }
 import ./exclusion { Exclusion }
@@ -26,12 +27,13 @@ const default_search_limit: SearchLimit = 1m
 data Options {
   mailbox: cli.FileOrDash,  // the day's mail as an mbox file, or - for standard input
   pairs: Pairs,  // the pairs to price, such as EUR/JPY
-  tolerance_bp: AgreedNumber,  // how many basis points a loop may gain (10 by default)
+  tolerance_bp: Tolerances,  // how many basis points a loop may gain (10 by default)
   places: Agreed<Places>,  // how many decimal places to round to (10 by default)
   search_limit: Agreed<SearchLimit>,  // how long the search for loops may take (60s by default)
   as_of: Agreed<Moment>,  // ignore quotes that are stamped after this
   exclude: List<Exclusion>,  // set aside a dealer's quotes, or with DEALER:PAIR those for one pair
   overtaken_after: Agreed<Lead>,  // let quotes over this much newer overtake
+  amount: Amounts,  // say what this much of each pair's first currency comes to
 }
 
 Options is cli.Cli {
@@ -40,7 +42,8 @@ Options is cli.Cli {
   tolerance_bp as "--tolerance-bp N",
   as_of as "--as-of TIME",
   exclude as "--exclude DEALER",
-  overtaken_after as "--overtaken-after DURATION"
+  overtaken_after as "--overtaken-after DURATION",
+  amount as "--amount N"
 }
 
 type Pairs = List<Pair> where it.size > 0
@@ -52,8 +55,10 @@ type Agreed<T: Equal> = List<T>
   where it.all(value => value == it[0]), "two different values were given"
 
 // The same for decimals, where 10 and 10.0 agree though they aren't `==`.
-type AgreedNumber = List<Fixed>
-  where it.all(value => value.equals(it[0])), "two different values were given"
+type Tolerances = List<Fixed> where are_one_number(it), "two different values were given"
+type Amounts = List<Amount> where are_one_number(it), "two different values were given"
+
+fn are_one_number(values: [Fixed]) -> Bool { values.all(value => value.equals(values[0])) }
 
 table Exit     | code: u8 {
   priced       | 0
@@ -107,8 +112,11 @@ fn run(options: Options) -> Exit {
       and market.quotes == selected.remaining
   }
 
-  claim before report.rate(pair, priced) {
-    last Market.price(_, asked, _) returned answer and asked == pair and answer == priced
+  claim before report.rate(pair, priced, amount) {
+    amount == options.amount.first()
+      and last Market.price(_, asked, _) returned answer
+      and asked == pair
+      and answer == priced
   }
 
   // The treasurer is told that a pair has no rate only if the market has none.
@@ -122,7 +130,7 @@ fn run(options: Options) -> Exit {
   }
 
   // A misspelled exclusion never gets as far as printing a rate.
-  claim before report.rate(_, _) {
+  claim before report.rate(_, _, _) {
     last read_mailbox(_, _) returned inbox
       and every exclusion in options.exclude { inbox.book.has_match(exclusion) }
   }
@@ -165,7 +173,7 @@ fn run(options: Options) -> Exit {
   var exit: Exit = if inbox.skipped.is_empty() { :priced } else { :mail_skipped }
   for pair in options.pairs {
     if market.price(pair, options.places.first() else default_places) is some(priced) {
-      output += report.rate(pair, priced)
+      output += report.rate(pair, priced, options.amount.first())
     } else {
       output += report.no_rate(pair, market, selection)
       exit = :no_rate

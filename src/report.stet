@@ -1,6 +1,7 @@
 // The text that the treasurer reads.
 import printf
 import time { Timestamp }
+import ./amount { Amount, Conversion, convert }
 import ./arbitrage { Loop }
 import ./cross
 import ./fixed { Fixed }
@@ -25,11 +26,18 @@ fn counts(selection: Selection) -> Text {
     + "{excluded} excluded, {overtaken} overtaken.\n"
 }
 
-pub fn rate(pair: Pair, priced: Priced) -> Text {
+pub fn rate(pair: Pair, priced: Priced, amount: Amount?) -> Text {
   claim result.starts_with("{pair} bid {priced.rate.bid.text()} ask {priced.rate.ask.text()} ")
 
   oldest = Timestamp.of(route.oldest_time(priced.path))
-  "{pair} bid {priced.rate.bid} ask {priced.rate.ask} oldest {oldest}\n{leg_lines(priced.path)}"
+  var text = "{pair} bid {priced.rate.bid} ask {priced.rate.ask} oldest {oldest}\n"
+  if amount is some(given) { text += amount_line(pair, convert(given, priced.path)) }
+  text + leg_lines(priced.path)
+}
+
+fn amount_line(pair: Pair, converted: Conversion) -> Text {
+  "  {converted.amount} {pair.base}: sell for {converted.proceeds} {pair.counter}, "
+    + "buy for {converted.cost} {pair.counter}\n"
 }
 
 pub fn no_rate(pair: Pair, market: Market, selection: Selection) -> Text {
