@@ -1,6 +1,7 @@
 // These tests run the real main on a simulated machine.
 import random
 import server/scenarios { CommandResult, run_command }
+import ./amount_model
 import ./choice_model as model
 import ./samples { attached, base64_part, message }
 
@@ -925,5 +926,22 @@ test "an amount that's badly written is a wrong command, even beside a sound one
   with_tool(() => {
     ran = run_command("- EUR/JPY{before} --amount {amount}", input: euro_to_yen())
     expect ran.exit_code == 2 and ran.stdout == "" and ran.stderr.starts_with("crossrate: --amount")
+  })
+}
+
+test "an amount adds a line under each rate, and changes nothing else" (seed: u64, less_one: u32)
+    with scenarios {
+  set_time_limit(120s)
+  var rng = random.new(seed)
+  var input = mail_of(List.filled_by(rng.below(20), _ => model.draw_row(edit rng)))
+  if rng.below(2) == 0 { input += sent(alder, "09:10", ["EUR/USD,0,1,09:00:00"]) }
+
+  pairs = ["EUR/USD", "JPY/GBP", "CHF/EUR", "EUR/USD"][..1 + rng.below(4)].join(" ")
+  command = "- {pairs} --places {rng.below(4)}{options_of(model.draw_choice(edit rng)).join("")}"
+  cents = Int(less_one) + 1
+  with_tool(() => {
+    without = run_command(command, input: input)
+    expect run_command("{command} --amount {amount_model.money(cents)}", input: input)
+      == CommandResult { ..without, stdout: amount_model.with_amount(without.stdout, cents) }
   })
 }

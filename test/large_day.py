@@ -84,6 +84,20 @@ def follow(legs, quotes):
     return stops, used, bid, ask
 
 
+def check_amount(name, wanted, sections, quotes, amount, places=PLACES):
+    """Runs again with an amount, which adds its line to each of these sections, and nothing else."""
+    def money(cents):
+        return f"{cents // 100}.{cents % 100:02}"
+
+    cents, expected = Fraction(amount) * 100, []
+    for heading, legs in sections:
+        stops, _, bid, ask = follow(legs, quotes)
+        line = (f"{money(int(cents))} {stops[0]}: sell for {money(math.floor(cents * bid))} {stops[-1]}, "
+                f"buy for {money(math.ceil(cents * ask))} {stops[-1]}")
+        expected.append((heading, [line.split(), *legs]))
+    assert run(name, [*wanted, "--amount", amount], exit_code=0, places=places) == expected
+
+
 def freshest_link(quotes, a, b):
     """Joins currencies by the newest quotes first, and returns the time that joins these two."""
     group = {currency: {currency} for currency in currencies}
@@ -105,6 +119,7 @@ def check_calm_day():
         assert Fraction(bid) * 10**PLACES == math.floor(exact_bid * 10**PLACES)
         assert Fraction(ask) * 10**PLACES == math.ceil(exact_ask * 10**PLACES)
         assert oldest == min(quote.time for quote in used) == freshest_link(quotes, stops[0], stops[-1])
+    check_amount("calm", wanted, sections, quotes, "123456789012345678901234567890.1")
 
 
 def check_wild_day():
@@ -183,13 +198,16 @@ def check_longest_rates():
         bid, ask = (f"{digits[:point]}.{digits[point:]}" for digits in (low, high))
         sheet.append(Quote(pair, bid, ask, "2027-01-07T10:00:00Z", "fx@bank.example"))
     write_mailbox("long", [sheet])
-    sections = run("long", ["XAA/XAD", "XAD/XAA"], exit_code=0, places=5000)
+    wanted = ["XAA/XAD", "XAD/XAA"]
+    sections = run("long", wanted, exit_code=0, places=5000)
     assert len(sections) == 2
     for (_, _, bid, _, ask, _, _), legs in sections:
         _, _, exact_bid, exact_ask = follow(legs, sheet)
         assert len(bid.split(".")[1]) == len(ask.split(".")[1]) == 5000
         assert Fraction(bid) * 10**5000 == math.floor(exact_bid * 10**5000)
         assert Fraction(ask) * 10**5000 == math.ceil(exact_ask * 10**5000)
+    for amount in "0.01", "9" * 5000, "9" * 4998 + ".99":
+        check_amount("long", wanted, sections, sheet, amount, places=5000)
 
 
 if hasattr(sys, "set_int_max_str_digits"):
