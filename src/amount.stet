@@ -1,5 +1,5 @@
 // What an amount of a pair's first currency comes to in its second.
-import ./cross { true_ask, true_bid }
+import ./cross { Ratio, true_ask, true_bid }
 import ./fixed { Fixed, scale }
 import ./quote { Leg }
 
@@ -33,9 +33,24 @@ pub fn convert(amount: Amount, path: [Leg]) -> Conversion {
   claim result.proceeds.units.value() <= result.cost.units.value()
 
   exact = amount.fraction()
-  Conversion {
-    amount: fixed.round_down(exact, places),
-    proceeds: fixed.round_down(exact.times(cross.exact_bid(path)), places),
-    cost: fixed.round_up(exact.times(cross.exact_ask(path)), places),
-  }
+  proceeds = fixed.round_down(exact.times(cross.exact_bid(path)), places)
+  cost = fixed.round_up(exact.times(cross.exact_ask(path)), places)
+
+  // The bid is at most the ask, and neither multiplying nor rounding swaps them.
+  spec given = Ratio { top: exact.top(), bottom: exact.bottom() }
+  proof cross.spread_is_never_negative(path)
+  proof cross.products_keep_order(given, given, true_bid(path), true_ask(path))
+  proof rounding_keeps_order(
+    given.times(true_bid(path)),
+    given.times(true_ask(path)),
+    proceeds,
+    cost,
+  )
+  Conversion { amount: fixed.round_down(exact, places), proceeds, cost }
+}
+
+proof fn rounding_keeps_order(low: Ratio, high: Ratio, floor: Fixed, ceiling: Fixed) {
+  require low.is_at_most(high), floor.places == ceiling.places
+  require floor.is_floor_of(low.top, low.bottom), ceiling.is_ceiling_of(high.top, high.bottom)
+  claim floor.units.value() <= ceiling.units.value()
 }

@@ -87,7 +87,7 @@ pub spec fn Ratio.is_at_most(self, other: Ratio) -> Bool {
     and @top * other.bottom <= other.top * @bottom
 }
 
-proof fn spread_is_never_negative(legs: [Leg]) {
+pub proof fn spread_is_never_negative(legs: [Leg]) {
   claim true_bid(legs).is_at_most(true_ask(legs))
 
   if legs.last() is some(leg) {

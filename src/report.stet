@@ -29,13 +29,30 @@ fn counts(selection: Selection) -> Text {
 pub fn rate(pair: Pair, priced: Priced, amount: Amount?) -> Text {
   claim result.starts_with("{pair} bid {priced.rate.bid.text()} ask {priced.rate.ask.text()} ")
 
-  oldest = Timestamp.of(route.oldest_time(priced.path))
-  var text = "{pair} bid {priced.rate.bid} ask {priced.rate.ask} oldest {oldest}\n"
+  // An amount goes along the legs that are printed, and adds nothing but its line above them.
+  claim if amount is none { result == rate_line(pair, priced) + leg_lines(priced.path) }
+  claim if amount is some(given) {
+    result
+      == rate_line(pair, priced)
+        + amount_line(pair, convert(given, priced.path))
+        + leg_lines(priced.path)
+  }
+
+  var text = rate_line(pair, priced)
   if amount is some(given) { text += amount_line(pair, convert(given, priced.path)) }
   text + leg_lines(priced.path)
 }
 
+fn rate_line(pair: Pair, priced: Priced) -> Text {
+  oldest = Timestamp.of(route.oldest_time(priced.path))
+  "{pair} bid {priced.rate.bid} ask {priced.rate.ask} oldest {oldest}\n"
+}
+
 fn amount_line(pair: Pair, converted: Conversion) -> Text {
+  claim result
+    == "  {converted.amount.text()} {pair.base}: sell for {converted.proceeds.text()} {pair.counter}, "
+      + "buy for {converted.cost.text()} {pair.counter}\n"
+
   "  {converted.amount} {pair.base}: sell for {converted.proceeds} {pair.counter}, "
     + "buy for {converted.cost} {pair.counter}\n"
 }
