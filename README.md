@@ -31,6 +31,7 @@ The first argument is an mbox file, or `-` for standard input. EUR/JPY is the pr
 | `--as-of TIME` | | Treat quotes that are stamped after this time as never sent |
 | `--exclude DEALER[:PAIR]` | | Set aside a dealer's quotes, or those for one pair. It may be repeated |
 | `--overtaken-after DURATION` | | Set aside a quote if ones that are over this much newer link its currencies |
+| `--amount N` | | Say what this much of each pair's first currency comes to in its second |
 
 Two different values for any option but `--exclude` are a wrong command. The same value twice is fine,
 as in `--tolerance-bp 10 --tolerance-bp 10.0`.
@@ -45,6 +46,25 @@ as in `--tolerance-bp 10 --tolerance-bp 10.0`.
 Five thousand quotes in 170 currencies are usually searched in a second or two. But the search is
 exact, and can reach its limit when many currencies are quoted against each other and the tolerance,
 even the default one, is close to what the best loop gains. Another tolerance then helps.
+
+## What an amount comes to
+
+    tmp/main examples/drifting.mbox EUR/USD --places 2 --overtaken-after 10m --amount 2500.5
+
+prints
+
+    Set aside 4 of 7 standing quotes: 0 excluded, 4 overtaken.
+
+    EUR/USD bid 1.09 ask 1.10 oldest 2027-01-07T17:00:00Z
+      2500.50 EUR: sell for 2728.04 USD, buy for 2728.55 USD
+      EUR > USD  EUR/USD 1.0910 1.0912  2027-01-07T17:00:00Z  desk@cedar.example
+
+Each pair that gets a rate gets such a line. The amount is above zero, and is written like a rate on a
+sheet, with at most two digits after the point.
+
+It's multiplied exactly along the pair's path, and rounded once, against you: down for a sale, and up
+for a purchase. So `--places` has no effect on it, and it can differ from the amount times the printed
+rate, as it does here.
 
 ## Choosing which quotes count
 
@@ -138,6 +158,7 @@ A zip, gzip, 7z or rar attachment is reported as skipped, and isn't opened.
 - With `--overtaken-after`, a typo in a fresh quote isn't checked against the quotes that it overtakes.
   It's caught only if it makes a loop with those that remain.
 - A search that gives up gives no rates.
+- Amounts have two decimal places in every currency, even the yen, which has no such coins.
 - A later quote replaces its dealer's earlier one for that pair. A correction with the same time, or
   written the other way around, stands beside it, and the two can form a loop.
 - With no readable Date, every stamp is trusted.
@@ -175,6 +196,10 @@ Proved, for any run that finishes:
   rounded up. The bid never exceeds the ask.
 - **Digits.** A quote's bid and ask are the numbers that their cells spell, and any plain decimal of
   up to 5,000 digits is read as a number. A rate's line spells exactly the rounded bid and ask.
+- **Amounts.** Your amount is converted along the same path as its pair's rate. The sale is the exact
+  product rounded down to two places, and the purchase is rounded up. A purchase is never free, and
+  never costs less than the sale brings. The line spells exactly those three amounts, and it's all that
+  `--amount` adds to that pair's text.
 
 The rule for loops rests on three checks that are made on every run. Each is proved to be enough:
 - A loop is followed around, and multiplied out exactly, before it's flagged.
@@ -195,5 +220,7 @@ Only tested:
 - Reading the options' values, and that a sound `--exclude` isn't refused. The counts, the reason for
   no rate, and that the order of the mail and of the options doesn't matter. The three options are
   compared with editing the mailbox by a plain model, and timed on a day of 100,000 rows.
+- That `--amount` changes no other line, and not the exit code. Whole runs with it are compared with
+  runs without. That repeats of an option are refused just when their values differ.
 - That every pair you ask for is answered, how ties are settled, the order of the loops, the rest of
   the text that's printed, writing it out, and the exit codes.

@@ -945,3 +945,17 @@ test "an amount adds a line under each rate, and changes nothing else" (seed: u6
       == CommandResult { ..without, stdout: amount_model.with_amount(without.stdout, cents) }
   })
 }
+
+test "the drifting example says what an amount comes to" with scenarios {
+  command = "- EUR/USD --places 2 --overtaken-after 10m --amount 2500.5"
+  with_tool(() => {
+    expect run_command(command, input: drifting_example).stdout == """
+      Set aside 4 of 7 standing quotes: 0 excluded, 4 overtaken.
+
+      EUR/USD bid 1.09 ask 1.10 oldest 2027-01-07T17:00:00Z
+        2500.50 EUR: sell for 2728.04 USD, buy for 2728.55 USD
+        EUR > USD  EUR/USD 1.0910 1.0912  2027-01-07T17:00:00Z  desk@cedar.example
+
+      """
+  })
+}
