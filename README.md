@@ -175,18 +175,22 @@ A zip, gzip, 7z or rar attachment is reported as skipped, and isn't opened.
 ## What's proved, and what's tested
 
 Proved, for any run that finishes:
-- **Reading.** Each message that's found in the mailbox is taken up, to the last, and what it gives is
-  kept. In a sheet that's read, each row that isn't blank gives a quote or a report. A sheet that's
-  refused gives a report and no quotes. Every report is passed on to be printed.
-- **Forwards and future stamps.** A sheet gives no quote from a row whose tenor isn't spot, and none
-  from over 15 minutes after the moment that's taken for its mail's Date.
-- **Quotes.** Of the quotes that were read and aren't after the as-of time, just those stand that no
-  later one of them replaces, from the same dealer and for the same pair.
-- **Setting aside.** Just the standing quotes that an `--exclude` matches are excluded. Of the rest,
-  just those are overtaken whose currencies are linked by others of them, each more than the duration
-  newer. Overtaking never unlinks two currencies. Rates are worked out from the quotes that remain, and
-  no others, with the tolerance and places given. No pair gets a rate if an `--exclude` matches no
-  quote that was read.
+- **Reading.** In a sheet that's read, each row that isn't blank gives a quote or a report. A sheet
+  that's refused gives a report and no quotes. No quote or report is lost afterwards, and every message
+  that's found is handed on to be read. Finding the messages, and the sheets in each, is only tested. So
+  is reporting a message or an archive that's skipped.
+- **Spot rates only.** If a column is headed `tenor`, a row gives no quote unless it says spot there.
+  The heading may differ only in case, and in plain spaces around it.
+- **Future stamps.** A sheet gives no quote that's stamped over 15 minutes after its mail was sent.
+  This needs a readable Date, and reading it is only tested.
+- **Standing quotes.** A quote stands unless it's stamped after the as-of time, or is replaced. It's
+  replaced just when its dealer has a later one, not after the as-of time, for the same pair written
+  the same way around.
+- **Setting aside.** A standing quote is excluded just when an `--exclude` matches it. If an `--exclude`
+  matches no quote that was read, no pair gets a rate. Among the quotes that aren't excluded, one is
+  overtaken just when its currencies are linked by others, each newer by more than `--overtaken-after`.
+  Overtaking never unlinks two currencies. Rates come only from the quotes that remain, with the
+  tolerance and places that you gave.
 - **Loops.** A quote is rejected if, and only if, it's on a loop of remaining quotes that gains more
   than the tolerance. Each flagged loop is such a loop: it closes, and visits no currency twice. This
   holds for any number of currencies and digits.
@@ -198,8 +202,8 @@ Proved, for any run that finishes:
   up to 5,000 digits is read as a number. A rate's line spells exactly the rounded bid and ask.
 - **Amounts.** Your amount is converted along the same path as its pair's rate. The sale is the exact
   product rounded down to two places, and the purchase is rounded up. A purchase is never free, and
-  never costs less than the sale brings. The line spells exactly those three amounts, and it's all that
-  `--amount` adds to that pair's text.
+  never costs less than the sale brings. The line spells exactly your amount, the sale and the
+  purchase, and it's all that `--amount` adds to that pair's text.
 
 The rule for loops rests on three checks that are made on every run. Each is proved to be enough:
 - A loop is followed around, and multiplied out exactly, before it's flagged.
@@ -209,18 +213,18 @@ The rule for loops rests on three checks that are made on every run. Each is pro
 If either of the last two ever failed, the command would exit with 2 and give no rates.
 
 Only tested:
-- That the search finishes, that those two checks pass, and its speed. It's compared with trying
-  every loop, on markets of up to 40 currencies with long decimals, at tolerances on either side of
-  what a loop gains.
-- Splitting the mailbox into messages, noticing mail that's cut off, going through a message's
-  attachments, telling sheets and archives from the rest, and decoding them.
-- Splitting a sheet into its header, rows and cells, and reading a pair, a time and a sender. Working
-  out the moment of a mail's Date, and holding its sheets to that one. That a sound row isn't refused,
-  and the other reasons for which a row is.
+- That the search for loops finishes, that those two checks pass, and its speed. It's compared with
+  trying every loop, on markets of up to 40 currencies with long decimals, at tolerances on either side
+  of what a loop gains.
+- Noticing mail that's cut off, and decoding attachments. That each sheet gets its own mail's sender
+  and Date.
+- Splitting a sheet into its header, rows and cells, and reading a pair, a time and a sender. That a
+  sound sheet or row isn't refused, and the other reasons for which one is.
 - Reading the options' values, and that a sound `--exclude` isn't refused. The counts, the reason for
   no rate, and that the order of the mail and of the options doesn't matter. The three options are
   compared with editing the mailbox by a plain model, and timed on a day of 100,000 rows.
 - That `--amount` changes no other line, and not the exit code. Whole runs with it are compared with
-  runs without. That repeats of an option are refused just when their values differ.
+  runs without.
+- That repeats of an option are refused just when their values differ.
 - That every pair you ask for is answered, how ties are settled, the order of the loops, the rest of
   the text that's printed, writing it out, and the exit codes.
