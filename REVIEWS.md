@@ -142,3 +142,97 @@ Already in README.md's limits. Earlier tickets accepted most of them, so only th
   sheets that a colleague sends on replace each other.
 - A forged Content-Length, or a cut in the middle of a line, hides the next message. A cut at a row's
   end loses the rows after it.
+
+## 2027-01-07, of e6464d9
+
+Two more bugs were found, both in reading the mail. Each gives a stale rate with exit code 0. The code is
+the same as in the review above, so its five bugs still stand, and aren't repeated here.
+
+### What was tried
+All of it went through the built program.
+- 2,000 random mailboxes whose quotes were known, written by Python's mail library, with nested forwards,
+  mixed charsets and encodings, and awkward notes. Some were piped in a few bytes at a time. Every quote
+  came out right, under its own dealer.
+- Attached messages that are cut early, about 70 forms of Date, odd file names and senders, byte-order
+  marks that contradict the charset, and times and durations at the ends of their ranges.
+- A slow, full or closed standard error. The slow one got all of 200,000 reports, and the others still
+  gave exit code 3.
+- About 400 markets for the loop search, many of them close to the tolerance, with up to 100,000 quotes.
+  The slowest of those that were left to finish took 47 s, near the default limit. Others gave up at a
+  limit of 10 s, with exit code 2.
+- Large input: a million quotes (10 s), 100,000 messages, 270 MB of PDFs, forwards 40 deep, a ring of 170
+  rates with nearly 5,000 digits each, and 1,560 pairs in one run (20 s).
+
+### Bugs, worst first
+
+#### 1. A mistyped year wins if the Date's zone is written in an unknown way
+The morning's stamp says 2028. Ask for EUR/USD:
+
+    From fx@alder.example
+    From: fx@alder.example
+    Date: 2027-01-07 09:05:00 IST
+    Content-Type: text/csv
+
+    pair,bid,ask,time
+    EUR/USD,1.0850,1.0852,2028-01-07T09:00:00Z
+
+    From fx@alder.example
+    From: fx@alder.example
+    Date: Thu, 7 Jan 2027 15:05:00 +0000
+    Content-Type: text/csv
+
+    pair,bid,ask,time
+    EUR/USD,1.0950,1.0952,2027-01-07T15:00:00Z
+
+- **Right:** a bid of 1.0950, with the 2028 row reported, and exit code 3. NOTES.md says that a Date may be
+  in ISO 8601 form, and that a missing or unknown zone, such as IST, is taken to be UTC-12. That's what
+  happens with `2027-01-07 09:05:00`, and with `Thu, 7 Jan 2027 09:05:00 IST`. README.md excuses a Date
+  that can't be read, but here only the zone is in doubt.
+- **Seen:** a bid of 1.0850, no warning, and exit code 0. `UTC` in place of `IST` does the same. So does
+  `Thu, 7 Jan 2027 09:05:00` followed by `GMT+9`, `+530`, `Asia/Tokyo` or `India Standard Time`.
+
+#### 2. An attached message that's cut off in its header isn't reported
+Alder's afternoon update was cut off before it was forwarded. Ask for EUR/USD:
+
+    From fx@alder.example
+    From: fx@alder.example
+    Content-Type: text/csv
+
+    pair,bid,ask,time
+    EUR/USD,1.0850,1.0852,2027-01-07T09:00:00Z
+
+    From colleague@us.example
+    From: colleague@us.example
+    Content-Type: multipart/mixed; boundary=b
+
+    --b
+    Content-Type: message/rfc822
+
+    From: fx@alder.example
+    Date: Thu, 7 Jan 2027 15:05:00 +0000
+    Subject: Afternoon rates
+    --b--
+
+- **Right:** the morning's rate, with the attached message reported, and exit code 3. NOTES.md says that a
+  message with only a header, and no blank line after it, counts as cut off, and by its rule 8 each skip
+  is told. The same message is reported when it isn't attached, or is its outer message's only part.
+- **Seen:** the morning's rate, no warning, and exit code 0. A Base64 .eml file does the same, and an empty
+  one isn't reported either. This is akin to bug 2 above, so check them together.
+
+### For the owner to decide
+None of these is in README.md's limits.
+- **Should a From with no address count as a dealer?** Two banks that both write `From: FX Desk` replace
+  each other's quotes, with exit code 0. Under their own addresses, the same quotes were flagged as a loop
+  of 911 bp. And a sheet from `Alder fx@alder.example`, with no angle brackets, still sets the rate under
+  `--exclude fx@alder.example`, if Alder has also sent one in the usual way.
+- **Should an archive or a workbook be known by its contents too?** With the type
+  application/octet-stream, a zipped update is passed over, with exit code 0, if it has no name, has a
+  space after `.zip`, has its name in a rare charset such as VISCII, or is rates.zip in its Content-Type
+  but ATT00001 in its Content-Disposition. So is a workbook with a space after `.xlsx`.
+- **Should a forwarded message with no Date be held to the outer message's?** It can't have been sent any
+  later, yet its stamp from a year ahead is trusted, with exit code 0.
+- **Should the reports be limited in size?** Each repeats its attachment's name. So a hostile message of
+  77 KB, with a name of 50,000 letters and 10,000 bad rows, took 500 MB of memory and wrote as much to
+  standard error. The rate was right.
+- **Should a Mac's resource fork be passed over?** In multipart/appledouble it has the sheet's name, so
+  rates.csv is reported as skipped, with exit code 3, though the sheet itself was read.
