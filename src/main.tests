@@ -3,7 +3,7 @@ import random
 import server/scenarios { CommandResult, run_command }
 import ./amount_model
 import ./choice_model as model
-import ./samples { attached, base64_part, message }
+import ./samples { attached, base64_part, enclosed, message, one_part }
 
 const example: Str = embed "../examples/day.mbox"
 const drifting_example: Str = embed "../examples/drifting.mbox"
@@ -957,5 +957,96 @@ test "the drifting example says what an amount comes to" with scenarios {
         EUR > USD  EUR/USD 1.0910 1.0912  2027-01-07T17:00:00Z  desk@cedar.example
 
       """
+  })
+}
+
+const morning_date = "Thu, 7 Jan 2027 09:05:00 +0000"
+const afternoon_date = "Thu, 7 Jan 2027 15:05:00 +0000"
+const colleague = "colleague@us.example"
+
+fn mailbox_of(messages: [Text]) -> Text {
+  messages.map(mail => "From x Thu Jan  7 18:00:00 2027\n{mail}\n").join("")
+}
+
+fn alder_morning() -> Text {
+  one_part(alder, morning_date, "pair,bid,ask,time\nEUR/USD,1.0850,1.0852,2027-01-07T09:00:00Z\n")
+}
+
+// What's printed, to four places, for a pair whose path is one of Alder's quotes of 7 January.
+fn alder_rate(pair: Str, bid: Str, ask: Str, time: Str) -> Text {
+  "{pair} bid {bid} ask {ask} oldest 2027-01-07T{time}Z\n"
+    + "  {pair.replace("/", " > ")}  {pair} {bid} {ask}  2027-01-07T{time}Z  {alder}\n"
+}
+
+const cut_sheet = """
+  pair,time,ask,bid
+  GBP/USD,2027-01-07T15:00:00Z,1.2703,1.2700
+  EUR/USD,2027-01-07T15:00:00Z,1.0952,1.0
+  """
+const cut_short = "the mail ends in this row's last cell, which may have been cut short"
+
+test "a rate that's cut short in an attached message is skipped, and the rows above it count"
+    with scenarios {
+  cut = one_part(alder, afternoon_date, cut_sheet)
+  input = mailbox_of([alder_morning(), message(colleague, [enclosed(cut)])])
+  with_tool(() => {
+    expect run_command("- EUR/USD GBP/USD --places 4", input: input) == CommandResult {
+      exit_code: 3,
+      stdout: alder_rate("EUR/USD", "1.0850", "1.0852", "09:00:00")
+        + alder_rate("GBP/USD", "1.2700", "1.2703", "15:00:00"),
+      stderr: "crossrate: skipped message 2 from {colleague}, attachment from {alder}, "
+        + "attachment, line 3: {cut_short}\n",
+    }
+  })
+}
+
+test "so is one in a message that's attached as a file" with scenarios {
+  cut = one_part(alder, afternoon_date, cut_sheet)
+  file = base64_part("application/octet-stream; name=\"update.eml\"", cut)
+  input = mailbox_of([message(colleague, [file])])
+  with_tool(() => {
+    expect run_command("- EUR/USD GBP/USD --places 4", input: input) == CommandResult {
+      exit_code: 1,
+      stdout: "EUR/USD no rate: no quotes link these currencies\n"
+        + alder_rate("GBP/USD", "1.2700", "1.2703", "15:00:00"),
+      stderr: "crossrate: skipped message 1 from {colleague}, update.eml from {alder}, "
+        + "attachment, line 3: {cut_short}\n",
+    }
+  })
+}
+
+test "an attached message that stops in its header is reported" with scenarios {
+  cut = "From: {alder}\nDate: {afternoon_date}\nSubject: Afternoon rates"
+  input = mailbox_of([alder_morning(), message(colleague, [enclosed(cut)])])
+  with_tool(() => {
+    expect run_command("- EUR/USD --places 4", input: input) == CommandResult {
+      exit_code: 3,
+      stdout: alder_rate("EUR/USD", "1.0850", "1.0852", "09:00:00"),
+      stderr: "crossrate: skipped message 2 from {colleague}, attachment from {alder}: "
+        + "the message stops in its header\n",
+    }
+  })
+}
+
+const birch_yen = "USD/JPY,150.00,150.05,2027-01-07T15:02:00Z"
+const afternoon_euro_to_yen = """
+  EUR/JPY bid 164.2500 ask 164.3348 oldest 2027-01-07T15:00:00Z
+    EUR > USD  EUR/USD 1.0950 1.0952  2027-01-07T15:00:00Z  fx@alder.example
+    USD > JPY  USD/JPY 150.00 150.05  2027-01-07T15:02:00Z  rates@birch.example
+
+  """
+
+test "an attached message's last row counts if it has a line end, or ends in a whole time"
+    with scenarios {
+  input = mailbox_of([
+    message(colleague, [
+      enclosed(one_part(alder, afternoon_date, "{cut_sheet}950\n")),
+      enclosed(one_part(birch, afternoon_date, "pair,bid,ask,time\n{birch_yen}")),
+    ]),
+  ])
+
+  with_tool(() => {
+    expect run_command("- EUR/JPY --places 4", input: input)
+      == CommandResult { stdout: afternoon_euro_to_yen }
   })
 }

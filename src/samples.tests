@@ -43,3 +43,11 @@ pub fn attached(rows: Str, header: Str = "pair,bid,ask,time") -> Text {
 pub fn base64_part(content_type: Str, bytes: [u8]) -> Text {
   "Content-Type: {content_type}\nContent-Transfer-Encoding: base64\n\n{codec.base64(bytes)}"
 }
+
+// A message that's nothing but this sheet.
+pub fn one_part(from: Str, date: Str, sheet: Str) -> Text {
+  "From: {from}\nDate: {date}\nContent-Type: text/csv; charset=utf-8\n\n{sheet}"
+}
+
+// A part that holds this message.
+pub fn enclosed(mail: Str) -> Text { "Content-Type: message/rfc822\n\n{mail}" }
