@@ -2,7 +2,7 @@ import codec
 import time
 import zone { Zone }
 import extra/mbox
-import ./samples { attached, base64_part, message }
+import ./samples { attached, base64_part, enclosed, message, one_part }
 
 const row = "EUR/USD,1.08,1.09,2027-01-07T09:00:00Z"
 const table_text = "pair,bid,ask,time\r\n{row}\r\n"
@@ -428,4 +428,81 @@ test "a document isn't reported for being a zip file inside" {
   )
 
   expect outcome(message(ann, [base64_part(label, "PK\u{3}\u{4}")])).is_empty()
+}
+
+const desk = "desk@us.example"
+
+// The ways in which one message is attached to another.
+type Way = plain | global | file | base64 | quoted_printable | digest | only_part
+type Ways = List<Way> where it.size <= 3
+
+fn Way.part_with(self, mail: Str) -> Text {
+  boundary = "digest-{mail.size}"
+  match self {
+    :plain => enclosed(mail)
+    :global => "Content-Type: message/global\nContent-Transfer-Encoding: 8bit\n\n{mail}"
+    :file => "Content-Type: text/plain; name=fwd.eml\n\n{mail}"
+    :base64 => base64_part("application/octet-stream; name=fwd.eml", mail)
+    :quoted_printable => "Content-Transfer-Encoding: quoted-printable\n"
+      + enclosed(mail.replace("=", "=3D").replace(" ", "=20").replace("-", "=2D"))
+    :digest => "Content-Type: multipart/digest; boundary={boundary}\n\n"
+      + "--{boundary}\n\n{mail}\n--{boundary}--"
+    :only_part => enclosed("From: {desk}\n{enclosed(mail)}")
+  }
+}
+
+// The message, once it has been sent on in each of these ways in turn.
+fn sent_on(mail: Str, ways: [Way]) -> Text {
+  var text: Text = mail
+  for way in ways { text = message(desk, [way.part_with(text)]) }
+  text
+}
+
+test "wherever an attached sheet is cut, its whole rows count and a part of one is reported" (
+  ways: Ways,
+  last_way: Way,
+) {
+  header = "time,pair,bid,ask\n"
+  rows = ["EUR/USD,1.0850,1.0852", "GBP/USD,1.2700,1.2703"]
+  sent = ["ann@bank.example EUR/USD 1.0850", "ann@bank.example GBP/USD 1.2700"]
+  body = rows.map(prices => "2027-01-07T09:00:00Z,{prices}\n").join("")
+
+  for size in 0..=body.size {
+    left = body[..size]
+    whole_rows = left.count("\n")
+    cut = one_part(ann, "7 Jan 2027 12:00 +0000", header + left)
+    read = outcome(sent_on(cut, ways + [last_way]))
+    expect read.first_items(whole_rows).join("\n") == sent[..whole_rows].join("\n")
+    if left.is_empty() or left.ends_with("\n") {
+      expect read.size == whole_rows
+    } else {
+      expect read.size == whole_rows + 1
+      expect read[whole_rows].contains("from ann@bank.example, attachment, line {whole_rows + 2}: ")
+    }
+  }
+}
+
+test "an attached message that's cut before its rows, or before its last boundary, is reported" (
+  ways: Ways,
+  last_way: Way,
+) {
+  // Each is the most that can be left of a message, if it's still to show that it was cut.
+  longest = each(
+    one_part(ann, "7 Jan 2027 12:00 +0000", "pair,bid,ask,tim"),
+    message(ann, [attached(row)]).trim_suffix("-\n"),
+  )
+
+  for size in 0..=longest.size {
+    [only] = outcome(sent_on(longest[..size], ways + [last_way])) else panic("there's one report")
+    expect only.starts_with("message 1 from {desk}")
+  }
+}
+
+test "an attached message that lacks only its last line end is read if it ends in a time or a note" (
+  ways: Ways,
+  last_way: Way,
+) {
+  text = each("pair,bid,ask,time\n{row}", "pair,bid,ask,time,note\n{row},firm")
+  expect outcome(sent_on(one_part(ann, "7 Jan 2027 12:00 +0000", text), ways + [last_way]))
+    == ["ann@bank.example EUR/USD 1.08"]
 }
