@@ -22,6 +22,7 @@ None.
 11. The order of the mail and of the options never changes the rates.
 12. An amount is converted along the same path as its pair's rate.
 13. A well-written `--amount` only adds its lines. It never changes another line, or the exit code.
+14. Attaching a cut-off message to another never lets a shortened rate through, and never hides the skip.
 
 ## Other rules
 - A loop visits no currency twice, and trades at the dealers' prices, so it pays each spread. Two
@@ -56,6 +57,9 @@ None.
 - A message of one part doesn't show where it ends. So if its sheet's last column is the bid, the ask
   or the tenor, a last row with no line end is skipped, since that cell may have lost its end. So is
   one that ends in an offset with no minutes, such as +05.
+- Those rules for mail that's cut off hold for an attached message too, however it's attached and however
+  deep, and an empty one is reported. A missing last line end costs it only the row that they name, but
+  a cut inside quotes, or between a CR and its LF, skips the sheet.
 - Repeats of an option are compared by value, so 60s and 1m agree. Each has to be well written by
   itself, so `--places 10.0` is a wrong command, even beside `--places 10`.
 - The as-of time is cut to the microsecond, as a sheet's times are.

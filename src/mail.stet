@@ -19,19 +19,18 @@ pub fn Inbox.new(as_of: Moment? = none) -> Inbox { Inbox { book: Book(as_of) } }
 
 pub fn Inbox.add_message(edit self, bytes: [u8]) {
   @message_count += 1
-  @read_message(bytes, "message {@message_count}", 0, false)
+  @read_message(bytes, "message {@message_count}", 0)
 }
 
-// `place` says where the message is, and `depth` how many others it's forwarded inside. It's
-// enclosed if one of those has several parts, whose closing boundary shows that nothing is missing.
-fn Inbox.read_message(edit self, bytes: [u8], place: Str, depth: Int, is_enclosed: Bool) {
+// `place` says where the message is, and `depth` how many others it's forwarded inside. It may have
+// been cut before it was forwarded, so their closing boundaries don't show that it's whole.
+fn Inbox.read_message(edit self, bytes: [u8], place: Str, depth: Int) {
   limits = mime.Limits {}
   if depth > limits.max_depth { return @skip(place, "{mime.RecoverableError.too_deep}") }
 
   // Damage may have cut a rate short and left it a valid number, so none of the message is used.
   (message, problems) = mime.parse(bytes, limits)
-  is_whole = is_enclosed or message.is_multipart
-  origin = origin_of(message.headers, not is_whole)
+  origin = origin_of(message.headers, may_be_cut: not message.is_multipart)
   here = if origin is some(known) { "{place} from {known.dealer}" } else { place }
   if problems.first() is some(problem) { return @skip(here, "{problem}") }
 
@@ -41,9 +40,7 @@ fn Inbox.read_message(edit self, bytes: [u8], place: Str, depth: Int, is_enclose
     return @skip(here, "the mailbox ends in the middle of a line")
   }
 
-  if not is_enclosed and not is_ended(message.headers) {
-    return @skip(here, "the message stops in its header")
-  }
+  if not is_ended(message.headers) { return @skip(here, "the message stops in its header") }
 
   // Past a closing boundary, this message is whole, but the line may have begun the next one.
   if not open_line.is_empty() and not open_line.starts_with("--") {
@@ -54,9 +51,7 @@ fn Inbox.read_message(edit self, bytes: [u8], place: Str, depth: Int, is_enclose
     name = "{here}, {part.headers.file_name() else "attachment"}"
     match kind_of(part) {
       :sheet => @read_sheet(part, origin, name)
-      :message => if @decode(part, name) is some(inner) {
-        @read_message(inner, name, depth + 1, is_whole)
-      }
+      :message => if @decode(part, name) is some(inner) { @read_message(inner, name, depth + 1) }
       :workbook => @skip(name, "a workbook can't be read, so ask for it as CSV")
       :wrapper => @skip(name, "what's packed or encrypted can't be read, so ask for a plain CSV")
       :other => {}

@@ -7,6 +7,7 @@ import ./samples { attached, base64_part, enclosed, message, one_part }
 const row = "EUR/USD,1.08,1.09,2027-01-07T09:00:00Z"
 const table_text = "pair,bid,ask,time\r\n{row}\r\n"
 const ann = "Ann <Ann@Bank.example>"
+const desk = "desk@us.example"
 
 // The quotes that were read, and then what was skipped.
 fn outcome(text: Str) -> List<Text> {
@@ -88,16 +89,17 @@ test "a rate isn't used if the mail stops in it, at the end of an encoded line" 
     "Content-Type: message/rfc822\n\nFrom: {ann}\n{base64_part("text/csv", cut)}",
   )
 
-  [reported] = outcome("From: {ann}\n{part}\n") else panic("there's one report, and no quote")
+  mail = "From: {ann}\n{part}\n"
+  [reported] = outcome(each(mail, message(desk, [enclosed(mail)])))
+    else panic("there's one report, and no quote")
   expect reported.ends_with("line 2: {sheet.RowProblem.unfinished.message}")
 }
 
 test "a last row is used if a line end, a boundary or its time shows that it's whole" {
-  one_part = "From: {ann}\n{base64_part("text/csv", rate_last)}\n"
   text = each(
     "From: {ann}\n{base64_part("text/csv", "{rate_last}\n")}\n",
     message(ann, [base64_part("text/csv", rate_last)]),
-    message("desk@us.example", ["Content-Type: message/rfc822\n\n{one_part}"]),
+    message(desk, [enclosed(message(ann, [base64_part("text/csv", rate_last)]))]),
     "From: {ann}\n{base64_part("text/csv", table_text.replace("1.08", "1.07").trim())}\n",
   )
 
@@ -429,8 +431,6 @@ test "a document isn't reported for being a zip file inside" {
 
   expect outcome(message(ann, [base64_part(label, "PK\u{3}\u{4}")])).is_empty()
 }
-
-const desk = "desk@us.example"
 
 // The ways in which one message is attached to another.
 type Way = plain | global | file | base64 | quoted_printable | digest | only_part

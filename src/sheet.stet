@@ -8,8 +8,8 @@ import ./quote { Pair, Quote }
 // A dealer's address. Without one, different dealers' quotes would replace each other.
 pub type Dealer = Text where it.size > 0
 
-// Who sent a sheet, and when, if the mail says. A sheet may be cut if no closing boundary follows
-// it.
+// Who sent a sheet, and when, if the mail says. A sheet may be cut if its own message has no
+// closing boundary.
 pub data Origin { dealer: Dealer, sent: Moment?, may_be_cut: Bool = false }
 
 // A quote from the future would win every comparison, and replace its dealer's real ones. This
