@@ -1050,3 +1050,40 @@ test "an attached message's last row counts if it has a line end, or ends in a w
       == CommandResult { stdout: afternoon_euro_to_yen }
   })
 }
+
+test "a forward isn't priced as spot, whatever is around its column's heading" with scenarios {
+  alder_sheet = """
+    pair,bid,ask,time,Tenor\u{a0}
+    EUR/USD,1.0950,1.0952,2027-01-07T15:00:00Z,SPOT
+    EUR/USD,1.1950,1.1952,2027-01-07T15:01:00Z,3M
+    """
+  birch_sheet = """
+    pair,\u{200b}TENOR,bid,ask,time
+    USD/JPY,SP,150.00,150.05,2027-01-07T15:02:00Z
+    USD/JPY,6M,147.00,147.10,2027-01-07T15:03:00Z
+    """
+  cedar_sheet = """
+    pair,bid,ask,time,tenor:
+    USD/CHF,0.8800,0.8803,2027-01-07T15:03:00Z,spot
+    USD/CHF,0.8700,0.8705,2027-01-07T15:04:00Z,1Y
+    """
+  input = mailbox_of([
+    one_part(alder, afternoon_date, "{alder_sheet}\n"),
+    one_part(birch, afternoon_date, "{birch_sheet}\n"),
+    one_part(cedar, afternoon_date, "{cedar_sheet}\n"),
+  ])
+
+  with_tool(() => {
+    expect run_command("- EUR/JPY USD/CHF --places 4", input: input) == CommandResult {
+      exit_code: 3,
+      stdout: afternoon_euro_to_yen
+        + "USD/CHF bid 0.8800 ask 0.8803 oldest 2027-01-07T15:03:00Z\n"
+        + "  USD > CHF  USD/CHF 0.8800 0.8803  2027-01-07T15:03:00Z  {cedar}\n",
+      stderr: ["1 from {alder}", "2 from {birch}", "3 from {cedar}"]
+        .map(
+          mail => "crossrate: skipped message {mail}, attachment, line 3: the tenor isn't spot\n"
+        )
+        .join(""),
+    }
+  })
+}
