@@ -47,10 +47,16 @@ pub ColumnError is Shown {
 
 data Columns { count: Size, pair: Size, bid: Size, ask: Size, time: Size, tenor: Size? }
 
+// Whether the heading spells tenor in any case, once all but the letters A to Z and digits is left
+// out.
+spec fn says_tenor(heading: Str) -> Bool {
+  heading.bytes.filter(c => c is 'a'..='z' | 'A'..='Z' | '0'..='9').lower_ascii() == "tenor".bytes
+}
+
 // Whether the row says SP or SPOT under every heading that says tenor.
 spec fn is_spot_row(header: [Text], cells: [Text]) -> Bool {
   every at, name in header {
-    if name.trim().lower_ascii() == "tenor" {
+    if says_tenor(name) {
       at < cells.size and cells[at].trim().lower_ascii() is "sp" | "spot"
     }
   }
@@ -152,9 +158,7 @@ fn find_columns(header: [Text]) -> Columns {
   }
 
   claim if succeeds {
-    every at, name in header {
-      (name.trim().lower_ascii() == "tenor") == (result.tenor == at)
-    }
+    every at, name in header { says_tenor(name) == (result.tenor == at) }
   }
 
   names = header.map(name => name.trim().lower_ascii())

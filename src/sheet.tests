@@ -139,3 +139,35 @@ test "a tenor that's cut off isn't taken for spot" {
   expect parse(cut, may_be_cut) == Sheet { bad_rows: [BadRow { line: 2, problem: :unfinished }] }
   expect parse("{cut}\n", may_be_cut) == Sheet { quotes: [quoted("EUR/USD 1 2")] }
 }
+
+// Any characters but the letters A to Z and digits.
+fn marks(chars: [Char]) -> Text {
+  chars.filter(c => c is not 'a'..='z' | 'A'..='Z' | '0'..='9').map(c => "{c}").join("")
+}
+
+test "no marks around a tenor's heading let a forward through" (
+  before: List<Char>,
+  after: List<Char>,
+) {
+  heading = "{marks(before)}{each("tenor", "TENOR", "Ten\u{ad}or")}{marks(after)}"
+  position = each(0, 2, 4)
+  in_quotes = "\"{heading.replace("\"", "\"\"")}\""
+  expect parse(with_tenor(position, in_quotes, "SP"), from_ann).quotes == [quoted("EUR/USD 1 2")]
+  expect parse(with_tenor(position, in_quotes, "3M"), from_ann).bad_rows.map(bad => bad.problem)
+    == [:tenor]
+  expect parse(with_tenor(position, "{in_quotes},tenor", "SP,SP"), from_ann) fails ColumnError {
+    name: "tenor",
+  }
+
+  // Without quotes, the marks may spoil the sheet.
+  bare = parse(with_tenor(position, heading, "3M"), from_ann) catch _ { Sheet {} }
+  expect bare.quotes.is_empty()
+}
+
+test "marks count in any other heading, and in a tenor's cell" {
+  expect parse(with_tenor(0, each("tenor 2", "tenor (days)", "t\u{e9}nor"), "3M"), from_ann)
+    == Sheet { quotes: [quoted("EUR/USD 1 2")] }
+  expect parse("pair,bid\u{a0},ask,time\n", from_ann) fails ColumnError { name: "bid" }
+  expect parse(with_tenor(0, "tenor", each("SP\u{a0}", "S.P.")), from_ann)
+    == Sheet { bad_rows: [BadRow { line: 2, problem: :tenor }] }
+}
