@@ -23,6 +23,7 @@ None.
 12. An amount is converted along the same path as its pair's rate.
 13. A well-written `--amount` only adds its lines. It never changes another line, or the exit code.
 14. Attaching a cut-off message to another never lets a shortened rate through, and never hides the skip.
+15. Nothing invisible around a tenor's heading ever lets a forward set my rate.
 
 ## Other rules
 - A loop visits no currency twice, and trades at the dealers' prices, so it pays each spread. Two

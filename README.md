@@ -141,7 +141,8 @@ columns, in any order or case.
 A rate has a decimal point and up to 5,000 digits. A time is in RFC 3339 form, with its zone.
 
 If there's a column named `tenor`, only rows whose tenor is `SP` or `SPOT`, in any case, are quotes.
-Any other row is skipped, even if its tenor is blank, and two such columns skip the sheet.
+Any other row is skipped, even if its tenor is blank, and two such columns skip the sheet. In that
+heading, only the letters A to Z and digits count, so `Tenor:` names the column too.
 
 A row is skipped if its time is more than 15 minutes after its mail's Date. A Date whose zone or time
 of day isn't known counts as the latest that it could be.
@@ -180,7 +181,7 @@ Proved, for any run that finishes:
   that's found is handed on to be read. Finding the messages, and the sheets in each, is only tested. So
   is reporting a message or an archive that's skipped.
 - **Spot rates only.** If a column is headed `tenor`, a row gives no quote unless it says spot there.
-  The heading may differ only in case, and in plain spaces around it.
+  The heading may be in any case, and have any other characters but the letters A to Z and digits.
 - **Future stamps.** A sheet gives no quote that's stamped over 15 minutes after its mail was sent.
   This needs a readable Date, and reading it is only tested.
 - **Standing quotes.** A quote stands unless it's stamped after the as-of time, or is replaced. It's

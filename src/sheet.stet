@@ -168,7 +168,7 @@ fn find_columns(header: [Text]) -> Columns {
     bid: find_column(names, "bid"),
     ask: find_column(names, "ask"),
     time: find_column(names, "time"),
-    tenor: if names.has("tenor") { find_column(names, "tenor") } else { none },
+    tenor: find_tenor(header),
   }
 }
 
@@ -176,6 +176,18 @@ fn find_column(names: [Text], name: Str) -> Size {
   at = names.find(name) else fail ColumnError { name }
   if names[at + 1..].has(name) { fail ColumnError { name } }
   at
+}
+
+// A stray mark in any other heading gets the sheet reported. But a sheet needn't have a tenor, so
+// one in that heading would let forwards pass for spot.
+fn find_tenor(header: [Text]) -> Size? {
+  at = try header.find_where(heading => is_tenor(heading))
+  if header[at + 1..].any(heading => is_tenor(heading)) { fail ColumnError { name: "tenor" } }
+  at
+}
+
+fn is_tenor(heading: Str) -> Bool {
+  heading.bytes.filter(c => c.is_letter() or c.is_digit()).lower_ascii() == "tenor".bytes
 }
 
 fn parse_row(cells: [Text], columns: Columns, origin: Origin, may_be_cut: Bool) -> Quote {

@@ -159,8 +159,10 @@ test "no marks around a tenor's heading let a forward through" (
     name: "tenor",
   }
 
-  // Without quotes, the marks may spoil the sheet.
-  bare = parse(with_tenor(position, heading, "3M"), from_ann) catch _ { Sheet {} }
+  // Without quotes, the marks may spoil the sheet. A line feed before the word would put it in the
+  // second row, where it's no heading.
+  in_first_row = marks(before).replace("\n", "") + heading[marks(before).size..]
+  bare = parse(with_tenor(position, in_first_row, "3M"), from_ann) catch _ { Sheet {} }
   expect bare.quotes.is_empty()
 }
 
