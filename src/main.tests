@@ -1028,6 +1028,7 @@ test "an attached message that stops in its header is reported" with scenarios {
   })
 }
 
+const alder_euro = "EUR/USD,1.0950,1.0952,2027-01-07T15:00:00Z"
 const birch_yen = "USD/JPY,150.00,150.05,2027-01-07T15:02:00Z"
 const afternoon_euro_to_yen = """
   EUR/JPY bid 164.2500 ask 164.3348 oldest 2027-01-07T15:00:00Z
@@ -1084,6 +1085,44 @@ test "a forward isn't priced as spot, whatever is around its column's heading" w
           mail => "crossrate: skipped message {mail}, attachment, line 3: the tenor isn't spot\n"
         )
         .join(""),
+    }
+  })
+}
+
+test "a mistyped year doesn't beat the afternoon's rate, however its mail's zone is written"
+    with scenarios {
+  date = each(
+    "2027-01-07 09:05:00 IST",
+    "Thu, 7 Jan 2027 09:05:00 GMT+9",
+    "Thu, 7 Jan 2027 09:05:00 +530",
+    "Thu, 7 Jan 2027 09:05:00 Asia/Tokyo",
+    "Thu, 7 Jan 2027 09:05:00 India Standard Time",
+  )
+
+  input = mailbox_of([
+    one_part(alder, date, "pair,bid,ask,time\nEUR/USD,1.0850,1.0852,2028-01-07T09:00:00Z\n"),
+    one_part(alder, afternoon_date, "pair,bid,ask,time\n{alder_euro}\n"),
+  ])
+
+  with_tool(() => {
+    expect run_command("- EUR/USD --places 4", input: input) == CommandResult {
+      exit_code: 3,
+      stdout: alder_rate("EUR/USD", "1.0950", "1.0952", "15:00:00"),
+      stderr: warning(1, "attachment, line 2: {too_late}"),
+    }
+  })
+}
+
+test "a zone that can't be read is UTC-12, to the second" with scenarios {
+  rows = "EUR/USD,1.0850,1.0852,2027-01-07T21:20:00Z\nGBP/USD,1.2700,1.2703,2027-01-07T21:20:01Z"
+  date = "Thu, 7 Jan 2027 09:05:00 India Standard Time"
+  input = mailbox_of([one_part(alder, date, "pair,bid,ask,time\n{rows}\n")])
+  with_tool(() => {
+    expect run_command("- EUR/USD GBP/USD --places 4", input: input) == CommandResult {
+      exit_code: 1,
+      stdout: alder_rate("EUR/USD", "1.0850", "1.0852", "21:20:00")
+        + "GBP/USD no rate: no quotes link these currencies\n",
+      stderr: warning(1, "attachment, line 3: {too_late}"),
     }
   })
 }
