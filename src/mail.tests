@@ -354,11 +354,63 @@ table Dated         | date: Str                         | latest: Str {
   compact_day_alone | "20270107"                        | "2027-01-08T11:59:59Z"
 }
 
+fn expect_sent_at(date: Str, latest: Str) {
+  limit = (time.parse(latest) else panic("that's a time")) + 15m
+  rows = "EUR/USD,1,1,{time.format(limit)}\nEUR/USD,2,2,{time.format(limit + 1s)}"
+  expect outcome(dated(date, rows)) == [
+    "ann@bank.example EUR/USD 1",
+    "message 1 from ann@bank.example, rates.csv, line 3: {sheet.RowProblem.future.message}",
+  ]
+}
+
 test "a Date admits quotes until 15 minutes after the latest that it could be, and no later" {
   sent = each(Dated.all)
-  limit = (time.parse(sent.latest) else panic("that's a time")) + 15m
-  rows = "EUR/USD,1,1,{time.format(limit)}\nEUR/USD,2,2,{time.format(limit + 1s)}"
-  expect outcome(dated(sent.date, rows)) == [
+  expect_sent_at(sent.date, sent.latest)
+}
+
+// A Date with a place for its zone, and the moment that it names in UTC-12.
+table Zoneless | date: Str                                       | latest: Str {
+  usual        | "Thu, 7 Jan 2027 09:05:07 ZONE"                 | "2027-01-07T21:05:07Z"
+  no_seconds   | "7 Jan 27 12:30 ZONE"                           | "2027-01-08T00:30:00Z"
+  in_words     | "Thursday, January 7th, 2027 at 9:05 p.m. ZONE" | "2027-01-08T09:05:00Z"
+  small_hours  | "7 Jan 2027 12:05:07am ZONE"                    | "2027-01-07T12:05:07Z"
+  with_comment | "7 Jan 2027 (not 08:00) 09:05 ZONE"             | "2027-01-07T21:05:00Z"
+  asctime      | "Thu Jan  7 09:05:07 2027 ZONE"                 | "2027-01-07T21:05:07Z"
+  year_last    | "Thu Jan  7 09:05:07 ZONE 2027"                 | "2027-01-07T21:05:07Z"
+  midnight     | "7 Jan 2027 00:00:00 ZONE"                      | "2027-01-07T12:00:00Z"
+  iso          | "2027-01-07 09:05:07 ZONE"                      | "2027-01-07T21:05:07Z"
+  iso_joined   | "2027-01-07T09:05:07ZONE"                       | "2027-01-07T21:05:07Z"
+  iso_fraction | "2027-01-07T09:05:07.25 ZONE"                   | "2027-01-07T21:05:07.25Z"
+  iso_compact  | "20270107T090507ZONE"                           | "2027-01-07T21:05:07Z"
+  day_alone    | "Thu, 7 Jan 2027 ZONE"                          | "2027-01-08T11:59:59Z"
+  iso_day      | "2027-01-07 ZONE"                               | "2027-01-08T11:59:59Z"
+}
+
+test "a zone that can't be read is UTC-12, even if a part of it could be" {
+  sent = each(Zoneless.all)
+  unknown = each(
+    "IST",
+    "GMT+9",
+    "UTC-3:30",
+    "+530",
+    "+9900",
+    "Asia/Tokyo",
+    "America/New_York",
+    "India Standard Time",
+    "+0900 Tokyo Standard Time",
+    "EST or so",
+    "(Tokyo",
+    "\u{65e5}\u{672c}\u{6642}\u{9593}",
+  )
+
+  expect_sent_at(sent.date.replace("ZONE", unknown), sent.latest)
+}
+
+test "nothing after a Date's time turns off the check on future stamps" (rest: Text) {
+  date = each(Zoneless.all.filter(form => form.date.contains(":"))).date
+  on_one_line = rest.replace("\r", " ").replace("\n", " ")
+  rows = "EUR/USD,1,1,2027-01-06T00:00:00Z\nEUR/USD,2,2,2028-01-07T09:00:00Z"
+  expect outcome(dated(date.replace("ZONE", " {on_one_line}"), rows)) == [
     "ann@bank.example EUR/USD 1",
     "message 1 from ann@bank.example, rates.csv, line 3: {sheet.RowProblem.future.message}",
   ]
@@ -375,6 +427,19 @@ test "with no readable Date, every stamp is trusted" {
   rows = row.replace("2027", "2072")
   text = each("From: {ann}\n{attached(rows)}\n", dated("", rows), dated("this morning", rows))
   expect outcome(text) == ["ann@bank.example EUR/USD 1.08"]
+}
+
+test "a Date whose day or time is garbled isn't guessed at" {
+  date = each(
+    "Thu, 32 Jan 2027 09:05:00 GMT+9",
+    "Thu, 7 Jan 09:05:00 GMT+9",
+    "Thu, 7 Jan 2027 25:05:00 +0000",
+    "Thu, 7 Jan 2027 09:05:99 Asia/Tokyo",
+    "2027-01-07 09:65:00 IST",
+    "2027-01-07T09:5Z",
+  )
+
+  expect outcome(dated(date, row.replace("2027", "2072"))) == ["ann@bank.example EUR/USD 1.08"]
 }
 
 // The types and names that mail programs give to zip, gzip, 7z and rar files.
