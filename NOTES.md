@@ -37,6 +37,8 @@ None.
 - A mail's Date may be in ISO 8601 form too. If its zone is missing or unknown, such as IST, it's taken
   to be UTC-12. If it has no time of day, that's taken to be 23:59:59. Seconds or minutes that a time
   leaves out count as zero. A forwarded sheet is held to its own message's Date.
+- If what follows a Date's day and time can't all be read, as with GMT+9 or Asia/Tokyo, its zone is
+  unknown. The same goes for a day with no time. A Date whose day or time is garbled is unreadable.
 - A bid below the last decimal place is printed as zero, and so is a sale that brings under 0.01.
 - An amount's places are counted as they're written, so 1.500 is refused. Like a rate, it may have
   zeros in front, and up to 5,000 digits.

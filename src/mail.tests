@@ -332,26 +332,27 @@ test "an empty address isn't a sender" {
 }
 
 // A Date, and the latest moment at which a mail that has it could have been sent.
-table Dated         | date: Str                         | latest: Str {
-  with_offset       | "Thu, 07 Jan 2027 09:05:07 +0900" | "2027-01-07T00:05:07Z"
-  named_zone        | "7 Jan 2027 09:05 EST"            | "2027-01-07T14:05:00Z"
+table Dated         | date: Str                                    | latest: Str {
+  with_offset       | "Thu, 07 Jan 2027 09:05:07 +0900"            | "2027-01-07T00:05:07Z"
+  named_zone        | "7 Jan 2027 09:05 EST"                       | "2027-01-07T14:05:00Z"
   with_comment      | "7 Jan 2027 09:05 +0100 (W. Europe Standard Time)" | "2027-01-07T08:05:00Z"
-  iso               | "2027-01-07T09:05:07+05:30"       | "2027-01-07T03:35:07Z"
-  midnight          | "Thu, 07 Jan 2027 00:00:00 +0000" | "2027-01-07T00:00:00Z"
-  iso_midnight      | "20270107T000000Z"                | "2027-01-07T00:00:00Z"
-  ambiguous_zone    | "7 Jan 2027 09:05:07 IST"         | "2027-01-07T21:05:07Z"
-  no_zone           | "7 Jan 2027 09:05"                | "2027-01-07T21:05:00Z"
-  in_words          | "January 7th, 2027 at 9:05 p.m."  | "2027-01-08T09:05:00Z"
-  midnight_no_zone  | "Thu Jan  7 00:00:00 2027"        | "2027-01-07T12:00:00Z"
-  iso_no_zone       | "2027-01-07 00:00"                | "2027-01-07T12:00:00Z"
-  no_time           | "Thu, 07 Jan 2027 +0900"          | "2027-01-07T14:59:59Z"
-  no_time_named     | "7 Jan 2027 GMT"                  | "2027-01-07T23:59:59Z"
-  iso_no_time       | "2027-01-07-05:00"                | "2027-01-08T04:59:59Z"
-  day_alone         | "Thu, 07 Jan 2027"                | "2027-01-08T11:59:59Z"
-  day_in_words      | "January 7th, 2027"               | "2027-01-08T11:59:59Z"
-  day_with_comment  | "7 Jan 2027 (sent at 00:00)"      | "2027-01-08T11:59:59Z"
-  iso_day_alone     | "2027-01-07"                      | "2027-01-08T11:59:59Z"
-  compact_day_alone | "20270107"                        | "2027-01-08T11:59:59Z"
+  offset_and_name   | "7 Jan 2027 09:05 +0900 Tokyo Standard Time" | "2027-01-07T00:05:00Z"
+  iso               | "2027-01-07T09:05:07+05:30"                  | "2027-01-07T03:35:07Z"
+  midnight          | "Thu, 07 Jan 2027 00:00:00 +0000"            | "2027-01-07T00:00:00Z"
+  iso_midnight      | "20270107T000000Z"                           | "2027-01-07T00:00:00Z"
+  ambiguous_zone    | "7 Jan 2027 09:05:07 IST"                    | "2027-01-07T21:05:07Z"
+  no_zone           | "7 Jan 2027 09:05"                           | "2027-01-07T21:05:00Z"
+  in_words          | "January 7th, 2027 at 9:05 p.m."             | "2027-01-08T09:05:00Z"
+  midnight_no_zone  | "Thu Jan  7 00:00:00 2027"                   | "2027-01-07T12:00:00Z"
+  iso_no_zone       | "2027-01-07 00:00"                           | "2027-01-07T12:00:00Z"
+  no_time           | "Thu, 07 Jan 2027 +0900"                     | "2027-01-07T14:59:59Z"
+  no_time_named     | "7 Jan 2027 GMT"                             | "2027-01-07T23:59:59Z"
+  iso_no_time       | "2027-01-07-05:00"                           | "2027-01-08T04:59:59Z"
+  day_alone         | "Thu, 07 Jan 2027"                           | "2027-01-08T11:59:59Z"
+  day_in_words      | "January 7th, 2027"                          | "2027-01-08T11:59:59Z"
+  day_with_comment  | "7 Jan 2027 (sent at 00:00)"                 | "2027-01-08T11:59:59Z"
+  iso_day_alone     | "2027-01-07"                                 | "2027-01-08T11:59:59Z"
+  compact_day_alone | "20270107"                                   | "2027-01-08T11:59:59Z"
 }
 
 fn expect_sent_at(date: Str, latest: Str) {
@@ -397,7 +398,7 @@ test "a zone that can't be read is UTC-12, even if a part of it could be" {
     "Asia/Tokyo",
     "America/New_York",
     "India Standard Time",
-    "+0900 Tokyo Standard Time",
+    "+0900 +0100",
     "EST or so",
     "(Tokyo",
     "\u{65e5}\u{672c}\u{6642}\u{9593}",
@@ -406,8 +407,12 @@ test "a zone that can't be read is UTC-12, even if a part of it could be" {
   expect_sent_at(sent.date.replace("ZONE", unknown), sent.latest)
 }
 
-test "nothing after a Date's time turns off the check on future stamps" (rest: Text) {
-  date = each(Zoneless.all.filter(form => form.date.contains(":"))).date
+test "a fraction that a mail's Date can't have is left out with its zone" {
+  expect_sent_at("7 Jan 2027 09:05:07{each(".", ":")}123 +0000", "2027-01-07T21:05:07Z")
+}
+
+test "nothing after a Date's day and time turns off the check on future stamps" (rest: Text) {
+  date = each(Zoneless.all.filter(form => form.date.has(':') and form.date.ends_with("ZONE"))).date
   on_one_line = rest.replace("\r", " ").replace("\n", " ")
   rows = "EUR/USD,1,1,2027-01-06T00:00:00Z\nEUR/USD,2,2,2028-01-07T09:00:00Z"
   expect outcome(dated(date.replace("ZONE", " {on_one_line}"), rows)) == [
