@@ -1,5 +1,6 @@
 // These tests run the real main on a simulated machine.
 import random
+import extra/mime
 import server/scenarios { CommandResult, run_command }
 import ./amount_model
 import ./choice_model as model
@@ -1123,6 +1124,30 @@ test "a zone that can't be read is UTC-12, to the second" with scenarios {
       stdout: alder_rate("EUR/USD", "1.0850", "1.0852", "21:20:00")
         + "GBP/USD no rate: no quotes link these currencies\n",
       stderr: warning(1, "attachment, line 3: {too_late}"),
+    }
+  })
+}
+
+test "a malformed attached message is skipped alone, and reported as its own sender's"
+    with scenarios {
+  franc = "USD/CHF,0.8800,0.8803,2027-01-07T15:03:00Z"
+  input = mailbox_of([
+    alder_morning(),
+    message(colleague, [
+      enclosed(one_part(alder, afternoon_date, "pair,bid,ask,time\n{alder_euro}\n")),
+      enclosed("From: news@birch.example\nSubject: Outlook for\nThursday\n\nHello.\n"),
+      enclosed(one_part(cedar, afternoon_date, "pair,bid,ask,time\n{franc}\n")),
+    ]),
+  ])
+
+  with_tool(() => {
+    expect run_command("- EUR/CHF --places 4", input: input) == CommandResult {
+      exit_code: 3,
+      stdout: "EUR/CHF bid 0.9636 ask 0.9642 oldest 2027-01-07T15:00:00Z\n"
+        + "  EUR > USD  EUR/USD 1.0950 1.0952  2027-01-07T15:00:00Z  {alder}\n"
+        + "  USD > CHF  USD/CHF 0.8800 0.8803  2027-01-07T15:03:00Z  {cedar}\n",
+      stderr: "crossrate: skipped message 2 from {colleague}, attachment from news@birch.example: "
+        + "{mime.RecoverableError.stray_line}\n",
     }
   })
 }
