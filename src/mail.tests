@@ -576,3 +576,121 @@ test "an attached message that lacks only its last line end is read if it ends i
   expect outcome(sent_on(one_part(ann, "7 Jan 2027 12:00 +0000", text), ways + [last_way]))
     == ["ann@bank.example EUR/USD 1.08"]
 }
+
+const bob = "bob@bank.example"
+
+fn sheet_for(currency: Str) -> Text { attached(row.replace("EUR", currency)) }
+
+// Each kind of damage that gets a message skipped whole.
+type Damage =
+  | stray_line
+  | lone_cr
+  | no_boundary
+  | no_last_boundary
+  | early_last_boundary
+  | one_piece
+  | long_header
+  | many_parts
+  | deep_parts
+
+// A message from Bob that has these parts, and this damage.
+fn Damage.message_with(self, parts: [Text]) -> Text {
+  sound = message(bob, parts)
+  match self {
+    :stray_line => message("{bob}\nSubject: Outlook for\nThursday", parts)
+    :lone_cr => message("{bob}\nSubject: a\rb", parts)
+    :no_boundary => message(bob, parts + ["Content-Type: multipart/mixed\n\nHello."])
+    :no_last_boundary => "{sound.trim_suffix("--\n")}\n"
+    :early_last_boundary => sound + (sound.cut_text("\n\n").1 else panic("it has a body"))
+    :one_piece => message(bob, parts + ["Content-Type: message/partial; id=a; number=1\n\nHello."])
+    :long_header => message(bob, parts + ["Subject: {"a".repeat(1 << 20)}\n\nHello."])
+    :many_parts => message(bob, List.filled(10_001, "\nHello.") + parts)
+    :deep_parts => {
+      var part = "\nHello."
+      for n in 0..101 {
+        part = "Content-Type: multipart/mixed; boundary=d{n}\n\n--d{n}\n{part}\n--d{n}--"
+      }
+
+      message(bob, parts + [part])
+    }
+  }
+}
+
+// A message from Ann with sheets on both sides of this part, which are her own and Cy's.
+fn among_sheets(part: Text) -> Text {
+  message(ann, [
+    sheet_for("AAA"),
+    enclosed(message("cy@bank.example", [sheet_for("BBB")])),
+    part,
+    enclosed(message("cy@bank.example", [sheet_for("CCC")])),
+    sheet_for("DDD"),
+  ])
+}
+
+const quotes_around: List<Text> = [
+  "ann@bank.example AAA/USD 1.08",
+  "cy@bank.example BBB/USD 1.08",
+  "cy@bank.example CCC/USD 1.08",
+  "ann@bank.example DDD/USD 1.08",
+]
+
+test "each kind of damage skips just the attached message that has it, and names its sender" {
+  set_time_limit(120s)
+  damaged = each(Damage.all).message_with([sheet_for("EUR")])
+  mail = among_sheets(each(Way.all).part_with(damaged))
+  read = outcome(each(mail, sent_on(mail, [:plain])))
+  expect read.size == 5 and read[..4] == quotes_around
+  expect read[4].contains(" from {bob}: ")
+}
+
+test "an outer message with any of that damage is skipped whole" {
+  inner = each(message(ann, [attached(row)]), Damage.stray_line.message_with([]))
+  [only] = outcome(each(Damage.all).message_with([sheet_for("AAA"), enclosed(inner)]))
+    else panic("there's one report, and no quote")
+  expect only.starts_with("message 1 from {bob}: ")
+}
+
+test "a stray line in the header above an attached message is the outer message's" {
+  header = "Content-Type: message/rfc822\nContent-Description: Outlook for\nThursday\n"
+  expect outcome(among_sheets("{header}\n{message(bob, [attached(row)])}"))
+    == ["message 1 from ann@bank.example: {mime.RecoverableError.stray_line}"]
+}
+
+test "an attached message whose encoding is damaged is reported as its own sender's" {
+  part = Way.base64.part_with(message(bob, [attached(row)]))
+  reason = mime.DecodeError.damaged.message
+  expect outcome(among_sheets(part.trim_suffix("=").trim_suffix("=") + "*A"))
+    == quotes_around + ["message 1 from ann@bank.example, fwd.eml from {bob}: {reason}"]
+}
+
+// A piece of an attached message is replaced.
+data Edit { start: u16, size: u8, put: Filler }
+
+table Filler | text: Str {
+  nothing    | ""
+  word       | "word"
+  line_end   | "\n"
+  cr         | "\r"
+  blank_line | "\n\n"
+  dashes     | "--"
+  multipart  | "\nContent-Type: multipart/mixed\n"
+  message    | "\nContent-Type: message/rfc822\n\n"
+}
+
+test "no change to an attached message costs a quote from outside it" (
+  edits: List<Edit>,
+  ways: Ways,
+  last_way: Way,
+  has_crlf: Bool,
+) {
+  var inner = message(bob, [attached(row), enclosed(message(bob, [attached(row)]))])
+  for change in edits {
+    start = Int(change.start) % (inner.size + 1)
+    end = min(start + change.size, inner.size)
+    inner = "{inner[..start]}{change.put.text}{inner[end..]}"
+  }
+
+  mail = among_sheets(last_way.part_with(sent_on(inner, ways)))
+  read = outcome(if has_crlf { mail.replace("\n", "\r\n") } else { mail })
+  expect quotes_around.all(quote => read.has(quote))
+}
