@@ -24,6 +24,7 @@ None.
 13. A well-written `--amount` only adds its lines. It never changes another line, or the exit code.
 14. Attaching a cut-off message to another never lets a shortened rate through, and never hides the skip.
 15. Nothing invisible around a tenor's heading ever lets a forward set my rate.
+16. Damage that's confined to one attached message never costs me a quote from outside it.
 
 ## Other rules
 - A loop visits no currency twice, and trades at the dealers' prices, so it pays each spread. Two
@@ -63,6 +64,8 @@ None.
 - Those rules for mail that's cut off hold for an attached message too, however it's attached and however
   deep, and an empty one is reported. A missing last line end costs it only the row that they name, but
   a cut inside quotes, or between a CR and its LF, skips the sheet.
+- An attached message that's malformed or cut off is skipped alone, and its report names its own sender
+  if that can be read. The header that introduces it, with its type and file name, is the outer message's.
 - Repeats of an option are compared by value, so 60s and 1m agree. Each has to be well written by
   itself, so `--places 10.0` is a wrong command, even beside `--places 10`.
 - The as-of time is cut to the microsecond, as a sheet's times are.

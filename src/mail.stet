@@ -2,6 +2,7 @@
 import zone
 import extra/mime
 import ./book { Book }
+import ./layer
 import ./sheet { Dealer, Origin }
 
 pub type Inbox {
@@ -26,12 +27,11 @@ pub fn Inbox.add_message(edit self, bytes: [u8]) {
 // been cut before it was forwarded, so their closing boundaries don't show that it's whole.
 fn Inbox.read_message(edit self, bytes: [u8], place: Str, depth: Int) {
   limits = mime.Limits {}
-  if depth > limits.max_depth { return @skip(place, "{mime.RecoverableError.too_deep}") }
+  (message, problems) = layer.parse(bytes, limits)
+  here = with_sender(place, message.headers)
+  if depth > limits.max_depth { return @skip(here, "{mime.RecoverableError.too_deep}") }
 
   // Damage may have cut a rate short and left it a valid number, so none of the message is used.
-  (message, problems) = mime.parse(bytes, limits)
-  origin = origin_of(message.headers, may_be_cut: not message.is_multipart)
-  here = if origin is some(known) { "{place} from {known.dealer}" } else { place }
   if problems.first() is some(problem) { return @skip(here, "{problem}") }
 
   // A message of one part has no closing boundary to miss, but a mailbox ends every line.
@@ -47,16 +47,25 @@ fn Inbox.read_message(edit self, bytes: [u8], place: Str, depth: Int) {
     @skip("what follows {place}", "the mailbox ends in the middle of a line")
   }
 
+  origin = origin_of(message.headers, may_be_cut: not message.is_multipart)
   for part in message.attachments() {
     name = "{here}, {part.headers.file_name() else "attachment"}"
     match kind_of(part) {
       :sheet => @read_sheet(part, origin, name)
-      :message => if @decode(part, name) is some(inner) { @read_message(inner, name, depth + 1) }
+      :message => @read_attached(part, name, depth + 1)
       :workbook => @skip(name, "a workbook can't be read, so ask for it as CSV")
       :wrapper => @skip(name, "what's packed or encrypted can't be read, so ask for a plain CSV")
       :other => {}
     }
   }
+}
+
+fn Inbox.read_attached(edit self, part: mime.Part, place: Str, depth: Int) {
+  bytes = part.decoded_body_strict() catch e {
+    return @skip(with_sender(place, mime.Headers.parse(part.decoded_body_lossy())), e.message)
+  }
+
+  @read_message(bytes, place, depth)
 }
 
 fn Inbox.read_sheet(edit self, part: mime.Part, origin: Origin?, place: Str) {
@@ -72,20 +81,13 @@ fn Inbox.read_sheet(edit self, part: mime.Part, origin: Origin?, place: Str) {
   }
 
   sender = origin else return @skip(place, "the message doesn't have one From address")
-  if @decode(part, place) is none { return }
+  _ = part.decoded_body_strict() catch e { return @skip(place, e.message) }
 
   // The cells that matter are ASCII, so a character that's lost can only be in another column, or
   // else get its row refused.
   parsed = sheet.parse(part.text_lossy(), sender) catch e { return @skip(place, "{e}") }
   for row in parsed.bad_rows { @skip("{place}, line {row.line}", row.problem.message) }
   for quote in parsed.quotes { @book.add(quote) }
-}
-
-fn Inbox.decode(edit self, part: mime.Part, place: Str) -> List<u8>? {
-  part.decoded_body_strict() catch e {
-    @skip(place, e.message)
-    return none
-  }
 }
 
 fn Inbox.skip(edit self, place: Str, reason: Str) { @skipped.push("{place}: {reason}") }
@@ -95,12 +97,23 @@ fn is_ended(headers: mime.Headers) -> Bool {
   headers.raw.ends_with("\n\n") or headers.raw.ends_with("\n\r\n")
 }
 
-fn origin_of(headers: mime.Headers, may_be_cut: Bool) -> Origin? {
+fn with_sender(place: Str, headers: mime.Headers) -> Text {
+  if sender_of(headers) is some(sender) { "{place} from {sender}" } else { place }
+}
+
+fn sender_of(headers: mime.Headers) -> Dealer? {
   [field] = headers.get_all("from") else return none
   senders = mime.parse_mailboxes_strict(field) catch _ { return none }
   [sender] = senders else return none
-  sent = sent_at(headers.get_text("date") else "")
-  Origin { dealer: try Dealer.of(sender.address.lower_ascii()), sent, may_be_cut }
+  Dealer.of(sender.address.lower_ascii())
+}
+
+fn origin_of(headers: mime.Headers, may_be_cut: Bool) -> Origin? {
+  Origin {
+    dealer: try sender_of(headers),
+    sent: sent_at(headers.get_text("date") else ""),
+    may_be_cut,
+  }
 }
 
 // A date whose time of day or zone isn't known is taken at the latest that it could be, which is at
@@ -170,9 +183,9 @@ type Kind = sheet | message | workbook | wrapper | other
 
 // Mail programs label a CSV file with all sorts of types, so its name and contents count too.
 fn kind_of(part: mime.Part) -> Kind {
-  content_type = part.headers.content_type()
-  if content_type is "message/rfc822" | "message/global" { return :message }
+  if layer.holds_message(part.headers) { return :message }
 
+  content_type = part.headers.content_type()
   name = (part.headers.file_name() else "").lower_ascii()
   match name.cut_last('.').1 else "" {
     "xls" | "xlsx" | "xlsm" | "xlsb" | "ods" => :workbook  // It may have a zip file's type.
