@@ -694,3 +694,18 @@ test "no change to an attached message costs a quote from outside it" (
   read = outcome(if has_crlf { mail.replace("\n", "\r\n") } else { mail })
   expect quotes_around.all(quote => read.has(quote))
 }
+
+// The message with this in place of the boundary that it was written with.
+fn with_boundary(mail: Str, boundary: Str) -> Text {
+  after = mail.cut_text("boundary=").1 else panic("it has several parts")
+  mail.replace("{after.cut('\n').0}", boundary)
+}
+
+const shared_boundary =
+  "an attached message has the same boundary, so their parts can't be told apart"
+
+test "a rate that's cut short isn't used if its message has the outer one's boundary" {
+  inner = with_boundary(message(ann, ["Content-Type: text/csv\n\n{rate_last}"]), "b")
+  outer = with_boundary(message(desk, [enclosed(inner.cut_text("52").0)]), "b")
+  expect outcome(outer) == ["message 1 from {desk}: {shared_boundary}"]
+}
