@@ -709,3 +709,24 @@ test "a rate that's cut short isn't used if its message has the outer one's boun
   outer = with_boundary(message(desk, [enclosed(inner.cut_text("52").0)]), "b")
   expect outcome(outer) == ["message 1 from {desk}: {shared_boundary}"]
 }
+
+test "whatever the boundaries, a cut message gives no quote, and costs none unless they're shared" {
+  // One boundary may begin another, and a cut in a header can then leave the shorter.
+  (outer, middle, inner) = (each("b", "b2"), each("b", "b2", "c"), each("b", "b2", "c", "c2"))
+  whole = with_boundary(message(bob, ["Content-Type: text/csv\n\n{rate_last}"]), inner)
+  is_shared = outer == middle or outer == inner
+
+  for size in 0..whole.size - "--\n".size {
+    between = with_boundary(message(desk, [enclosed(whole[..size])]), middle)
+    read = outcome(with_boundary(among_sheets(enclosed(between)), outer))
+    expect not read.any(line => line.contains("EUR/USD"))
+    expect read.any(line => line.starts_with("message 1"))
+    if not is_shared { expect quotes_around.all(quote => read.has(quote)) }
+  }
+}
+
+test "an attached message may have the boundary of a part that doesn't hold it" {
+  text = "Content-Type: multipart/alternative; boundary=alt\n\n--alt\n\nHello.\n--alt--"
+  expect outcome(message(desk, [text, enclosed(message(ann, [text, attached(row)]))]))
+    == ["ann@bank.example EUR/USD 1.08"]
+}
