@@ -66,6 +66,8 @@ None.
   a cut inside quotes, or between a CR and its LF, skips the sheet.
 - An attached message that's malformed or cut off is skipped alone, and its report names its own sender
   if that can be read. The header that introduces it, with its type and file name, is the outer message's.
+- A message is malformed if one that's attached to it has the same boundary, since their parts can't be
+  told apart.
 - Repeats of an option are compared by value, so 60s and 1m agree. Each has to be well written by
   itself, so `--places 10.0` is a wrong command, even beside `--places 10`.
 - The as-of time is cut to the microsecond, as a sheet's times are.

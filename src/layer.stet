@@ -5,15 +5,40 @@ pub fn holds_message(headers: mime.Headers) -> Bool {
   headers.content_type() is "message/rfc822" | "message/global"
 }
 
-// Like `mime.parse`, which also looks inside attached messages. It lists their problems with the
-// outer message's, and may run out of room for the parts after them.
-pub fn parse(bytes: [u8], limits: mime.Limits) -> (mime.Part, List<mime.RecoverableError>) {
+// Returns the message, and the first of its own problems.
+pub fn parse(bytes: [u8], limits: mime.Limits) -> (mime.Part, Text?) {
   (message, problems) = mime.parse(bytes, limits)
-  if problems.is_empty() { return (message, problems) }
+  clash: Text? = if shares_boundary(message, [], false) {
+    "an attached message has the same boundary, so their parts can't be told apart"
+  } else {
+    none
+  }
 
+  if problems.is_empty() { return (message, clash) }
+
+  // `mime.parse` looks inside attached messages too. It lists their problems with this one's, and
+  // may run out of room for the parts after them.
   blanked = blank_attached(bytes, limits)
   (outer, own_problems) = mime.parse(blanked, limits)
-  (restored(outer, bytes), own_problems)
+  (restored(outer, bytes), own_problems.first().map(problem => "{problem}") else clash)
+}
+
+// Whether an attached message uses one of the boundaries `around` it. Its parts would pass for the
+// outer message's, and for whole even if it was cut off.
+fn shares_boundary(part: mime.Part, around: [Text], is_attached: Bool) -> Bool {
+  if not part.is_multipart {
+    return part.parts.any(inner => shares_boundary(inner, around, true))
+  }
+
+  boundary = part.headers.param_lossy("content-type", "boundary") else ""
+  if not is_attached {
+    around_parts = around + [boundary]
+    return part.parts.any(inner => shares_boundary(inner, around_parts, false))
+  }
+
+  // A header that stops in a line may have just the start of its boundary.
+  (around.has(boundary) and part.headers.raw.ends_with("\n"))
+    or part.parts.any(inner => shares_boundary(inner, around, true))
 }
 
 // Writes line ends over each attached message, so that every offset stays as it was.

@@ -27,12 +27,12 @@ pub fn Inbox.add_message(edit self, bytes: [u8]) {
 // been cut before it was forwarded, so their closing boundaries don't show that it's whole.
 fn Inbox.read_message(edit self, bytes: [u8], place: Str, depth: Int) {
   limits = mime.Limits {}
-  (message, problems) = layer.parse(bytes, limits)
+  (message, problem) = layer.parse(bytes, limits)
   here = with_sender(place, message.headers)
   if depth > limits.max_depth { return @skip(here, "{mime.RecoverableError.too_deep}") }
 
   // Damage may have cut a rate short and left it a valid number, so none of the message is used.
-  if problems.first() is some(problem) { return @skip(here, "{problem}") }
+  if problem is some(reason) { return @skip(here, reason) }
 
   // A message of one part has no closing boundary to miss, but a mailbox ends every line.
   open_line = if depth == 0 { bytes.cut_last('\n').1 else bytes } else { bytes[..0] }

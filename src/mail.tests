@@ -711,12 +711,12 @@ test "a rate that's cut short isn't used if its message has the outer one's boun
 }
 
 test "whatever the boundaries, a cut message gives no quote, and costs none unless they're shared" {
-  // One boundary may begin another, and a cut in a header can then leave the shorter.
+  // One boundary may begin another, and a cut can then leave the shorter.
   (outer, middle, inner) = (each("b", "b2"), each("b", "b2", "c"), each("b", "b2", "c", "c2"))
   whole = with_boundary(message(bob, ["Content-Type: text/csv\n\n{rate_last}"]), inner)
-  is_shared = outer == middle or outer == inner
 
   for size in 0..whole.size - "--\n".size {
+    is_shared = outer == middle or outer == inner or whole[..size].ends_with("\n--{outer}")
     between = with_boundary(message(desk, [enclosed(whole[..size])]), middle)
     read = outcome(with_boundary(among_sheets(enclosed(between)), outer))
     expect not read.any(line => line.contains("EUR/USD"))
