@@ -1151,3 +1151,16 @@ test "a malformed attached message is skipped alone, and reported as its own sen
     }
   })
 }
+
+test "blank rows above a sheet's header are passed over in silence" with scenarios {
+  input = mailbox_of([
+    alder_morning(),
+    one_part(alder, afternoon_date, ",,,\npair,bid,ask,time\n{alder_euro}\n"),
+    one_part(birch, afternoon_date, "   \n,,,\npair,bid,ask,time\n{birch_yen}\n".replace(",", ";")),
+  ])
+
+  with_tool(() => {
+    expect run_command("- EUR/JPY --places 4", input: input)
+      == CommandResult { stdout: afternoon_euro_to_yen }
+  })
+}
