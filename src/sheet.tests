@@ -173,3 +173,49 @@ test "marks count in any other heading, and in a tenor's cell" {
   expect parse(with_tenor(0, "tenor", each("SP\u{a0}", "S.P.")), from_ann)
     == Sheet { bad_rows: [BadRow { line: 2, problem: :tenor }] }
 }
+
+table BlankCell | text: Str {
+  empty         | ""
+  spaces        | "  "
+  invisible     | "\u{a0}\u{200b}"
+  byte_order    | "\u{feff}"
+  in_quotes     | "\"\""
+  two_lines     | "\" \n\""
+}
+
+data BlankRow { mark: Mark, cells: List<BlankCell>, has_crlf: Bool }
+
+fn BlankRow.text(self) -> Text {
+  @cells.map(cell => cell.text).join(@mark.text) + if @has_crlf { "\r\n" } else { "\n" }
+}
+
+test "blank rows above the header change nothing but the line numbers" (
+  mark: Mark,
+  rows: List<BlankRow>,
+) {
+  above = each("", "\u{feff}") + rows.map(row => row.text()).join("")
+  stamp = "1970-01-01T00:00:00Z"
+  text = "time,pair,bid,ask\n{stamp},EUR/USD,1,2\nbad\n{stamp},GBP/USD,1,2".replace(",", mark.text)
+  lines = above.count("\n")
+  expect parse(above + text, Origin { ..from_ann, may_be_cut: true }) == Sheet {
+    quotes: [quoted("EUR/USD 1 2")],
+    bad_rows: [
+      BadRow { line: lines + 3, problem: :cell_count },
+      BadRow { line: lines + 4, problem: :unfinished },
+    ],
+  }
+
+  expect parse("{above}{text}\n\"", from_ann) fails csv.ParseError { line: lines + 5, .. }
+  expect is_likely("{above}pair,bid,ask\n")
+}
+
+test "a title among the blank rows still fails the sheet" (above: List<BlankRow>, below: BlankRow) {
+  title = each("Alder Bank", ",,Rates,", "\",\"", "-")
+  text = "{above.map(row => row.text()).join("")}{title}\n{below.text()}pair,bid,ask,time\n"
+  expect parse(text, from_ann) fails _
+}
+
+test "a sheet of nothing but blank rows has no header" (rows: List<BlankRow>) {
+  text = rows.map(row => row.text()).join("") + each("", ",,,")
+  expect parse(text, from_ann) fails _
+}
