@@ -47,8 +47,9 @@ None.
   own sender. A sheet with no sender, or with several, is skipped.
 - A currency is any three letters. A pair may be written EUR/USD or EURUSD, in either case.
 - An attachment is a sheet if its name or type says CSV or TSV, if any line of it is a sheet's header,
-  or if it's plain text that's damaged or has the words bid and ask in its first line. Blank lines
-  above the header are allowed, but a title there gets the sheet skipped.
+  or if it's plain text that's damaged or has the words bid and ask in its first line that isn't a blank row.
+- Any number of blank rows may come above the header, each with any of the separators. They count in the
+  reports' line numbers. A title there gets the sheet skipped.
 - A workbook, such as .xlsx, is reported as skipped. So is mail that's packed or encrypted: winmail.dat,
   S/MIME, PGP/MIME, or an attached .pgp, .gpg, .msg or .mbox file.
 - An archive's name ends in .zip, .zipx, .gz, .gzip, .tgz, .7z or .rar. One that has an archive's type

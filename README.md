@@ -132,8 +132,8 @@ changes it, even from an excluded dealer or after the as-of time.
 
 ## Rate sheets
 
-A sheet is a CSV attachment, separated by commas, semicolons, tabs or bars. Its first row names these
-columns, in any order or case.
+A sheet is a CSV attachment, separated by commas, semicolons, tabs or bars. Its first row that isn't
+blank names these columns, in any order or case.
 
     pair,bid,ask,time
     EUR/USD,1.0850,1.0852,2027-01-07T09:00:00Z

@@ -1,5 +1,5 @@
-// Reads a rate sheet: a table whose first row names the columns pair, bid, ask and time. It may
-// have a tenor column too.
+// Reads a rate sheet: a table whose first row that isn't blank names the columns pair, bid, ask and
+// time. It may have a tenor column too.
 import csv
 import time
 import ./fixed { Fixed }
@@ -99,7 +99,10 @@ pub fn parse(text: Str, origin: Origin) -> Sheet {
     every quote in result.quotes { quote.time <= sent + 15m }
   }
 
-  var reader = csv.reader(text, separator_of(text))
+  // The reader passes over empty lines, and still counts them.
+  below = below_blank_rows(text)
+  cleared = "\n".repeat(text[..text.size - below.size].count("\n")) + below
+  var reader = csv.reader(cleared, separator_of(cleared))
   columns = find_columns(if reader.next() { reader.row } else { [] })
 
   last_line = text.count("\n") + 1  // It's empty if the last row was ended.
@@ -121,6 +124,27 @@ pub fn parse(text: Str, origin: Origin) -> Sheet {
   sheet
 }
 
+// What's left after the rows at the top whose cells are all blank, whichever separator each has.
+fn below_blank_rows(text: Str) -> Str {
+  var rest = text
+  while blank_row_end(rest) is some(line) {
+    for _ in 0..line { rest = rest.cut('\n').1 else "" }
+  }
+
+  rest
+}
+
+// The line on which the first row ends, if it's blank.
+fn blank_row_end(text: Str) -> Int? {
+  for separator in separators {
+    var reader = csv.reader_with_blank_lines(text.trim_prefix("\u{feff}"), separator)
+    has_row = reader.next() catch _ { continue }
+    if has_row and reader.row.all(cell => cell.is_blank()) { return end_line(reader) }
+  }
+
+  none
+}
+
 // The header alone decides, so that no bad row can spoil the others.
 fn separator_of(text: Str) -> csv.Separator {
   separators.max_by(separator => count_named_columns(text, separator))
@@ -135,9 +159,10 @@ fn count_named_columns(text: Str, separator: csv.Separator) -> Size {
 
 fn end_line(reader: csv.Reader) -> Int { reader.line + reader.row.sum(cell => cell.count("\n")) }
 
-// Whether the first line that isn't blank has the words bid and ask, as a sheet's header does.
+// Whether the first line below any blank rows has the words bid and ask, as a sheet's header does.
 pub fn is_likely(text: Str) -> Bool {
-  words = text.trim_start().cut('\n').0.lower_ascii().split_in(not_letters).list()
+  first_line = below_blank_rows(text).trim_start().cut('\n').0
+  words = first_line.lower_ascii().split_in(not_letters).list()
   words.has("bid") and words.has("ask")
 }
 

@@ -212,10 +212,10 @@ test "blank rows above the header change nothing but the line numbers" (
 test "a title among the blank rows still fails the sheet" (above: List<BlankRow>, below: BlankRow) {
   title = each("Alder Bank", ",,Rates,", "\",\"", "-")
   text = "{above.map(row => row.text()).join("")}{title}\n{below.text()}pair,bid,ask,time\n"
-  expect parse(text, from_ann) fails _
+  expect parse(text, from_ann) fails ColumnError { name: "pair" }
 }
 
 test "a sheet of nothing but blank rows has no header" (rows: List<BlankRow>) {
   text = rows.map(row => row.text()).join("") + each("", ",,,")
-  expect parse(text, from_ann) fails _
+  expect parse(text, from_ann) fails ColumnError { name: "pair" }
 }
