@@ -149,6 +149,9 @@ of day isn't known counts as the latest that it could be.
 
 A zip, gzip, 7z or rar attachment is reported as skipped, and isn't opened.
 
+An attached message is read by the same rules as any other. If it's malformed or cut off, nothing
+outside it is skipped.
+
 [NOTES.md](NOTES.md) has the finer rules.
 
 ## Limits
@@ -159,19 +162,37 @@ A zip, gzip, 7z or rar attachment is reported as skipped, and isn't opened.
 - With `--overtaken-after`, a typo in a fresh quote isn't checked against the quotes that it overtakes.
   It's caught only if it makes a loop with those that remain.
 - A search that gives up gives no rates.
+- Pricing is slow on a very large day whose spreads keep widening. On 100,000 rows it can take 14 s a
+  pair, and `--search-limit` doesn't cover it.
 - Amounts have two decimal places in every currency, even the yen, which has no such coins.
 - A later quote replaces its dealer's earlier one for that pair. A correction with the same time, or
   written the other way around, stands beside it, and the two can form a loop.
-- With no readable Date, every stamp is trusted.
-- Rates in a PDF, or in the message's own text, are passed over in silence.
-- Other columns are ignored, including an amount, or a tenor under another name.
+- With no readable Date, every stamp is trusted, even if the message is attached to one that has a Date.
+  The Date itself isn't checked, so one that's a year ahead admits stamps that are too.
+- These are passed over in silence:
+  - Rates in a PDF, an HTML table, the message's own text, or a text file with a title and columns that
+    are lined up by spaces.
+  - Files such as .tar, .bz2, .xz, .asc, .rpmsg and .numbers, and a saved message in Base64 that has
+    neither a message's type nor .eml in its name.
+  - An archive or a workbook whose name and type don't say what it is, even by a space after `.zip`.
+- Other columns are ignored, including a tenor under another name. So is an amount, even with `--amount`.
+- A quoted cell may span rows, so two ditto marks (`"`) in a column swallow the rows between them.
+- A sheet is one table. The rows of a second are read under the first header, even if its title says
+  that they're forwards.
+- A From with no address counts as a dealer, so two banks that both write `FX Desk` replace each other.
+  `Alder fx@alder.example`, with no angle brackets, isn't the dealer fx@alder.example, even to `--exclude`.
+- Reports have no limit on their size, and each repeats its attachment's name.
+- A Mac's resource fork has its sheet's name, and is reported as skipped though the sheet was read.
 - The mailbox is trusted as it's written, so none of these is reported:
   - Deleted mail is read until the mail program compacts the file.
   - From isn't authenticated. Sheets that a colleague sends on count as theirs, unless they're inside
     the dealer's attached message.
   - A forged Content-Length can hide the next message, and so can a message that's cut in the middle of
     a line, if the next is added straight after it.
-  - A message of one part that's cut at a row's end loses the rows after it.
+  - A message of one part that's cut at a row's end loses the rows after it. So does an attached one
+    that's cut in a last column that's ignored.
+  - Text after a message's end is lost, as with `cat day.mbox update.eml`, or when a mailbox that begins
+    with a byte-order mark is joined to another.
 
 ## What's proved, and what's tested
 
@@ -181,7 +202,7 @@ Proved, for any run that finishes:
   that's found is handed on to be read. Finding the messages, and the sheets in each, is only tested. So
   is reporting a message or an archive that's skipped.
 - **Spot rates only.** If a column is headed `tenor`, a row gives no quote unless it says spot there.
-  The heading may be in any case, and have any other characters but the letters A to Z and digits.
+  That's any heading that spells tenor, in any case, once all but the letters A to Z and digits is left out.
 - **Future stamps.** A sheet gives no quote that's stamped over 15 minutes after its mail was sent.
   This needs a readable Date, and reading it is only tested.
 - **Standing quotes.** A quote stands unless it's stamped after the as-of time, or is replaced. It's
@@ -217,10 +238,10 @@ Only tested:
 - That the search for loops finishes, that those two checks pass, and its speed. It's compared with
   trying every loop, on markets of up to 40 currencies with long decimals, at tolerances on either side
   of what a loop gains.
-- Noticing mail that's cut off, and decoding attachments. That each sheet gets its own mail's sender
-  and Date.
-- Splitting a sheet into its header, rows and cells, and reading a pair, a time and a sender. That a
-  sound sheet or row isn't refused, and the other reasons for which one is.
+- Noticing mail that's cut off, attached or not, and decoding attachments. That damage to an attached
+  message costs nothing outside it. That each sheet gets its own mail's sender and Date.
+- Finding a sheet's header below any blank rows, splitting out its rows and cells, and reading a pair, a
+  time and a sender. That a sound sheet or row isn't refused, and the other reasons for which one is.
 - Reading the options' values, and that a sound `--exclude` isn't refused. The counts, the reason for
   no rate, and that the order of the mail and of the options doesn't matter. The three options are
   compared with editing the mailbox by a plain model, and timed on a day of 100,000 rows.

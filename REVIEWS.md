@@ -1,5 +1,8 @@
 # Reviews
 
+The bugs in reading the mail that these two reviews found have since been fixed. The owner chose to leave
+the slow pricing, and each behavior that they ask about, as it is. README.md gives those as limits.
+
 ## 2027-01-07, of e2778dc
 
 Five bugs were found. Four are in reading the mail, and one is in speed. None is in the arithmetic.
