@@ -730,3 +730,19 @@ test "an attached message may have the boundary of a part that doesn't hold it" 
   expect outcome(message(desk, [text, enclosed(message(ann, [text, attached(row)]))]))
     == ["ann@bank.example EUR/USD 1.08"]
 }
+
+test "a shared boundary is found under any label, and is harmless if it's encoded" {
+  inner = with_boundary(message(ann, ["Content-Type: text/csv\n\n{rate_last}"]), "b")
+  cut = inner.cut_text("52").0
+  part = each(
+    Way.file.part_with(cut),
+    Way.file.part_with("From: {desk}\n{Way.file.part_with(cut)}"),
+    "Content-Transfer-Encoding: quoted-printable\n{enclosed(cut.replace("=", "=3D"))}",
+  )
+
+  expect outcome(with_boundary(message(desk, [part]), "b"))
+    == ["message 1 from {desk}: {shared_boundary}"]
+
+  encoded = each(Way.base64, Way.quoted_printable).part_with(inner)
+  expect outcome(with_boundary(message(desk, [encoded]), "b")) == ["ann@bank.example EUR/USD 1.07"]
+}
