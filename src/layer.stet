@@ -8,7 +8,7 @@ pub fn holds_message(headers: mime.Headers) -> Bool {
 // Returns the message, and the first of its own problems.
 pub fn parse(bytes: [u8], limits: mime.Limits) -> (mime.Part, Text?) {
   (message, problems) = mime.parse(bytes, limits)
-  clash: Text? = if shares_boundary(message, [], false) {
+  clash: Text? = if shares_boundary(message, [], limits) {
     "an attached message has the same boundary, so their parts can't be told apart"
   } else {
     none
@@ -23,22 +23,41 @@ pub fn parse(bytes: [u8], limits: mime.Limits) -> (mime.Part, Text?) {
   (restored(outer, bytes), own_problems.first().map(problem => "{problem}") else clash)
 }
 
-// Whether an attached message uses one of the boundaries `around` it. Its parts would pass for the
+// Whether an attached message uses one of the boundaries around it. Its parts would pass for the
 // outer message's, and for whole even if it was cut off.
-fn shares_boundary(part: mime.Part, around: [Text], is_attached: Bool) -> Bool {
+fn shares_boundary(part: mime.Part, around: [Text], limits: mime.Limits) -> Bool {
   if not part.is_multipart {
-    return part.parts.any(inner => shares_boundary(inner, around, true))
+    return not around.is_empty() and lost_parts(part, around, limits)
   }
 
-  boundary = part.headers.param_lossy("content-type", "boundary") else ""
-  if not is_attached {
-    around_parts = around + [boundary]
-    return part.parts.any(inner => shares_boundary(inner, around_parts, false))
+  around_parts = around + [boundary_of(part)]
+  part.parts.any(inner => shares_boundary(inner, around_parts, limits))
+}
+
+// Whether anything inside this part has one of these boundaries, which has taken its parts.
+fn lost_parts(part: mime.Part, boundaries: [Text], limits: mime.Limits) -> Bool {
+  if limits.max_depth <= 0 { return false }
+
+  deeper = mime.Limits { ..limits, max_depth: limits.max_depth - 1 }
+  if not part.parts.is_empty() {
+    return part.parts.any(inner => lost_parts(inner, boundaries, deeper))
   }
 
   // A header that stops in a line may have just the start of its boundary.
-  (around.has(boundary) and part.headers.raw.ends_with("\n"))
-    or part.parts.any(inner => shares_boundary(inner, around, true))
+  if part.is_multipart {
+    return boundaries.has(boundary_of(part)) and part.headers.raw.ends_with("\n")
+  }
+
+  // `mime.parse` doesn't look inside a file or an encoding, but only Base64 hides a boundary's
+  // line.
+  is_file = (part.headers.file_name() else "").lower_ascii().ends_with(".eml")
+  (is_file or holds_message(part.headers))
+    and part.headers.transfer_encoding() is not :base64
+    and lost_parts(mime.parse(part.decoded_body_lossy(), deeper).0, boundaries, deeper)
+}
+
+fn boundary_of(part: mime.Part) -> Text {
+  part.headers.param_lossy("content-type", "boundary") else ""
 }
 
 // Writes line ends over each attached message, so that every offset stays as it was.
