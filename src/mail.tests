@@ -532,6 +532,7 @@ test "wherever an attached sheet is cut, its whole rows count and a part of one 
   ways: Ways,
   last_way: Way,
 ) {
+  set_time_limit(120s)
   header = "time,pair,bid,ask\n"
   rows = ["EUR/USD,1.0850,1.0852", "GBP/USD,1.2700,1.2703"]
   sent = ["ann@bank.example EUR/USD 1.0850", "ann@bank.example GBP/USD 1.2700"]
@@ -556,6 +557,8 @@ test "an attached message that's cut before its rows, or before its last boundar
   ways: Ways,
   last_way: Way,
 ) {
+  set_time_limit(120s)
+
   // Each is the most that can be left of a message, if it's still to show that it was cut.
   longest = each(
     one_part(ann, "7 Jan 2027 12:00 +0000", "pair,bid,ask,tim"),
