@@ -133,7 +133,7 @@ changes it, even from an excluded dealer or after the as-of time.
 ## Rate sheets
 
 A sheet is a CSV attachment, separated by commas, semicolons, tabs or bars. Its first row that isn't
-blank names these columns, in any order or case.
+blank names these columns, in any order or case, so a title above them gets the sheet skipped.
 
     pair,bid,ask,time
     EUR/USD,1.0850,1.0852,2027-01-07T09:00:00Z
@@ -149,7 +149,8 @@ of day isn't known counts as the latest that it could be.
 
 A zip, gzip, 7z or rar attachment is reported as skipped, and isn't opened.
 
-An attached message is read by the same rules as any other. If it's malformed or cut off, nothing
+An attached message is read by the same rules as any other, however it's attached and however deep. Its
+sheets belong to its own sender, and are held to its own Date. If it's malformed or cut off, nothing
 outside it is skipped.
 
 [NOTES.md](NOTES.md) has the finer rules.
