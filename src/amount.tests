@@ -1,8 +1,4 @@
-import ./samples { number, quoted }
-
-fn forward(text: Str) -> Leg { Leg { quote: Frozen.of(quoted(text)), is_inverted: false } }
-
-fn inverted(text: Str) -> Leg { Leg { ..forward(text), is_inverted: true } }
+import ./samples { forward, inverted, number }
 
 fn shown(amount: Str, path: [Leg]) -> Text {
   converted = convert(number(amount), path)

@@ -1,9 +1,8 @@
-import ./samples { number, quoted }
+import ./samples { forward, number }
 
 // Whether these pairs make a Loop, when each is sold at 2.
 fn is_flagged(pairs: Str) -> Bool {
-  legs =
-    pairs.words().map(name => Leg { quote: Frozen.of(quoted("{name} 2 2")), is_inverted: false })
+  legs = pairs.words().map(name => forward("{name} 2 2"))
   Loop.beyond(legs, Tolerance { basis_points: number("10") }) is not none
 }
 
@@ -20,6 +19,6 @@ table NoLoop  | pairs: Str {
   two_loops   | "EUR/USD USD/JPY JPY/USD USD/EUR"
 }
 
-test "other legs don't, however large their product is" {
+test "legs that aren't one simple round trip make no loop, however large their product is" {
   expect not is_flagged(each(NoLoop.all).pairs)
 }

@@ -1,8 +1,4 @@
-import ./samples { quoted }
-
-fn forward(text: Str) -> Leg { Leg { quote: Frozen.of(quoted(text)), is_inverted: false } }
-
-fn inverted(text: Str) -> Leg { Leg { ..forward(text), is_inverted: true } }
+import ./samples { forward, inverted }
 
 fn shown(legs: [Leg], places: Size) -> Text {
   rate = rate_along(legs, places)

@@ -37,7 +37,7 @@ test "a number of up to 5,000 digits is read and printed digit for digit" (seed:
   expect number.text() == whole[first..] + decimals
 }
 
-test "one digit more is refused, and not cut off" {
+test "a number of over 5,000 digits is refused, and not cut off" {
   expect Fixed.read(each("1".repeat(5_001), "1.{"0".repeat(5_000)}")) is none
 }
 

@@ -144,7 +144,7 @@ test "the flagged quotes are those that the model finds" (market: [Drawn; 12], p
 }
 
 // Generated values lean toward the ends of their ranges, so these are drawn evenly.
-test "the same, on evenly drawn markets" {
+test "on evenly drawn markets, the flagged quotes are those that the model finds" {
   var rng = random.new(7)
   for _ in 0..1500 {
     market = List.filled_by(4 + rng.below(14), _ => Drawn {

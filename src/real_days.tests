@@ -131,7 +131,7 @@ test "just the quotes on a loop beyond the tolerance are rejected" (shape: Shape
   _ = compare_day(edit rng, shape.currencies, shape.extra)
 }
 
-test "most of those comparisons have both rejected quotes and accepted ones" {
+test "most comparisons with trying every loop have both rejected quotes and accepted ones" {
   shape = each(Shape.all)
   var rng = random.new(1), mixed = 0
   for _ in 0..5 {

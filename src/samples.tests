@@ -2,7 +2,7 @@
 import codec
 import ./exclusion { Exclusion }
 import ./fixed { Fixed }
-import ./quote { Pair, Quote }
+import ./quote { Leg, Pair, Quote }
 
 pub fn number(text: Str) -> Fixed { Fixed.read(text) else panic("that's a number") }
 
@@ -51,3 +51,8 @@ pub fn one_part(from: Str, date: Str, sheet: Str) -> Text {
 
 // A part that holds this message.
 pub fn enclosed(mail: Str) -> Text { "Content-Type: message/rfc822\n\n{mail}" }
+
+// The legs that such a quote gives: from its base, and back to it.
+pub fn forward(text: Str) -> Leg { Leg { quote: Frozen.of(quoted(text)), is_inverted: false } }
+
+pub fn inverted(text: Str) -> Leg { Leg { ..forward(text), is_inverted: true } }
