@@ -2,12 +2,11 @@ import codec
 import time
 import zone { Zone }
 import extra/mbox
-import ./samples { attached, base64_part, enclosed, message, one_part }
+import ./sample_mail { attached, base64_part, desk, enclosed, message, one_part }
 
 const row = "EUR/USD,1.08,1.09,2027-01-07T09:00:00Z"
 const table_text = "pair,bid,ask,time\r\n{row}\r\n"
 const ann = "Ann <Ann@Bank.example>"
-const desk = "desk@us.example"
 
 // The quotes that were read, and then what was skipped.
 fn outcome(text: Str) -> List<Text> {

@@ -4,20 +4,16 @@ import extra/mime
 import server/scenarios { CommandResult, run_command }
 import ./amount_model
 import ./choice_model as model
-import ./samples { attached, base64_part, enclosed, message, one_part }
+import ./sample_mail {
+  alder, attached, base64_part, birch, cedar, date_at, desk, enclosed, mailbox, message, one_part,
+  rates_from,
+}
 
 const example: Str = embed "../examples/day.mbox"
 const drifting_example: Str = embed "../examples/drifting.mbox"
 
 fn with_tool(scene: fn()) {
   scenarios.run(main, autostart: false, files: [("day.mbox", example), ("notes", "hello\n")], scene)
-}
-
-// A mailbox with a message for each sender and their rows.
-fn mailbox(sheets: [(Str, Str)]) -> Text {
-  sheets
-    .map(((from, rows)) => "From x Thu Jan  7 12:00:00 2027\n{message(from, [attached(rows)])}\n")
-    .join("")
 }
 
 test "the example's loop, rates and missing rates" with scenarios {
@@ -58,8 +54,8 @@ test "the tolerance and the places can be set" with scenarios {
 
 test "a moving market isn't arbitrage, and a skipped row changes the exit code" with scenarios {
   input = mailbox([
-    ("ann@x", "EUR/USD,1.20,1.21,2027-01-07T11:00:00Z"),
-    ("ANN@x", "EUR/USD,1.08,1.09,2027-01-07T09:00:00Z\nGBP/USD,1.3,1.2,2027-01-07T09:00:00Z"),
+    rates_from("ann@x", "12:00", ["EUR/USD,1.20,1.21,11:00:00"]),
+    rates_from("ANN@x", "12:00", ["EUR/USD,1.08,1.09,09:00:00", "GBP/USD,1.3,1.2,09:00:00"]),
   ])
 
   with_tool(() => {
@@ -75,8 +71,12 @@ test "a moving market isn't arbitrage, and a skipped row changes the exit code" 
 }
 
 test "the quote that most loops share is pointed out" with scenarios {
-  sound = "EUR/USD,1.08,1.09,2027-01-07T09:00:00Z"
-  input = mailbox([("ann@x", sound), ("bob@x", sound), ("cy@x", sound.replace("1.0", "1."))])
+  input = mailbox([
+    rates_from("ann@x", "12:00", ["EUR/USD,1.08,1.09,09:00:00"]),
+    rates_from("bob@x", "12:00", ["EUR/USD,1.08,1.09,09:00:00"]),
+    rates_from("cy@x", "12:00", ["EUR/USD,1.8,1.9,09:00:00"]),
+  ])
+
   summary = """
     3 quotes are left out of every path.
     This one is in 2 of the 2 loops: EUR/USD 1.8 1.9  2027-01-07T09:00:00Z  cy@x
@@ -87,7 +87,7 @@ test "the quote that most loops share is pointed out" with scenarios {
 }
 
 test "a sender can't put control characters on the terminal" with scenarios {
-  input = mailbox([("<a\u{1b}c@x>", "EUR/USD,1,1,2027-01-07T09:00:00Z\nbad")])
+  input = mailbox([message("<a\u{1b}c@x>", [attached("EUR/USD,1,1,2027-01-07T09:00:00Z\nbad")])])
   with_tool(() => {
     ran = run_command("- EUR/USD", input: input)
     expect ran.exit_code == 3 and not (ran.stdout + ran.stderr).contains("\u{1b}")
@@ -185,18 +185,12 @@ test "two different values are a wrong command, wherever the odd one is" with sc
 }
 
 test "a mailbox that was cut off before a message's body says so" with scenarios {
-  morning = mailbox([("ann@x", "EUR/USD,1.08,1.09,2027-01-07T09:00:00Z")])
+  morning = mailbox([rates_from("ann@x", "12:00", ["EUR/USD,1.08,1.09,09:00:00"])])
   rest = each("From x Thu Jan  7 12:00:00 2027\nFrom: ann@x\n", "From x Thu Ja")
   with_tool(() => {
     ran = run_command("- EUR/USD", input: morning + rest)
     expect ran.exit_code == 3 and ran.stdout.starts_with("EUR/USD bid 1.08")
   })
-}
-
-// A message from Alder Bank that was sent at this time on 7 January, as it stands in a mailbox.
-fn from_alder(sent: Str, parts: [Text]) -> Text {
-  mail = message("fx@alder.example", parts, date: "Thu, 07 Jan 2027 {sent}")
-  "From fx@alder.example Thu Jan  7 18:00:00 2027\n{mail}\n"
 }
 
 // The warning for something in one of Alder Bank's messages.
@@ -210,7 +204,9 @@ test "a forward isn't priced as spot" with scenarios {
     USD/TRY,3M,35.20,35.40,2027-01-07T09:01:00Z
     EUR/USD,SPOT,1.0850,1.0852,2027-01-07T09:00:00Z
     """
-  input = from_alder("09:05:00 +0000", [attached(rows, header: "pair,tenor,bid,ask,time")])
+  input = mailbox([
+    message(alder, [attached(rows, header: "pair,tenor,bid,ask,time")], date: date_at("09:05")),
+  ])
   with_tool(() => {
     expect run_command("- EUR/TRY --places 4", input: input) == CommandResult {
       exit_code: 3,
@@ -225,8 +221,19 @@ test "a forward isn't priced as spot" with scenarios {
 const too_late = "the time is more than 15 minutes after the mail was sent"
 
 test "Tokyo time that's marked Z doesn't beat the dealer's real update" with scenarios {
-  input = from_alder("09:05:00 +0900", [attached("USD/JPY,149.51,149.54,2027-01-07T09:00:00Z")])
-    + from_alder("15:05:00 +0900", [attached("USD/JPY,150.51,150.54,2027-01-07T15:00:00+09:00")])
+  input = mailbox([
+    message(
+      alder,
+      [attached("USD/JPY,149.51,149.54,2027-01-07T09:00:00Z")],
+      date: date_at("09:05", "+0900"),
+    ),
+    message(
+      alder,
+      [attached("USD/JPY,150.51,150.54,2027-01-07T15:00:00+09:00")],
+      date: date_at("15:05", "+0900"),
+    ),
+  ])
+
   with_tool(() => {
     expect run_command("- USD/JPY --places 4", input: input) == CommandResult {
       exit_code: 3,
@@ -242,9 +249,15 @@ test "a spot quote from exactly 15 minutes after its mail is used" with scenario
     EUR/USD,1.0850,1.0852,2027-01-07T09:00:00Z, sp\u{20}
     USD/JPY,149.51,149.54,2027-01-07T09:20:00Z,Spot
     """
-  input = from_alder("09:05:00 +0000", [
-    attached(rows, header: "pair,bid,ask,time,Tenor"),
-    base64_part("application/pdf; name=outlook.pdf", "%PDF-1.4\n%%EOF\n"),
+  input = mailbox([
+    message(
+      alder,
+      [
+        attached(rows, header: "pair,bid,ask,time,Tenor"),
+        base64_part("application/pdf; name=outlook.pdf", "%PDF-1.4\n%%EOF\n"),
+      ],
+      date: date_at("09:05"),
+    ),
   ])
 
   with_tool(() => {
@@ -257,8 +270,8 @@ test "a spot quote from exactly 15 minutes after its mail is used" with scenario
 }
 
 test "a quote from a second later than that is skipped" with scenarios {
-  rows = "EUR/USD,1.0850,1.0852,2027-01-07T09:00:00Z\nUSD/JPY,149.51,149.54,2027-01-07T09:20:01Z"
-  input = from_alder("09:05:00 +0000", [attached(rows)])
+  rows = ["EUR/USD,1.0850,1.0852,09:00:00", "USD/JPY,149.51,149.54,09:20:01"]
+  input = mailbox([rates_from(alder, "09:05", rows)])
   with_tool(() => {
     expect run_command("- EUR/JPY USD/EUR --places 4", input: input) == CommandResult {
       exit_code: 1,
@@ -281,8 +294,15 @@ test "a zipped update is reported, and the sheet beside it is read" with scenari
     z585AAAAPQAAAAkAAAAAAAAAAAAAAIABAAAAAHJhdGVzLmNzdlBLBQYAAAAAAQABADcAAABgAAAA
     AAA=
     """
-  input = from_alder("09:05:00 +0000", [attached("USD/JPY,149.51,149.54,2027-01-07T09:00:00Z")])
-    + from_alder("15:05:00 +0000", [zipped, attached("GBP/USD,1.2700,1.2703,2027-01-07T15:00:00Z")])
+  input = mailbox([
+    rates_from(alder, "09:05", ["USD/JPY,149.51,149.54,09:00:00"]),
+    message(
+      alder,
+      [zipped, attached("GBP/USD,1.2700,1.2703,2027-01-07T15:00:00Z")],
+      date: date_at("15:05"),
+    ),
+  ])
+
   with_tool(() => {
     expect run_command("- USD/JPY GBP/USD --places 4", input: input) == CommandResult {
       exit_code: 3,
@@ -299,9 +319,13 @@ test "a zipped update is reported, and the sheet beside it is read" with scenari
 }
 
 test "a bad row in the morning doesn't stop the afternoon's mail from being read" with scenarios {
-  morning = "USD/JPY,149.51,149.54,2027-01-07T09:00:00Z\nGBP/USD,1.2703,1.2700,2027-01-07T09:00:00Z"
-  input = from_alder("09:05:00 +0000", [attached(morning)])
-    + from_alder("15:05:00 +0000", [attached("USD/JPY,150.51,150.54,2027-01-07T15:00:00Z")])
+  input = mailbox([
+    rates_from(alder, "09:05", [
+      "USD/JPY,149.51,149.54,09:00:00", "GBP/USD,1.2703,1.2700,09:00:00",
+    ]),
+    rates_from(alder, "15:05", ["USD/JPY,150.51,150.54,15:00:00"]),
+  ])
+
   with_tool(() => {
     expect run_command("- USD/JPY --places 4", input: input) == CommandResult {
       exit_code: 3,
@@ -318,7 +342,7 @@ test "a row of blank cells doesn't end its sheet" with scenarios {
     ,,,
     USD/JPY,149.51,149.54,2027-01-07T09:00:00Z
     """
-  input = from_alder("09:05:00 +0000", [attached(rows)])
+  input = mailbox([message(alder, [attached(rows)], date: date_at("09:05"))])
   with_tool(() => {
     expect run_command("- EUR/JPY --places 4", input: input) == CommandResult {
       stdout: "EUR/JPY bid 162.2183 ask 162.2809 oldest 2027-01-07T09:00:00Z\n"
@@ -329,12 +353,13 @@ test "a row of blank cells doesn't end its sheet" with scenarios {
 }
 
 test "each bad row is reported" with scenarios {
-  rows = """
-    GBP/USD,1.2703,1.2700,2027-01-07T09:00:00Z
-    EUR/USD,1.0850,1.0852,2027-01-07T09:00:00Z
-    USD/CHF,0,0.8852,2027-01-07T09:00:00Z
-    """
-  input = from_alder("09:05:00 +0000", [attached(rows)])
+  rows = [
+    "GBP/USD,1.2703,1.2700,09:00:00",
+    "EUR/USD,1.0850,1.0852,09:00:00",
+    "USD/CHF,0,0.8852,09:00:00",
+  ]
+
+  input = mailbox([rates_from(alder, "09:05", rows)])
   with_tool(() => {
     expect run_command("- EUR/USD --places 4", input: input) == CommandResult {
       exit_code: 3,
@@ -395,24 +420,21 @@ fn write_part(part: Part, place: Str, edit expected: Expected) -> Text {
 }
 
 fn write_day(day: Day, edit expected: Expected) -> Text {
-  var text = ""
+  var messages = List<Text>()
   for at, mail in day {
-    place = "message {at + 1} from fx@alder.example"
+    place = "message {at + 1} from {alder}"
     match mail {
       :whole(parts) => {
-        text += from_alder(
-          "12:00:00 +0000",
-          parts.map(part => write_part(part, place, edit expected)),
-        )
+        messages.push(message(alder, parts.map(part => write_part(part, place, edit expected))))
       }
       :cut_off => {
-        text += from_alder("12:00:00 +0000", []).replace("--\n", "\n")
+        messages.push(message(alder, []).replace("--\n", "\n"))
         expected.skips.push(place)
       }
     }
   }
 
-  text
+  mailbox(messages)
 }
 
 test "whatever is skipped, the rest is read, and each skip is told once" (day: Day) with scenarios {
@@ -432,29 +454,17 @@ test "whatever is skipped, the rest is read, and each skip is told once" (day: D
   })
 }
 
-const alder = "fx@alder.example"
-const birch = "rates@birch.example"
-const cedar = "desk@cedar.example"
-
-// A dealer's message that was sent at this time on 7 January. A row is written as in
-// "EUR/USD,1.0850,1.0852,09:00:00", and is of that day too. Both times are in UTC.
-fn sent(dealer: Str, time: Str, rows: [Str]) -> Text {
-  lines = rows.map(row => {
-    (prices, stamp) = row.cut_last(',')
-    "{prices},2027-01-07T{stamp else panic("a row ends in its time")}Z"
-  })
-
-  mail = message(dealer, [attached(lines.join("\n"))], date: "Thu, 07 Jan 2027 {time} +0000")
-  "From {dealer} Thu Jan  7 18:00:00 2027\n{mail}\n"
-}
-
 test "a quote after the as-of time was never sent, and one at that time counts" with scenarios {
-  input = sent(alder, "09:02", ["EUR/USD,1.0850,1.0852,09:00:00", "USD/JPY,149.50,149.53,09:00:00"])
-    + sent(alder, "16:32", [
-      "EUR/USD,1.0900,1.0902,16:00:01",
-      "USD/JPY,150.10,150.13,16:00:00",
+  input = mailbox([
+    rates_from(alder, "09:02", [
+      "EUR/USD,1.0850,1.0852,09:00:00", "USD/JPY,149.50,149.53,09:00:00",
+    ]),
+    rates_from(alder, "16:32", [
+      "EUR/USD,1.0900,1.0902,16:00:01", "USD/JPY,150.10,150.13,16:00:00",
       "USD/TRY,32.10,32.14,16:30:00",
-    ])
+    ]),
+  ])
+
   expected = """
     As of 2027-01-07T16:00:00Z
 
@@ -482,7 +492,9 @@ test "a quote after the as-of time was never sent, and one at that time counts" 
 }
 
 test "the as-of time is kept to the microsecond" with scenarios {
-  input = sent(alder, "16:00", ["EUR/USD,1,1,16:00:00.000001", "EUR/USD,2,2,16:00:00.000002"])
+  input = mailbox([
+    rates_from(alder, "16:00", ["EUR/USD,1,1,16:00:00.000001", "EUR/USD,2,2,16:00:00.000002"]),
+  ])
   with_tool(() => {
     expect run_command("- EUR/USD --as-of 2027-01-07T16:00:00.000001Z", input: input).stdout
       .starts_with("As of 2027-01-07T16:00:00.000001Z\n\nEUR/USD bid 1.0")
@@ -490,9 +502,16 @@ test "the as-of time is kept to the microsecond" with scenarios {
 }
 
 test "excluding a mistyped quote doesn't bring back the one that it replaced" with scenarios {
-  input = sent(alder, "09:02", ["EUR/USD,1.0850,1.0852,09:00:00"])
-    + sent(alder, "09:06", ["EUR/USD,1.0950,1.0952,09:04:00", "USD/JPY,149.50,149.53,09:04:00"])
-    + sent(birch, "09:00", ["EUR/USD,1.0849,1.0853,08:58:00", "EUR/JPY,162.15,162.30,08:55:00"])
+  input = mailbox([
+    rates_from(alder, "09:02", ["EUR/USD,1.0850,1.0852,09:00:00"]),
+    rates_from(alder, "09:06", [
+      "EUR/USD,1.0950,1.0952,09:04:00", "USD/JPY,149.50,149.53,09:04:00",
+    ]),
+    rates_from(birch, "09:00", [
+      "EUR/USD,1.0849,1.0853,08:58:00", "EUR/JPY,162.15,162.30,08:55:00",
+    ]),
+  ])
+
   expected = """
     Set aside 1 of 4 standing quotes: 1 excluded, 0 overtaken.
 
@@ -508,9 +527,12 @@ test "excluding a mistyped quote doesn't bring back the one that it replaced" wi
 }
 
 test "exclusions may overlap, and a pair that they unlink says so" with scenarios {
-  input = sent(alder, "09:02", ["EUR/USD,1.0850,1.0852,09:00:00"])
-    + sent(birch, "09:05", ["EUR/USD,1.0950,1.0952,09:03:00", "USD/TRY,32.10,32.14,09:03:00"])
-    + sent(cedar, "09:03", ["USD/MXN,17.20,17.22,09:01:00", "USD/JPY,149.50,149.53,09:01:00"])
+  input = mailbox([
+    rates_from(alder, "09:02", ["EUR/USD,1.0850,1.0852,09:00:00"]),
+    rates_from(birch, "09:05", ["EUR/USD,1.0950,1.0952,09:03:00", "USD/TRY,32.10,32.14,09:03:00"]),
+    rates_from(cedar, "09:03", ["USD/MXN,17.20,17.22,09:01:00", "USD/JPY,149.50,149.53,09:01:00"]),
+  ])
+
   expected = """
     Set aside 3 of 5 standing quotes: 3 excluded, 0 overtaken.
 
@@ -533,11 +555,14 @@ fn no_match(typed: Str) -> Text {
 }
 
 test "an exclusion that matches no quote is named, and nothing is printed" with scenarios {
-  input = sent(alder, "09:02", [
-    "EUR/USD,1.0850,1.0852,09:00:00",
-    "USD/JPY,149.50,149.53,09:00:00",
-    "USD/TRY,32.10,32.14,09:00:00",
-  ]) + sent(birch, "09:04", ["EUR/USD,1.0849,1.0853,09:02:00"])
+  input = mailbox([
+    rates_from(alder, "09:02", [
+      "EUR/USD,1.0850,1.0852,09:00:00", "USD/JPY,149.50,149.53,09:00:00",
+      "USD/TRY,32.10,32.14,09:00:00",
+    ]),
+    rates_from(birch, "09:04", ["EUR/USD,1.0849,1.0853,09:02:00"]),
+  ])
+
   options = "--exclude {alder} --exclude {birch}:USD/JPY"
   with_tool(() => {
     expect run_command("- EUR/USD --places 4 {options}", input: input)
@@ -546,7 +571,9 @@ test "an exclusion that matches no quote is named, and nothing is printed" with 
 }
 
 test "a skipped row is no match, and each such exclusion is named after the skips" with scenarios {
-  input = sent(alder, "09:02", ["EUR/USD,1.0850,1.0852,09:00:00", "USD/CHF,0,1,09:00:00"])
+  input = mailbox([
+    rates_from(alder, "09:02", ["EUR/USD,1.0850,1.0852,09:00:00", "USD/CHF,0,1,09:00:00"]),
+  ])
   with_tool(() => {
     expect run_command("- EUR/USD --exclude {alder}:usdchf --exclude FX@Adler", input: input)
       == CommandResult {
@@ -560,7 +587,7 @@ test "a skipped row is no match, and each such exclusion is named after the skip
 
 test "an exclusion may match only after the as-of time, and then sets nothing aside"
     with scenarios {
-  input = sent(alder, "16:32", ["EUR/USD,1.0900,1.0902,16:30:00"])
+  input = mailbox([rates_from(alder, "16:32", ["EUR/USD,1.0900,1.0902,16:30:00"])])
   expected = """
     As of 2027-01-07T16:00:00Z
     Set aside 0 of 0 standing quotes: 0 excluded, 0 overtaken.
@@ -576,16 +603,20 @@ test "an exclusion may match only after the as-of time, and then sets nothing as
 }
 
 test "the morning's quotes give way, unless nothing newer links their currencies" with scenarios {
-  morning = sent(alder, "09:02", [
+  morning = rates_from(alder, "09:02", [
     "EUR/USD,1.0850,1.0852,09:00:00",
     "USD/JPY,149.50,149.53,09:00:00",
     "USD/TRY,32.10,32.14,09:00:00",
   ])
-  input = morning + morning + sent(birch, "15:03", [
-    "EUR/GBP,0.8541,0.8544,15:00:00",
-    "GBP/USD,1.2750,1.2753,15:00:00",
-    "USD/JPY,150.10,150.13,15:01:00",
+  input = mailbox([
+    morning,
+    morning,
+    rates_from(birch, "15:03", [
+      "EUR/GBP,0.8541,0.8544,15:00:00", "GBP/USD,1.2750,1.2753,15:00:00",
+      "USD/JPY,150.10,150.13,15:01:00",
+    ]),
   ])
+
   expected = """
     Set aside 2 of 6 standing quotes: 0 excluded, 2 overtaken.
 
@@ -606,17 +637,17 @@ test "the morning's quotes give way, unless nothing newer links their currencies
 }
 
 test "quotes that are exactly the duration newer overtake nothing" with scenarios {
-  input = sent(alder, "09:02", [
-    "USD/TRY,32.10,32.14,09:00:00",
-    "USD/CHF,0.8850,0.8853,09:00:00",
-    "EUR/USD,1.0850,1.0852,09:00:00",
+  input = mailbox([
+    rates_from(alder, "09:02", [
+      "USD/TRY,32.10,32.14,09:00:00", "USD/CHF,0.8850,0.8853,09:00:00",
+      "EUR/USD,1.0850,1.0852,09:00:00",
+    ]),
+    rates_from(birch, "09:32", [
+      "USD/TRY,32.41,32.45,09:10:00", "CHF/USD,1.1350,1.1354,09:10:01",
+      "EUR/GBP,0.8541,0.8544,09:10:00", "GBP/USD,1.2701,1.2704,09:30:00",
+    ]),
   ])
-    + sent(birch, "09:32", [
-      "USD/TRY,32.41,32.45,09:10:00",
-      "CHF/USD,1.1350,1.1354,09:10:01",
-      "EUR/GBP,0.8541,0.8544,09:10:00",
-      "GBP/USD,1.2701,1.2704,09:30:00",
-    ])
+
   expected = """
     Set aside 1 of 7 standing quotes: 0 excluded, 1 overtaken.
 
@@ -640,9 +671,14 @@ test "quotes that are exactly the duration newer overtake nothing" with scenario
 }
 
 test "an overtaken quote stays out when those that overtook it are rejected" with scenarios {
-  input = sent(alder, "09:02", ["EUR/USD,1.0850,1.0852,09:00:00"])
-    + sent(birch, "15:02", ["EUR/GBP,0.8541,0.8544,15:00:00", "GBP/USD,1.2701,1.2704,15:00:00"])
-    + sent(cedar, "15:02", ["GBP/USD,1.2801,1.2804,15:00:00"])
+  input = mailbox([
+    rates_from(alder, "09:02", ["EUR/USD,1.0850,1.0852,09:00:00"]),
+    rates_from(birch, "15:02", [
+      "EUR/GBP,0.8541,0.8544,15:00:00", "GBP/USD,1.2701,1.2704,15:00:00",
+    ]),
+    rates_from(cedar, "15:02", ["GBP/USD,1.2801,1.2804,15:00:00"]),
+  ])
+
   expected = """
     Set aside 1 of 4 standing quotes: 0 excluded, 1 overtaken.
 
@@ -663,14 +699,18 @@ test "an overtaken quote stays out when those that overtook it are rejected" wit
 }
 
 test "an excluded or later quote overtakes nothing, but its mail's skips count" with scenarios {
-  input = sent(alder, "09:02", [
-    "EUR/USD,1.0850,1.0852,09:00:00",
-    "USD/JPY,149.50,149.53,09:00:00",
-    "USD/TRY,32.10,32.14,09:00:00",
+  input = mailbox([
+    rates_from(alder, "09:02", [
+      "EUR/USD,1.0850,1.0852,09:00:00", "USD/JPY,149.50,149.53,09:00:00",
+      "USD/TRY,32.10,32.14,09:00:00",
+    ]),
+    rates_from(birch, "15:02", [
+      "EUR/USD,1.0990,1.0992,15:00:00", "GBP/USD,1.2704,1.2701,15:00:00",
+    ]),
+    rates_from(cedar, "15:32", ["USD/JPY,150.10,150.13,15:30:00"]),
+    rates_from(cedar, "16:32", ["USD/TRY,32.41,32.45,16:30:00", "USD/CHF,0.8850,0.8853,16:30:00"]),
   ])
-    + sent(birch, "15:02", ["EUR/USD,1.0990,1.0992,15:00:00", "GBP/USD,1.2704,1.2701,15:00:00"])
-    + sent(cedar, "15:32", ["USD/JPY,150.10,150.13,15:30:00"])
-    + sent(cedar, "16:32", ["USD/TRY,32.41,32.45,16:30:00", "USD/CHF,0.8850,0.8853,16:30:00"])
+
   expected = """
     As of 2027-01-07T16:00:00Z
     Set aside 2 of 5 standing quotes: 1 excluded, 1 overtaken.
@@ -696,7 +736,7 @@ test "an excluded or later quote overtakes nothing, but its mail's skips count" 
 
 test "the first year that a sheet can name is overtaken by the last" with scenarios {
   rows = "EUR/USD,1,1,0000-01-01T00:00:00Z\nUSD/EUR,1,1,9999-12-31T23:59:59Z"
-  input = "From x Thu Jan  7 12:00:00 2027\n{message("ann@x", [attached(rows)], date: "")}\n"
+  input = mailbox([message("ann@x", [attached(rows)], date: "")])
   with_tool(() => {
     expect run_command("- EUR/USD --overtaken-after 2000000h", input: input).stdout
       .starts_with("Set aside 1 of 2 standing quotes: 0 excluded, 1 overtaken.\n")
@@ -704,12 +744,10 @@ test "the first year that a sheet can name is overtaken by the last" with scenar
 }
 
 fn mail_of(rows: [model.Row]) -> Text {
-  rows
-    .map(row => {
-      prices = "{row.base}/{row.counter},{row.price},{row.price}"
-      sent(row.dealer, "09:10", ["{prices},09:0{row.minute}:00"])
-    })
-    .join("")
+  mailbox(rows.map(row => {
+    prices = "{row.base}/{row.counter},{row.price},{row.price}"
+    rates_from(row.dealer, "09:10", ["{prices},09:0{row.minute}:00"])
+  }))
 }
 
 fn options_of(choice: model.Choice) -> List<Text> {
@@ -811,8 +849,10 @@ test "the drifting example's fresh typo sets a rate, unless it's excluded or too
 }
 
 fn euro_to_yen() -> Text {
-  sent(alder, "18:00", ["EUR/USD,1.0850,1.0852,09:00:00"])
-    + sent(birch, "18:00", ["USD/JPY,150.00,150.05,09:05:00"])
+  mailbox([
+    rates_from(alder, "18:00", ["EUR/USD,1.0850,1.0852,09:00:00"]),
+    rates_from(birch, "18:00", ["USD/JPY,150.00,150.05,09:05:00"]),
+  ])
 }
 
 test "an amount's line is under the rate's, and above its legs" with scenarios {
@@ -831,8 +871,11 @@ test "an amount's line is under the rate's, and above its legs" with scenarios {
 }
 
 test "an amount is of each pair's first currency, and needs a rate" with scenarios {
-  input = sent(alder, "18:00", ["EUR/USD,1.2500,1.2800,09:00:00"])
-    + sent(birch, "18:00", ["USD/JPY,150.00,150.10,09:05:00"])
+  input = mailbox([
+    rates_from(alder, "18:00", ["EUR/USD,1.2500,1.2800,09:00:00"]),
+    rates_from(birch, "18:00", ["USD/JPY,150.00,150.10,09:05:00"]),
+  ])
+
   expected = """
     USD/EUR bid 0.7812500000 ask 0.8000000000 oldest 2027-01-07T09:00:00Z
       1600.00 USD: sell for 1250.00 EUR, buy for 1280.00 EUR
@@ -850,9 +893,12 @@ test "an amount is of each pair's first currency, and needs a rate" with scenari
 }
 
 test "a loop gets no amount, and nor does a pair that it leaves with no rate" with scenarios {
-  input = sent(cedar, "18:00", ["USD/TRY,32.41,32.45,10:31:00"])
-    + sent(alder, "18:00", ["USD/TRY,32.10,32.14,09:03:00"])
-    + sent(birch, "18:00", ["USD/JPY,150.00,150.05,09:05:00"])
+  input = mailbox([
+    rates_from(cedar, "18:00", ["USD/TRY,32.41,32.45,10:31:00"]),
+    rates_from(alder, "18:00", ["USD/TRY,32.10,32.14,09:03:00"]),
+    rates_from(birch, "18:00", ["USD/JPY,150.00,150.05,09:05:00"]),
+  ])
+
   expected = """
     Arbitrage loop gains 84.01 bp
       USD > TRY  USD/TRY 32.41 32.45  2027-01-07T10:31:00Z  desk@cedar.example
@@ -872,9 +918,15 @@ test "a loop gets no amount, and nor does a pair that it leaves with no rate" wi
 }
 
 test "an amount follows the quotes that the other options leave" with scenarios {
-  input = sent(cedar, "18:00", ["EUR/USD,1.0910,1.0912,15:00:00", "USD/JPY,151.00,151.05,17:00:00"])
-    + euro_to_yen()
-    + sent("ops@dogwood.example", "18:00", ["GBP/USD,1.2710,1.2700,09:00:00"])
+  input = mailbox([
+    rates_from(cedar, "18:00", [
+      "EUR/USD,1.0910,1.0912,15:00:00", "USD/JPY,151.00,151.05,17:00:00",
+    ]),
+    rates_from(alder, "18:00", ["EUR/USD,1.0850,1.0852,09:00:00"]),
+    rates_from(birch, "18:00", ["USD/JPY,150.00,150.05,09:05:00"]),
+    rates_from("ops@dogwood.example", "18:00", ["GBP/USD,1.2710,1.2700,09:00:00"]),
+  ])
+
   expected = """
     As of 2027-01-07T16:00:00Z
     Set aside 1 of 3 standing quotes: 0 excluded, 1 overtaken.
@@ -935,7 +987,9 @@ test "an amount adds a line under each rate, and changes nothing else" (seed: u6
   set_time_limit(120s)
   var rng = random.new(seed)
   var input = mail_of(List.filled_by(rng.below(20), _ => model.draw_row(edit rng)))
-  if rng.below(2) == 0 { input += sent(alder, "09:10", ["EUR/USD,0,1,09:00:00"]) }
+  if rng.below(2) == 0 {
+    input += mailbox([rates_from(alder, "09:10", ["EUR/USD,0,1,09:00:00"])])
+  }
 
   pairs = ["EUR/USD", "JPY/GBP", "CHF/EUR", "EUR/USD"][..1 + rng.below(4)].join(" ")
   command = "- {pairs} --places {rng.below(4)}{options_of(model.draw_choice(edit rng)).join("")}"
@@ -961,16 +1015,12 @@ test "the drifting example says what an amount comes to" with scenarios {
   })
 }
 
-const morning_date = "Thu, 7 Jan 2027 09:05:00 +0000"
-const afternoon_date = "Thu, 7 Jan 2027 15:05:00 +0000"
-const colleague = "colleague@us.example"
-
-fn mailbox_of(messages: [Text]) -> Text {
-  messages.map(mail => "From x Thu Jan  7 18:00:00 2027\n{mail}\n").join("")
-}
-
 fn alder_morning() -> Text {
-  one_part(alder, morning_date, "pair,bid,ask,time\nEUR/USD,1.0850,1.0852,2027-01-07T09:00:00Z\n")
+  one_part(
+    alder,
+    date_at("09:05"),
+    "pair,bid,ask,time\nEUR/USD,1.0850,1.0852,2027-01-07T09:00:00Z\n",
+  )
 }
 
 // What's printed, to four places, for a pair whose path is one of Alder's quotes of 7 January.
@@ -988,42 +1038,42 @@ const cut_short = "the mail ends in this row's last cell, which may have been cu
 
 test "a rate that's cut short in an attached message is skipped, and the rows above it count"
     with scenarios {
-  cut = one_part(alder, afternoon_date, cut_sheet)
-  input = mailbox_of([alder_morning(), message(colleague, [enclosed(cut)])])
+  cut = one_part(alder, date_at("15:05"), cut_sheet)
+  input = mailbox([alder_morning(), message(desk, [enclosed(cut)])])
   with_tool(() => {
     expect run_command("- EUR/USD GBP/USD --places 4", input: input) == CommandResult {
       exit_code: 3,
       stdout: alder_rate("EUR/USD", "1.0850", "1.0852", "09:00:00")
         + alder_rate("GBP/USD", "1.2700", "1.2703", "15:00:00"),
-      stderr: "crossrate: skipped message 2 from {colleague}, attachment from {alder}, "
+      stderr: "crossrate: skipped message 2 from {desk}, attachment from {alder}, "
         + "attachment, line 3: {cut_short}\n",
     }
   })
 }
 
 test "so is one in a message that's attached as a file" with scenarios {
-  cut = one_part(alder, afternoon_date, cut_sheet)
+  cut = one_part(alder, date_at("15:05"), cut_sheet)
   file = base64_part("application/octet-stream; name=\"update.eml\"", cut)
-  input = mailbox_of([message(colleague, [file])])
+  input = mailbox([message(desk, [file])])
   with_tool(() => {
     expect run_command("- EUR/USD GBP/USD --places 4", input: input) == CommandResult {
       exit_code: 1,
       stdout: "EUR/USD no rate: no quotes link these currencies\n"
         + alder_rate("GBP/USD", "1.2700", "1.2703", "15:00:00"),
-      stderr: "crossrate: skipped message 1 from {colleague}, update.eml from {alder}, "
+      stderr: "crossrate: skipped message 1 from {desk}, update.eml from {alder}, "
         + "attachment, line 3: {cut_short}\n",
     }
   })
 }
 
 test "an attached message that stops in its header is reported" with scenarios {
-  cut = "From: {alder}\nDate: {afternoon_date}\nSubject: Afternoon rates"
-  input = mailbox_of([alder_morning(), message(colleague, [enclosed(cut)])])
+  cut = "From: {alder}\nDate: {date_at("15:05")}\nSubject: Afternoon rates"
+  input = mailbox([alder_morning(), message(desk, [enclosed(cut)])])
   with_tool(() => {
     expect run_command("- EUR/USD --places 4", input: input) == CommandResult {
       exit_code: 3,
       stdout: alder_rate("EUR/USD", "1.0850", "1.0852", "09:00:00"),
-      stderr: "crossrate: skipped message 2 from {colleague}, attachment from {alder}: "
+      stderr: "crossrate: skipped message 2 from {desk}, attachment from {alder}: "
         + "the message stops in its header\n",
     }
   })
@@ -1040,10 +1090,10 @@ const afternoon_euro_to_yen = """
 
 test "an attached message's last row counts if it has a line end, or ends in a whole time"
     with scenarios {
-  input = mailbox_of([
-    message(colleague, [
-      enclosed(one_part(alder, afternoon_date, "{cut_sheet}950\n")),
-      enclosed(one_part(birch, afternoon_date, "pair,bid,ask,time\n{birch_yen}")),
+  input = mailbox([
+    message(desk, [
+      enclosed(one_part(alder, date_at("15:05"), "{cut_sheet}950\n")),
+      enclosed(one_part(birch, date_at("15:05"), "pair,bid,ask,time\n{birch_yen}")),
     ]),
   ])
 
@@ -1069,10 +1119,10 @@ test "a forward isn't priced as spot, whatever is around its column's heading" w
     USD/CHF,0.8800,0.8803,2027-01-07T15:03:00Z,spot
     USD/CHF,0.8700,0.8705,2027-01-07T15:04:00Z,1Y
     """
-  input = mailbox_of([
-    one_part(alder, afternoon_date, "{alder_sheet}\n"),
-    one_part(birch, afternoon_date, "{birch_sheet}\n"),
-    one_part(cedar, afternoon_date, "{cedar_sheet}\n"),
+  input = mailbox([
+    one_part(alder, date_at("15:05"), "{alder_sheet}\n"),
+    one_part(birch, date_at("15:05"), "{birch_sheet}\n"),
+    one_part(cedar, date_at("15:05"), "{cedar_sheet}\n"),
   ])
 
   with_tool(() => {
@@ -1100,9 +1150,9 @@ test "a mistyped year doesn't beat the afternoon's rate, however its mail's zone
     "Thu, 7 Jan 2027 09:05:00 India Standard Time",
   )
 
-  input = mailbox_of([
+  input = mailbox([
     one_part(alder, date, "pair,bid,ask,time\nEUR/USD,1.0850,1.0852,2028-01-07T09:00:00Z\n"),
-    one_part(alder, afternoon_date, "pair,bid,ask,time\n{alder_euro}\n"),
+    one_part(alder, date_at("15:05"), "pair,bid,ask,time\n{alder_euro}\n"),
   ])
 
   with_tool(() => {
@@ -1117,7 +1167,7 @@ test "a mistyped year doesn't beat the afternoon's rate, however its mail's zone
 test "a zone that can't be read is UTC-12, to the second" with scenarios {
   rows = "EUR/USD,1.0850,1.0852,2027-01-07T21:20:00Z\nGBP/USD,1.2700,1.2703,2027-01-07T21:20:01Z"
   date = "Thu, 7 Jan 2027 09:05:00 India Standard Time"
-  input = mailbox_of([one_part(alder, date, "pair,bid,ask,time\n{rows}\n")])
+  input = mailbox([one_part(alder, date, "pair,bid,ask,time\n{rows}\n")])
   with_tool(() => {
     expect run_command("- EUR/USD GBP/USD --places 4", input: input) == CommandResult {
       exit_code: 1,
@@ -1131,12 +1181,12 @@ test "a zone that can't be read is UTC-12, to the second" with scenarios {
 test "a malformed attached message is skipped alone, and reported as its own sender's"
     with scenarios {
   franc = "USD/CHF,0.8800,0.8803,2027-01-07T15:03:00Z"
-  input = mailbox_of([
+  input = mailbox([
     alder_morning(),
-    message(colleague, [
-      enclosed(one_part(alder, afternoon_date, "pair,bid,ask,time\n{alder_euro}\n")),
+    message(desk, [
+      enclosed(one_part(alder, date_at("15:05"), "pair,bid,ask,time\n{alder_euro}\n")),
       enclosed("From: news@birch.example\nSubject: Outlook for\nThursday\n\nHello.\n"),
-      enclosed(one_part(cedar, afternoon_date, "pair,bid,ask,time\n{franc}\n")),
+      enclosed(one_part(cedar, date_at("15:05"), "pair,bid,ask,time\n{franc}\n")),
     ]),
   ])
 
@@ -1146,17 +1196,21 @@ test "a malformed attached message is skipped alone, and reported as its own sen
       stdout: "EUR/CHF bid 0.9636 ask 0.9642 oldest 2027-01-07T15:00:00Z\n"
         + "  EUR > USD  EUR/USD 1.0950 1.0952  2027-01-07T15:00:00Z  {alder}\n"
         + "  USD > CHF  USD/CHF 0.8800 0.8803  2027-01-07T15:03:00Z  {cedar}\n",
-      stderr: "crossrate: skipped message 2 from {colleague}, attachment from news@birch.example: "
+      stderr: "crossrate: skipped message 2 from {desk}, attachment from news@birch.example: "
         + "{mime.RecoverableError.stray_line}\n",
     }
   })
 }
 
 test "blank rows above a sheet's header are passed over in silence" with scenarios {
-  input = mailbox_of([
+  input = mailbox([
     alder_morning(),
-    one_part(alder, afternoon_date, ",,,\npair,bid,ask,time\n{alder_euro}\n"),
-    one_part(birch, afternoon_date, "   \n,,,\npair,bid,ask,time\n{birch_yen}\n".replace(",", ";")),
+    one_part(alder, date_at("15:05"), ",,,\npair,bid,ask,time\n{alder_euro}\n"),
+    one_part(
+      birch,
+      date_at("15:05"),
+      "   \n,,,\npair,bid,ask,time\n{birch_yen}\n".replace(",", ";"),
+    ),
   ])
 
   with_tool(() => {

@@ -1,5 +1,4 @@
-// Short ways to write the values that tests need.
-import codec
+// Short ways to write the values that tests need. Mail is written by sample_mail.tests.
 import ./exclusion { Exclusion }
 import ./fixed { Fixed }
 import ./quote { Leg, Pair, Quote }
@@ -25,32 +24,6 @@ pub fn quoted(text: Str, minute: u16 = 0, dealer: Str = "ann") -> Quote {
     panic("those prices are valid")
   }
 }
-
-// A message with a short text and these parts, each of which is a header, a blank line and a body.
-pub fn message(from: Str, parts: [Text], date: Str = "Thu, 7 Jan 2027 12:00:00 +0000") -> Text {
-  boundary = "part-of-{from.size}-{parts.sum(part => part.size)}"
-  var text = "From: {from}\nDate: {date}\n"
-  text += "Content-Type: multipart/mixed; boundary={boundary}\n\n--{boundary}\n\nGood morning.\n"
-  for part in parts { text += "--{boundary}\n{part}\n" }
-  text + "--{boundary}--\n"
-}
-
-// A part that holds a sheet with these rows.
-pub fn attached(rows: Str, header: Str = "pair,bid,ask,time") -> Text {
-  "Content-Type: text/csv; name=rates.csv\n\n{header}\n{rows}"
-}
-
-pub fn base64_part(content_type: Str, bytes: [u8]) -> Text {
-  "Content-Type: {content_type}\nContent-Transfer-Encoding: base64\n\n{codec.base64(bytes)}"
-}
-
-// A message that's nothing but this sheet.
-pub fn one_part(from: Str, date: Str, sheet: Str) -> Text {
-  "From: {from}\nDate: {date}\nContent-Type: text/csv; charset=utf-8\n\n{sheet}"
-}
-
-// A part that holds this message.
-pub fn enclosed(mail: Str) -> Text { "Content-Type: message/rfc822\n\n{mail}" }
 
 // The legs that such a quote gives: from its base, and back to it.
 pub fn forward(text: Str) -> Leg { Leg { quote: Frozen.of(quoted(text)), is_inverted: false } }

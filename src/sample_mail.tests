@@ -1,0 +1,51 @@
+// Short ways to write mail: a mailbox holds messages, and a message holds parts.
+import codec
+
+pub const alder = "fx@alder.example"
+pub const birch = "rates@birch.example"
+pub const cedar = "desk@cedar.example"
+pub const desk = "desk@us.example"  // a colleague, who sends the dealers' mail on
+
+pub fn mailbox(messages: [Text]) -> Text {
+  messages.map(mail => "From x Thu Jan  7 18:00:00 2027\n{mail}\n").join("")
+}
+
+// The Date of mail that was sent at this time on 7 January.
+pub fn date_at(time: Str, zone: Str = "+0000") -> Text { "Thu, 7 Jan 2027 {time} {zone}" }
+
+// A message with a short text and these parts, each of which is a header, a blank line and a body.
+pub fn message(from: Str, parts: [Text], date: Str = "Thu, 7 Jan 2027 12:00:00 +0000") -> Text {
+  boundary = "part-of-{from.size}-{parts.sum(part => part.size)}"
+  var text = "From: {from}\nDate: {date}\n"
+  text += "Content-Type: multipart/mixed; boundary={boundary}\n\n--{boundary}\n\nGood morning.\n"
+  for part in parts { text += "--{boundary}\n{part}\n" }
+  text + "--{boundary}--\n"
+}
+
+// A message with one sheet, which was sent at this time on 7 January. A row is written as in
+// "EUR/USD,1.0850,1.0852,09:00:00", and is of that day too. Both times are in UTC.
+pub fn rates_from(dealer: Str, time: Str, rows: [Str]) -> Text {
+  lines = rows.map(row => {
+    (prices, stamp) = row.cut_last(',')
+    "{prices},2027-01-07T{stamp else panic("a row ends in its time")}Z"
+  })
+
+  message(dealer, [attached(lines.join("\n"))], date: date_at(time))
+}
+
+// A message that's nothing but this sheet.
+pub fn one_part(from: Str, date: Str, sheet: Str) -> Text {
+  "From: {from}\nDate: {date}\nContent-Type: text/csv; charset=utf-8\n\n{sheet}"
+}
+
+// A part that holds a sheet with these rows.
+pub fn attached(rows: Str, header: Str = "pair,bid,ask,time") -> Text {
+  "Content-Type: text/csv; name=rates.csv\n\n{header}\n{rows}"
+}
+
+pub fn base64_part(content_type: Str, bytes: [u8]) -> Text {
+  "Content-Type: {content_type}\nContent-Transfer-Encoding: base64\n\n{codec.base64(bytes)}"
+}
+
+// A part that holds this message.
+pub fn enclosed(mail: Str) -> Text { "Content-Type: message/rfc822\n\n{mail}" }
