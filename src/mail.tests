@@ -2,7 +2,7 @@ import codec
 import time
 import zone { Zone }
 import extra/mbox
-import ./sample_mail { attached, base64_part, desk, enclosed, message, one_part }
+import ./sample_mail { attached, base64_part, date_at, desk, enclosed, mailbox, message, one_part }
 
 const row = "EUR/USD,1.08,1.09,2027-01-07T09:00:00Z"
 const table_text = "pair,bid,ask,time\r\n{row}\r\n"
@@ -54,12 +54,9 @@ test "every sheet is read, and other mail and attachments are passed over" {
 
 test "a forwarded sheet belongs to the dealer who first sent it" {
   inner = message(ann, [attached(row)])
-  part = each(
-    "Content-Type: message/rfc822\n\n{inner}",
-    base64_part("application/octet-stream; name=fwd.eml", inner),
-  )
+  part = each(enclosed(inner), base64_part("application/octet-stream; name=fwd.eml", inner))
 
-  expect outcome(message("desk@us.example", [part])) == ["ann@bank.example EUR/USD 1.08"]
+  expect outcome(message(desk, [part])) == ["ann@bank.example EUR/USD 1.08"]
 }
 
 test "a message that was cut off isn't used, since its last rate may be too" {
@@ -69,11 +66,11 @@ test "a message that was cut off isn't used, since its last rate may be too" {
   cut = whole.cut_text("852").0
   reason = "{mime.RecoverableError.missing_final_boundary}"
   expect outcome(cut) == ["message 1 from ann@bank.example: {reason}"]
-  expect outcome(message("desk@us.example", ["Content-Type: message/rfc822\n\n{cut}"]))
-    == ["message 1 from desk@us.example, attachment from ann@bank.example: {reason}"]
+  expect outcome(message(desk, [enclosed(cut)]))
+    == ["message 1 from {desk}, attachment from ann@bank.example: {reason}"]
 }
 
-test "nor is a message of one part that stops in the middle of a line" {
+test "a message of one part that stops in the middle of a line isn't used" {
   expect outcome("From: {ann}\n{attached(row)}")
     == ["message 1 from ann@bank.example: the mailbox ends in the middle of a line"]
 }
@@ -85,7 +82,7 @@ test "a rate isn't used if the mail stops in it, at the end of an encoded line" 
   part = each(
     base64_part("text/csv", cut),
     "Content-Type: text/csv\nContent-Transfer-Encoding: quoted-printable\n\n{cut}=",
-    "Content-Type: message/rfc822\n\nFrom: {ann}\n{base64_part("text/csv", cut)}",
+    enclosed("From: {ann}\n{base64_part("text/csv", cut)}"),
   )
 
   mail = "From: {ann}\n{part}\n"
@@ -224,7 +221,7 @@ test "a sheet whose name and type don't say so is read after a blank line, or un
   expect outcome(message(ann, [part])) == ["ann@bank.example EUR/USD 1.08"]
 }
 
-test "such a sheet is reported if it has a title, or can't be decoded" {
+test "a sheet whose name and type don't say so is reported if it has a title, or can't be decoded" {
   part = each(
     base64_part("text/plain; name=rates.txt", "Alder Bank\r\n{table_text}"),
     base64_part("text/plain; name=rates.txt", table_text).replace("\n\n", "\n\n*A"),
@@ -289,7 +286,7 @@ test "mail whose attachments are hidden is reported, by its name or its type, wh
   text = each(
     "From: {ann}\n{part}\n",
     message(ann, [part]),
-    message("desk@us.example", ["Content-Type: message/rfc822\n\n{message(ann, [part])}"]),
+    message(desk, [enclosed(message(ann, [part]))]),
   )
 
   [reported] = outcome(text) else panic("there's one report")
@@ -303,12 +300,11 @@ test "a signature beside a sheet hides nothing, and isn't reported" {
 }
 
 test "wherever a mailbox is cut in its last message, that's reported or nothing is lost" {
-  separator = "From x Thu Jan  7 12:00:00 2027\n"
   later = message(ann, [attached("EUR/USD,1.2,1.3,2027-01-07T11:00:00Z")])
   ending = each("\n", "\r\n")
-  first = "{separator}{message(ann, [attached(row)])}\n".replace("\n", ending)
-  last = each(later, "From: desk@us.example\nContent-Type: message/rfc822\n\n{later}")
-  text = first + "{separator}{last}\n".replace("\n", ending)
+  first = mailbox([message(ann, [attached(row)])]).replace("\n", ending)
+  last = each(later, "From: {desk}\n{enclosed(later)}")
+  text = first + mailbox([last]).replace("\n", ending)
 
   for size in first.size + 1..=text.size {
     var inbox = Inbox()
@@ -422,8 +418,8 @@ test "nothing after a Date's day and time turns off the check on future stamps" 
 
 test "a forwarded sheet is held to its own mail's Date" {
   inner = message(ann, [attached(row)], date: "7 Jan 2027 08:44:59 +0000")
-  [reported] = outcome(message("desk@us.example", ["Content-Type: message/rfc822\n\n{inner}"]))
-    else panic("there's one report, and no quote")
+  [reported] =
+    outcome(message(desk, [enclosed(inner)])) else panic("there's one report, and no quote")
   expect reported.ends_with(sheet.RowProblem.future.message)
 }
 
@@ -483,10 +479,7 @@ test "an archive is reported by its name or its type, unopened, and the sheets a
 
 test "an archive is reported when it's the whole message, or is forwarded" {
   part = base64_part("application/zip; name=rates.zip", "PK")
-  text = each("From: {ann}\n{part}\n", message("desk@us.example", [
-    "Content-Type: message/rfc822\n\n{message(ann, [part])}",
-  ]))
-
+  text = each("From: {ann}\n{part}\n", message(desk, [enclosed(message(ann, [part]))]))
   [reported] = outcome(text) else panic("there's one report")
   expect reported.contains("from ann@bank.example, rates.zip: what's packed or encrypted")
 }
@@ -540,7 +533,7 @@ test "wherever an attached sheet is cut, its whole rows count and a part of one 
   for size in 0..=body.size {
     left = body[..size]
     whole_rows = left.count("\n")
-    cut = one_part(ann, "7 Jan 2027 12:00 +0000", header + left)
+    cut = one_part(ann, date_at("12:00"), header + left)
     read = outcome(sent_on(cut, ways + [last_way]))
     expect read.first_items(whole_rows).join("\n") == sent[..whole_rows].join("\n")
     if left.is_empty() or left.ends_with("\n") {
@@ -560,7 +553,7 @@ test "an attached message that's cut before its rows, or before its last boundar
 
   // Each is the most that can be left of a message, if it's still to show that it was cut.
   longest = each(
-    one_part(ann, "7 Jan 2027 12:00 +0000", "pair,bid,ask,tim"),
+    one_part(ann, date_at("12:00"), "pair,bid,ask,tim"),
     message(ann, [attached(row)]).trim_suffix("-\n"),
   )
 
@@ -575,7 +568,7 @@ test "an attached message that lacks only its last line end is read if it ends i
   last_way: Way,
 ) {
   text = each("pair,bid,ask,time\n{row}", "pair,bid,ask,time,note\n{row},firm")
-  expect outcome(sent_on(one_part(ann, "7 Jan 2027 12:00 +0000", text), ways + [last_way]))
+  expect outcome(sent_on(one_part(ann, date_at("12:00"), text), ways + [last_way]))
     == ["ann@bank.example EUR/USD 1.08"]
 }
 
@@ -645,7 +638,7 @@ test "each kind of damage skips just the attached message that has it, and names
   expect read[4].contains(" from {bob}: ")
 }
 
-test "an outer message with any of that damage is skipped whole" {
+test "each kind of damage to an outer message skips it whole" {
   inner = each(message(ann, [attached(row)]), Damage.stray_line.message_with([]))
   [only] = outcome(each(Damage.all).message_with([sheet_for("AAA"), enclosed(inner)]))
     else panic("there's one report, and no quote")

@@ -12,9 +12,23 @@ import ./sample_mail {
 const example: Str = embed "../examples/day.mbox"
 const drifting_example: Str = embed "../examples/drifting.mbox"
 
-fn with_tool(scene: fn()) {
+pub fn with_tool(scene: fn()) {
   scenarios.run(main, autostart: false, files: [("day.mbox", example), ("notes", "hello\n")], scene)
 }
+
+// What's printed, to four places, for a pair whose path is one quote of 7 January.
+pub fn direct_rate(pair: Str, bid: Str, ask: Str, time: Str, dealer: Str = alder) -> Text {
+  "{pair} bid {bid} ask {ask} oldest 2027-01-07T{time}Z\n"
+    + "  {pair.replace("/", " > ")}  {pair} {bid} {ask}  2027-01-07T{time}Z  {dealer}\n"
+}
+
+// The warning that a message was skipped, or else what's at this place inside it.
+pub fn warning(number: Int, from: Str, inside: Str?, reason: Str) -> Text {
+  place = if inside is some(part) { ", {part}" } else { "" }
+  "crossrate: skipped message {number} from {from}{place}: {reason}\n"
+}
+
+const too_late = "the time is more than 15 minutes after the mail was sent"
 
 test "the example's loop, rates and missing rates" with scenarios {
   expected = """
@@ -63,7 +77,7 @@ test "a moving market isn't arbitrage, and a skipped row changes the exit code" 
       exit_code: 3,
       stdout: "EUR/USD bid 1.2 ask 1.3 oldest 2027-01-07T11:00:00Z\n"
         + "  EUR > USD  EUR/USD 1.20 1.21  2027-01-07T11:00:00Z  ann@x\n",
-      stderr: "crossrate: skipped message 2 from ann@x, rates.csv, line 3: the bid is above the ask\n",
+      stderr: warning(2, "ann@x", "rates.csv, line 3", "the bid is above the ask"),
     }
 
     expect run_command("- GBP/USD", input: input).exit_code == 1
@@ -193,11 +207,6 @@ test "a mailbox that was cut off before a message's body says so" with scenarios
   })
 }
 
-// The warning for something in one of Alder Bank's messages.
-fn warning(number: Int, what: Str) -> Text {
-  "crossrate: skipped message {number} from fx@alder.example, {what}\n"
-}
-
 test "a forward isn't priced as spot" with scenarios {
   rows = """
     USD/TRY,SPOT,32.10,32.14,2027-01-07T09:00:00Z
@@ -213,25 +222,17 @@ test "a forward isn't priced as spot" with scenarios {
       stdout: "EUR/TRY bid 34.8285 ask 34.8784 oldest 2027-01-07T09:00:00Z\n"
         + "  EUR > USD  EUR/USD 1.0850 1.0852  2027-01-07T09:00:00Z  fx@alder.example\n"
         + "  USD > TRY  USD/TRY 32.10 32.14  2027-01-07T09:00:00Z  fx@alder.example\n",
-      stderr: warning(1, "rates.csv, line 3: the tenor isn't spot"),
+      stderr: warning(1, alder, "rates.csv, line 3", "the tenor isn't spot"),
     }
   })
 }
 
-const too_late = "the time is more than 15 minutes after the mail was sent"
-
 test "Tokyo time that's marked Z doesn't beat the dealer's real update" with scenarios {
+  mismarked = attached("USD/JPY,149.51,149.54,2027-01-07T09:00:00Z")
+  update = attached("USD/JPY,150.51,150.54,2027-01-07T15:00:00+09:00")
   input = mailbox([
-    message(
-      alder,
-      [attached("USD/JPY,149.51,149.54,2027-01-07T09:00:00Z")],
-      date: date_at("09:05", "+0900"),
-    ),
-    message(
-      alder,
-      [attached("USD/JPY,150.51,150.54,2027-01-07T15:00:00+09:00")],
-      date: date_at("15:05", "+0900"),
-    ),
+    message(alder, [mismarked], date: date_at("09:05", "+0900")),
+    message(alder, [update], date: date_at("15:05", "+0900")),
   ])
 
   with_tool(() => {
@@ -239,7 +240,7 @@ test "Tokyo time that's marked Z doesn't beat the dealer's real update" with sce
       exit_code: 3,
       stdout: "USD/JPY bid 150.5100 ask 150.5400 oldest 2027-01-07T06:00:00Z\n"
         + "  USD > JPY  USD/JPY 150.51 150.54  2027-01-07T06:00:00Z  fx@alder.example\n",
-      stderr: warning(1, "rates.csv, line 2: {too_late}"),
+      stderr: warning(1, alder, "rates.csv, line 2", too_late),
     }
   })
 }
@@ -249,17 +250,12 @@ test "a spot quote from exactly 15 minutes after its mail is used" with scenario
     EUR/USD,1.0850,1.0852,2027-01-07T09:00:00Z, sp\u{20}
     USD/JPY,149.51,149.54,2027-01-07T09:20:00Z,Spot
     """
-  input = mailbox([
-    message(
-      alder,
-      [
-        attached(rows, header: "pair,bid,ask,time,Tenor"),
-        base64_part("application/pdf; name=outlook.pdf", "%PDF-1.4\n%%EOF\n"),
-      ],
-      date: date_at("09:05"),
-    ),
-  ])
+  parts = [
+    attached(rows, header: "pair,bid,ask,time,Tenor"),
+    base64_part("application/pdf; name=outlook.pdf", "%PDF-1.4\n%%EOF\n"),
+  ]
 
+  input = mailbox([message(alder, parts, date: date_at("09:05"))])
   with_tool(() => {
     expect run_command("- EUR/JPY --places 4", input: input) == CommandResult {
       stdout: "EUR/JPY bid 162.2183 ask 162.2809 oldest 2027-01-07T09:00:00Z\n"
@@ -269,7 +265,7 @@ test "a spot quote from exactly 15 minutes after its mail is used" with scenario
   })
 }
 
-test "a quote from a second later than that is skipped" with scenarios {
+test "a quote from 15 minutes and a second after its mail is skipped" with scenarios {
   rows = ["EUR/USD,1.0850,1.0852,09:00:00", "USD/JPY,149.51,149.54,09:20:01"]
   input = mailbox([rates_from(alder, "09:05", rows)])
   with_tool(() => {
@@ -278,7 +274,7 @@ test "a quote from a second later than that is skipped" with scenarios {
       stdout: "EUR/JPY no rate: no quotes link these currencies\n"
         + "USD/EUR bid 0.9214 ask 0.9217 oldest 2027-01-07T09:00:00Z\n"
         + "  USD > EUR  EUR/USD 1.0850 1.0852  2027-01-07T09:00:00Z  fx@alder.example\n",
-      stderr: warning(1, "rates.csv, line 3: {too_late}"),
+      stderr: warning(1, alder, "rates.csv, line 3", too_late),
     }
   })
 }
@@ -294,13 +290,10 @@ test "a zipped update is reported, and the sheet beside it is read" with scenari
     z585AAAAPQAAAAkAAAAAAAAAAAAAAIABAAAAAHJhdGVzLmNzdlBLBQYAAAAAAQABADcAAABgAAAA
     AAA=
     """
+  beside = attached("GBP/USD,1.2700,1.2703,2027-01-07T15:00:00Z")
   input = mailbox([
     rates_from(alder, "09:05", ["USD/JPY,149.51,149.54,09:00:00"]),
-    message(
-      alder,
-      [zipped, attached("GBP/USD,1.2700,1.2703,2027-01-07T15:00:00Z")],
-      date: date_at("15:05"),
-    ),
+    message(alder, [zipped, beside], date: date_at("15:05")),
   ])
 
   with_tool(() => {
@@ -308,11 +301,12 @@ test "a zipped update is reported, and the sheet beside it is read" with scenari
       exit_code: 3,
       stdout: "USD/JPY bid 149.5100 ask 149.5400 oldest 2027-01-07T09:00:00Z\n"
         + "  USD > JPY  USD/JPY 149.51 149.54  2027-01-07T09:00:00Z  fx@alder.example\n"
-        + "GBP/USD bid 1.2700 ask 1.2703 oldest 2027-01-07T15:00:00Z\n"
-        + "  GBP > USD  GBP/USD 1.2700 1.2703  2027-01-07T15:00:00Z  fx@alder.example\n",
+        + direct_rate("GBP/USD", "1.2700", "1.2703", "15:00:00"),
       stderr: warning(
         2,
-        "rates.zip: what's packed or encrypted can't be read, so ask for a plain CSV",
+        alder,
+        "rates.zip",
+        "what's packed or encrypted can't be read, so ask for a plain CSV",
       ),
     }
   })
@@ -331,7 +325,7 @@ test "a bad row in the morning doesn't stop the afternoon's mail from being read
       exit_code: 3,
       stdout: "USD/JPY bid 150.5100 ask 150.5400 oldest 2027-01-07T15:00:00Z\n"
         + "  USD > JPY  USD/JPY 150.51 150.54  2027-01-07T15:00:00Z  fx@alder.example\n",
-      stderr: warning(1, "rates.csv, line 3: the bid is above the ask"),
+      stderr: warning(1, alder, "rates.csv, line 3", "the bid is above the ask"),
     }
   })
 }
@@ -363,10 +357,9 @@ test "each bad row is reported" with scenarios {
   with_tool(() => {
     expect run_command("- EUR/USD --places 4", input: input) == CommandResult {
       exit_code: 3,
-      stdout: "EUR/USD bid 1.0850 ask 1.0852 oldest 2027-01-07T09:00:00Z\n"
-        + "  EUR > USD  EUR/USD 1.0850 1.0852  2027-01-07T09:00:00Z  fx@alder.example\n",
-      stderr: warning(1, "rates.csv, line 2: the bid is above the ask")
-        + warning(1, "rates.csv, line 4: a rate is zero"),
+      stdout: direct_rate("EUR/USD", "1.0850", "1.0852", "09:00:00"),
+      stderr: warning(1, alder, "rates.csv, line 2", "the bid is above the ask")
+        + warning(1, alder, "rates.csv, line 4", "a rate is zero"),
     }
   })
 }
@@ -570,7 +563,8 @@ test "an exclusion that matches no quote is named, and nothing is printed" with 
   })
 }
 
-test "a skipped row is no match, and each such exclusion is named after the skips" with scenarios {
+test "a skipped row is no match, and unmatched exclusions are named after the skips"
+    with scenarios {
   input = mailbox([
     rates_from(alder, "09:02", ["EUR/USD,1.0850,1.0852,09:00:00", "USD/CHF,0,1,09:00:00"]),
   ])
@@ -578,7 +572,7 @@ test "a skipped row is no match, and each such exclusion is named after the skip
     expect run_command("- EUR/USD --exclude {alder}:usdchf --exclude FX@Adler", input: input)
       == CommandResult {
         exit_code: 2,
-        stderr: warning(1, "rates.csv, line 3: a rate is zero")
+        stderr: warning(1, alder, "rates.csv, line 3", "a rate is zero")
           + no_match("{alder}:usdchf")
           + no_match("FX@Adler"),
       }
@@ -729,7 +723,7 @@ test "an excluded or later quote overtakes nothing, but its mail's skips count" 
     expect run_command("- EUR/JPY EUR/TRY --places 4 {options}", input: input) == CommandResult {
       exit_code: 3,
       stdout: expected,
-      stderr: "crossrate: skipped message 2 from {birch}, rates.csv, line 3: the bid is above the ask\n",
+      stderr: warning(2, birch, "rates.csv, line 3", "the bid is above the ask"),
     }
   })
 }
@@ -942,8 +936,7 @@ test "an amount follows the quotes that the other options leave" with scenarios 
     expect run_command("- EUR/JPY {options}", input: input) == CommandResult {
       exit_code: 3,
       stdout: expected,
-      stderr: "crossrate: skipped message 4 from ops@dogwood.example, rates.csv, line 2: "
-        + "the bid is above the ask\n",
+      stderr: warning(4, "ops@dogwood.example", "rates.csv, line 2", "the bid is above the ask"),
     }
   })
 }
@@ -1023,12 +1016,6 @@ fn alder_morning() -> Text {
   )
 }
 
-// What's printed, to four places, for a pair whose path is one of Alder's quotes of 7 January.
-fn alder_rate(pair: Str, bid: Str, ask: Str, time: Str) -> Text {
-  "{pair} bid {bid} ask {ask} oldest 2027-01-07T{time}Z\n"
-    + "  {pair.replace("/", " > ")}  {pair} {bid} {ask}  2027-01-07T{time}Z  {alder}\n"
-}
-
 const cut_sheet = """
   pair,time,ask,bid
   GBP/USD,2027-01-07T15:00:00Z,1.2703,1.2700
@@ -1043,15 +1030,14 @@ test "a rate that's cut short in an attached message is skipped, and the rows ab
   with_tool(() => {
     expect run_command("- EUR/USD GBP/USD --places 4", input: input) == CommandResult {
       exit_code: 3,
-      stdout: alder_rate("EUR/USD", "1.0850", "1.0852", "09:00:00")
-        + alder_rate("GBP/USD", "1.2700", "1.2703", "15:00:00"),
-      stderr: "crossrate: skipped message 2 from {desk}, attachment from {alder}, "
-        + "attachment, line 3: {cut_short}\n",
+      stdout: direct_rate("EUR/USD", "1.0850", "1.0852", "09:00:00")
+        + direct_rate("GBP/USD", "1.2700", "1.2703", "15:00:00"),
+      stderr: warning(2, desk, "attachment from {alder}, attachment, line 3", cut_short),
     }
   })
 }
 
-test "so is one in a message that's attached as a file" with scenarios {
+test "a rate that's cut short in a message that's attached as a file is skipped" with scenarios {
   cut = one_part(alder, date_at("15:05"), cut_sheet)
   file = base64_part("application/octet-stream; name=\"update.eml\"", cut)
   input = mailbox([message(desk, [file])])
@@ -1059,9 +1045,8 @@ test "so is one in a message that's attached as a file" with scenarios {
     expect run_command("- EUR/USD GBP/USD --places 4", input: input) == CommandResult {
       exit_code: 1,
       stdout: "EUR/USD no rate: no quotes link these currencies\n"
-        + alder_rate("GBP/USD", "1.2700", "1.2703", "15:00:00"),
-      stderr: "crossrate: skipped message 1 from {desk}, update.eml from {alder}, "
-        + "attachment, line 3: {cut_short}\n",
+        + direct_rate("GBP/USD", "1.2700", "1.2703", "15:00:00"),
+      stderr: warning(1, desk, "update.eml from {alder}, attachment, line 3", cut_short),
     }
   })
 }
@@ -1072,9 +1057,8 @@ test "an attached message that stops in its header is reported" with scenarios {
   with_tool(() => {
     expect run_command("- EUR/USD --places 4", input: input) == CommandResult {
       exit_code: 3,
-      stdout: alder_rate("EUR/USD", "1.0850", "1.0852", "09:00:00"),
-      stderr: "crossrate: skipped message 2 from {desk}, attachment from {alder}: "
-        + "the message stops in its header\n",
+      stdout: direct_rate("EUR/USD", "1.0850", "1.0852", "09:00:00"),
+      stderr: warning(2, desk, "attachment from {alder}", "the message stops in its header"),
     }
   })
 }
@@ -1128,14 +1112,10 @@ test "a forward isn't priced as spot, whatever is around its column's heading" w
   with_tool(() => {
     expect run_command("- EUR/JPY USD/CHF --places 4", input: input) == CommandResult {
       exit_code: 3,
-      stdout: afternoon_euro_to_yen
-        + "USD/CHF bid 0.8800 ask 0.8803 oldest 2027-01-07T15:03:00Z\n"
-        + "  USD > CHF  USD/CHF 0.8800 0.8803  2027-01-07T15:03:00Z  {cedar}\n",
-      stderr: ["1 from {alder}", "2 from {birch}", "3 from {cedar}"]
-        .map(
-          mail => "crossrate: skipped message {mail}, attachment, line 3: the tenor isn't spot\n"
-        )
-        .join(""),
+      stdout: afternoon_euro_to_yen + direct_rate("USD/CHF", "0.8800", "0.8803", "15:03:00", cedar),
+      stderr: warning(1, alder, "attachment, line 3", "the tenor isn't spot")
+        + warning(2, birch, "attachment, line 3", "the tenor isn't spot")
+        + warning(3, cedar, "attachment, line 3", "the tenor isn't spot"),
     }
   })
 }
@@ -1158,8 +1138,8 @@ test "a mistyped year doesn't beat the afternoon's rate, however its mail's zone
   with_tool(() => {
     expect run_command("- EUR/USD --places 4", input: input) == CommandResult {
       exit_code: 3,
-      stdout: alder_rate("EUR/USD", "1.0950", "1.0952", "15:00:00"),
-      stderr: warning(1, "attachment, line 2: {too_late}"),
+      stdout: direct_rate("EUR/USD", "1.0950", "1.0952", "15:00:00"),
+      stderr: warning(1, alder, "attachment, line 2", too_late),
     }
   })
 }
@@ -1171,9 +1151,9 @@ test "a zone that can't be read is UTC-12, to the second" with scenarios {
   with_tool(() => {
     expect run_command("- EUR/USD GBP/USD --places 4", input: input) == CommandResult {
       exit_code: 1,
-      stdout: alder_rate("EUR/USD", "1.0850", "1.0852", "21:20:00")
+      stdout: direct_rate("EUR/USD", "1.0850", "1.0852", "21:20:00")
         + "GBP/USD no rate: no quotes link these currencies\n",
-      stderr: warning(1, "attachment, line 3: {too_late}"),
+      stderr: warning(1, alder, "attachment, line 3", too_late),
     }
   })
 }
@@ -1196,8 +1176,12 @@ test "a malformed attached message is skipped alone, and reported as its own sen
       stdout: "EUR/CHF bid 0.9636 ask 0.9642 oldest 2027-01-07T15:00:00Z\n"
         + "  EUR > USD  EUR/USD 1.0950 1.0952  2027-01-07T15:00:00Z  {alder}\n"
         + "  USD > CHF  USD/CHF 0.8800 0.8803  2027-01-07T15:03:00Z  {cedar}\n",
-      stderr: "crossrate: skipped message 2 from {desk}, attachment from news@birch.example: "
-        + "{mime.RecoverableError.stray_line}\n",
+      stderr: warning(
+        2,
+        desk,
+        "attachment from news@birch.example",
+        "{mime.RecoverableError.stray_line}",
+      ),
     }
   })
 }

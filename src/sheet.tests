@@ -116,7 +116,7 @@ test "a spot row is a quote, in any case and with spaces around its tenor" {
   expect parse(text, from_ann) == Sheet { quotes: [quoted("EUR/USD 1 2")] }
 }
 
-test "a row with any other tenor, or a blank one, is a bad row" {
+test "a row whose tenor is blank, or anything but spot, is a bad row" {
   tenor = each("3M", "TOM", "", " ", "S", "SPO", "SP OT", "SPOT/NEXT")
   text = with_tenor(each(0..=4), each("tenor", " Tenor "), tenor)
   expect parse(text, from_ann) == Sheet { bad_rows: [BadRow { line: 2, problem: :tenor }] }
@@ -166,7 +166,7 @@ test "no marks around a tenor's heading let a forward through" (
   expect bare.quotes.is_empty()
 }
 
-test "marks count in any other heading, and in a tenor's cell" {
+test "marks count in every heading but the tenor's, and in a tenor's cell" {
   expect parse(with_tenor(0, each("tenor 2", "tenor (days)", "t\u{e9}nor"), "3M"), from_ann)
     == Sheet { quotes: [quoted("EUR/USD 1 2")] }
   expect parse("pair,bid\u{a0},ask,time\n", from_ann) fails ColumnError { name: "bid" }
