@@ -2,7 +2,9 @@ import codec
 import time
 import zone { Zone }
 import extra/mbox
-import ./sample_mail { attached, base64_part, date_at, desk, enclosed, mailbox, message, one_part }
+import ./sample_mail {
+  attached, base64_part, date_at, desk, enclosed, mailbox, message, one_part, with_boundary,
+}
 
 const row = "EUR/USD,1.08,1.09,2027-01-07T09:00:00Z"
 const table_text = "pair,bid,ask,time\r\n{row}\r\n"
@@ -688,12 +690,6 @@ test "no change to an attached message costs a quote from outside it" (
   mail = among_sheets(last_way.part_with(sent_on(inner, ways)))
   read = outcome(if has_crlf { mail.replace("\n", "\r\n") } else { mail })
   expect quotes_around.all(quote => read.has(quote))
-}
-
-// The message with this in place of the boundary that it was written with.
-fn with_boundary(mail: Str, boundary: Str) -> Text {
-  after = mail.cut_text("boundary=").1 else panic("it has several parts")
-  mail.replace("{after.cut('\n').0}", boundary)
 }
 
 const shared_boundary =

@@ -6,7 +6,7 @@ import ./amount_model
 import ./choice_model as model
 import ./sample_mail {
   alder, attached, base64_part, birch, cedar, date_at, desk, enclosed, mailbox, message, one_part,
-  rates_from,
+  rates_from, with_boundary,
 }
 
 const example: Str = embed "../examples/day.mbox"
@@ -302,12 +302,7 @@ test "a zipped update is reported, and the sheet beside it is read" with scenari
       stdout: "USD/JPY bid 149.5100 ask 149.5400 oldest 2027-01-07T09:00:00Z\n"
         + "  USD > JPY  USD/JPY 149.51 149.54  2027-01-07T09:00:00Z  fx@alder.example\n"
         + direct_rate("GBP/USD", "1.2700", "1.2703", "15:00:00"),
-      stderr: warning(
-        2,
-        alder,
-        "rates.zip",
-        "what's packed or encrypted can't be read, so ask for a plain CSV",
-      ),
+      stderr: warning(2, alder, "rates.zip", packed),
     }
   })
 }
@@ -1200,5 +1195,204 @@ test "blank rows above a sheet's header are passed over in silence" with scenari
   with_tool(() => {
     expect run_command("- EUR/JPY --places 4", input: input)
       == CommandResult { stdout: afternoon_euro_to_yen }
+  })
+}
+
+test "a wrong quote takes two sound ones with it, and is pointed out" with scenarios {
+  input = mailbox([
+    rates_from(cedar, "18:00", ["EUR/USD,1.1850,1.1852,09:02:00"]),
+    rates_from(alder, "18:00", ["EUR/USD,1.0850,1.0852,09:00:00"]),
+    rates_from(birch, "18:00", [
+      "EUR/USD,1.0849,1.0853,09:01:00", "USD/JPY,150.00,150.05,09:01:00",
+    ]),
+  ])
+
+  expected = """
+    Arbitrage loop gains 919.65 bp
+      EUR > USD  EUR/USD 1.1850 1.1852  2027-01-07T09:02:00Z  desk@cedar.example
+      USD > EUR  EUR/USD 1.0850 1.0852  2027-01-07T09:00:00Z  fx@alder.example
+    Arbitrage loop gains 918.65 bp
+      USD > EUR  EUR/USD 1.0849 1.0853  2027-01-07T09:01:00Z  rates@birch.example
+      EUR > USD  EUR/USD 1.1850 1.1852  2027-01-07T09:02:00Z  desk@cedar.example
+    3 quotes are left out of every path.
+    This one is in 2 of the 2 loops: EUR/USD 1.1850 1.1852  2027-01-07T09:02:00Z  desk@cedar.example
+
+    EUR/JPY no rate: every path uses a quote from an arbitrage loop
+    USD/JPY bid 150.0000 ask 150.0500 oldest 2027-01-07T09:01:00Z
+      USD > JPY  USD/JPY 150.00 150.05  2027-01-07T09:01:00Z  rates@birch.example
+
+    """
+  with_tool(() => {
+    expect run_command("- EUR/JPY USD/JPY --places 4", input: input)
+      == CommandResult { exit_code: 1, stdout: expected }
+  })
+}
+
+test "a loop that gains exactly the tolerance stands, and ties go by legs and then spread"
+    with scenarios {
+  input = mailbox([
+    rates_from(alder, "18:00", [
+      "USD/TRY,31.96,32.00,09:00:00", "EUR/USD,1.0850,1.0851,09:00:00",
+      "USD/JPY,150.00,150.01,09:30:00",
+    ]),
+    rates_from(birch, "18:00", ["USD/TRY,32.08,32.10,09:00:00", "EUR/JPY,162.60,162.90,09:00:00"]),
+  ])
+
+  expected = """
+    USD/TRY bid 32.0800 ask 32.1000 oldest 2027-01-07T09:00:00Z
+      USD > TRY  USD/TRY 32.08 32.10  2027-01-07T09:00:00Z  rates@birch.example
+    EUR/JPY bid 162.6000 ask 162.9000 oldest 2027-01-07T09:00:00Z
+      EUR > JPY  EUR/JPY 162.60 162.90  2027-01-07T09:00:00Z  rates@birch.example
+
+    """
+  with_tool(() => {
+    expect run_command("- USD/TRY EUR/JPY --places 4 --tolerance-bp 25", input: input)
+      == CommandResult { stdout: expected }
+  })
+}
+
+test "sheets that only their headers give away are priced, even to no places" with scenarios {
+  tabs = "Time\tASK\tBid\tpair\r\n2027-01-07T10:00:00+01:00\t1.0852\t1.0850\teurusd\r\n"
+  bars = "Content-Type: application/x-download; name=rates\n"
+    + "Content-Transfer-Encoding: quoted-printable\n\n"
+    + "pair|bid|ask|time\nUSD/IDR|15800|15810|2027-01-07T09:05:00Z\n"
+  input = mailbox([
+    message(alder, [base64_part("text/plain; name=rates.txt", tabs)]),
+    message(birch, [bars]),
+  ])
+
+  expected = """
+    EUR/IDR bid 17143 ask 17158 oldest 2027-01-07T09:00:00Z
+      EUR > USD  EUR/USD 1.0850 1.0852  2027-01-07T09:00:00Z  fx@alder.example
+      USD > IDR  USD/IDR 15800 15810  2027-01-07T09:05:00Z  rates@birch.example
+    IDR/EUR bid 0 ask 1 oldest 2027-01-07T09:00:00Z
+      IDR > USD  USD/IDR 15800 15810  2027-01-07T09:05:00Z  rates@birch.example
+      USD > EUR  EUR/USD 1.0850 1.0852  2027-01-07T09:00:00Z  fx@alder.example
+
+    """
+  with_tool(() => {
+    expect run_command("- euridr idr/eur --places 0", input: input)
+      == CommandResult { stdout: expected }
+  })
+}
+
+test "a day with an unknown zone ends in UTC-12, and a garbled Date checks nothing" with scenarios {
+  rows = "EUR/USD,1.0850,1.0852,2027-01-08T12:14:59Z\nGBP/USD,1.2700,1.2703,2027-01-08T12:15:00Z"
+  next_year = "USD/JPY,150.00,150.05,2028-01-07T09:00:00Z"
+  input = mailbox([
+    one_part(alder, "2027-01-07 IST", "pair,bid,ask,time\n{rows}\n"),
+    one_part(birch, date_at("25:05:00"), "pair,bid,ask,time\n{next_year}\n"),
+  ])
+
+  expected = """
+    EUR/USD bid 1.0850 ask 1.0852 oldest 2027-01-08T12:14:59Z
+      EUR > USD  EUR/USD 1.0850 1.0852  2027-01-08T12:14:59Z  fx@alder.example
+    GBP/USD no rate: no quotes link these currencies
+    USD/JPY bid 150.0000 ask 150.0500 oldest 2028-01-07T09:00:00Z
+      USD > JPY  USD/JPY 150.00 150.05  2028-01-07T09:00:00Z  rates@birch.example
+
+    """
+  with_tool(() => {
+    expect run_command("- EUR/USD GBP/USD USD/JPY --places 4", input: input) == CommandResult {
+      exit_code: 1,
+      stdout: expected,
+      stderr: warning(1, alder, "attachment, line 3", too_late),
+    }
+  })
+}
+
+test "a .eml file with its outer message's boundary costs that message's own sheet too"
+    with scenarios {
+  file = """
+    Content-Type: application/octet-stream; name=update.eml
+
+    From: fx@alder.example
+    Content-Type: multipart/mixed; boundary=b
+
+    --b
+    Content-Type: text/csv
+
+    pair,time,ask,bid
+    EUR/USD,2027-01-07T15:00:00Z,1.0952,1.0
+    """
+  own = attached("USD/CHF,0.8800,0.8803,2027-01-07T15:00:00Z")
+  outer = message(cedar, [own, file], date: date_at("18:00"))
+  input = mailbox([alder_morning(), with_boundary(outer, "b")])
+  with_tool(() => {
+    expect run_command("- EUR/USD USD/CHF --places 4", input: input) == CommandResult {
+      exit_code: 1,
+      stdout: direct_rate("EUR/USD", "1.0850", "1.0852", "09:00:00")
+        + "USD/CHF no rate: no quotes link these currencies\n",
+      stderr: warning(2, cedar, none, clash),
+    }
+  })
+}
+
+const clash = "an attached message has the same boundary, so their parts can't be told apart"
+const packed = "what's packed or encrypted can't be read, so ask for a plain CSV"
+const workbook = "a workbook can't be read, so ask for it as CSV"
+
+test "an archive's type outranks every name but a workbook's, and a .dat file may be a sheet"
+    with scenarios {
+  update = "pair,bid,ask,time\nEUR/USD,1.0950,1.0952,2027-01-07T15:00:00Z\n"
+  pound = "pair,bid,ask,time\nGBP/USD,1.2700,1.2703,2027-01-07T15:00:00Z\n"
+  parts = [
+    base64_part("application/zip; name=update.eml", one_part(alder, date_at("18:00"), update)),
+    base64_part("application/zip; name=update.csv", update),
+    base64_part("application/zip; name=update.xlsx", update),
+    base64_part("application/octet-stream; name=winmail.dat", update),
+    base64_part("application/octet-stream; name=more.dat", pound),
+  ]
+
+  input = mailbox([alder_morning(), message(alder, parts, date: date_at("18:00"))])
+  expected = """
+    EUR/GBP bid 0.8541 ask 0.8545 oldest 2027-01-07T09:00:00Z
+      EUR > USD  EUR/USD 1.0850 1.0852  2027-01-07T09:00:00Z  fx@alder.example
+      USD > GBP  GBP/USD 1.2700 1.2703  2027-01-07T15:00:00Z  fx@alder.example
+
+    """
+  with_tool(() => {
+    expect run_command("- EUR/GBP --places 4", input: input) == CommandResult {
+      exit_code: 3,
+      stdout: expected,
+      stderr: warning(2, alder, "update.eml", packed)
+        + warning(2, alder, "update.csv", packed)
+        + warning(2, alder, "update.xlsx", workbook)
+        + warning(2, alder, "winmail.dat", packed),
+    }
+  })
+}
+
+test "blank rows count in a report's line, and a title or a second tenor skips its sheet"
+    with scenarios {
+  morning = "EUR/USD,1.0850,1.0852,2027-01-07T09:00:00Z\nGBP/USD,0,1.2703,2027-01-07T09:00:00Z"
+  texts = [
+    ",,,\n\n;;\npair,bid,ask,time\n{morning}\n",
+    ",,,\nAlder's afternoon rates\npair,bid,ask,time\n{alder_euro}\n",
+    "pair,bid,ask,time,Tenor,tenor:\n{alder_euro},SP,SP\n",
+  ]
+
+  input = mailbox(texts.map(text => one_part(alder, date_at("18:00"), text)))
+  with_tool(() => {
+    expect run_command("- EUR/USD --places 4", input: input) == CommandResult {
+      exit_code: 3,
+      stdout: direct_rate("EUR/USD", "1.0850", "1.0852", "09:00:00"),
+      stderr: warning(1, alder, "attachment, line 6", "a rate is zero")
+        + warning(2, alder, "attachment", "its first row needs one column named pair")
+        + warning(3, alder, "attachment", "its first row needs one column named tenor"),
+    }
+  })
+}
+
+test "a mailbox that's cut after a whole message keeps it, and reports what follows"
+    with scenarios {
+  update = rates_from(alder, "18:00", ["EUR/USD,1.0950,1.0952,15:00:00"])
+  input = mailbox([alder_morning(), update]) + "Fro"
+  with_tool(() => {
+    expect run_command("- EUR/USD --places 4", input: input) == CommandResult {
+      exit_code: 3,
+      stdout: direct_rate("EUR/USD", "1.0950", "1.0952", "15:00:00"),
+      stderr: "crossrate: skipped what follows message 2: the mailbox ends in the middle of a line\n",
+    }
   })
 }

@@ -38,6 +38,12 @@ pub fn one_part(from: Str, date: Str, sheet: Str) -> Text {
   "From: {from}\nDate: {date}\nContent-Type: text/csv; charset=utf-8\n\n{sheet}"
 }
 
+// The message with this in place of the boundary that it was written with.
+pub fn with_boundary(mail: Str, boundary: Str) -> Text {
+  after = mail.cut_text("boundary=").1 else panic("it has several parts")
+  mail.replace("{after.cut('\n').0}", boundary)
+}
+
 // A part that holds a sheet with these rows.
 pub fn attached(rows: Str, header: Str = "pair,bid,ask,time") -> Text {
   "Content-Type: text/csv; name=rates.csv\n\n{header}\n{rows}"
