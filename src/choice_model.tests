@@ -1,5 +1,6 @@
 // A slow, plain version of the rules for which quotes count. It shares no code with the program.
 import random { Rng }
+import ./sample_mail { mailbox, rates_from }
 
 // A row that's stamped at this minute past nine, with no spread.
 pub data Row { dealer: Text, base: Text, counter: Text, price: Text, minute: Int }
@@ -72,4 +73,24 @@ pub fn choose(rows: [Row], choice: Choice) -> Stages {
   })
 
   Stages { standing, kept, remaining }
+}
+
+// A mailbox that has a message for each row.
+pub fn mail_of(rows: [Row]) -> Text {
+  mailbox(rows.map(row => {
+    prices = "{row.base}/{row.counter},{row.price},{row.price}"
+    rates_from(row.dealer, "09:10", ["{prices},09:0{row.minute}:00"])
+  }))
+}
+
+// Each option that the choice needs, with a space before it.
+pub fn options_of(choice: Choice) -> List<Text> {
+  var options = choice.excluded.map(named => {
+    pair = if named.currencies.is_empty() { "" } else { ":{named.currencies.join("/")}" }
+    " --exclude {named.dealer}{pair}"
+  })
+
+  if choice.as_of is some(minute) { options.push(" --as-of 2027-01-07T09:0{minute}:00Z") }
+  if choice.overtaken_after is some(minutes) { options.push(" --overtaken-after {minutes}m") }
+  options
 }
