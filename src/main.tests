@@ -2,8 +2,8 @@
 import extra/mime
 import server/scenarios { CommandResult, run_command }
 import ./sample_mail {
-  alder, attached, base64_part, birch, cedar, date_at, desk, enclosed, mailbox, message, one_part,
-  rates_from, with_boundary,
+  alder, alder_euro, alder_morning, attached, base64_part, birch, birch_yen, cedar, date_at, desk,
+  enclosed, mailbox, message, one_part, rates_from, with_boundary,
 }
 
 const example: Str = embed "../examples/day.mbox"
@@ -18,6 +18,14 @@ pub fn direct_rate(pair: Str, bid: Str, ask: Str, time: Str, dealer: Str = alder
   "{pair} bid {bid} ask {ask} oldest 2027-01-07T{time}Z\n"
     + "  {pair.replace("/", " > ")}  {pair} {bid} {ask}  2027-01-07T{time}Z  {dealer}\n"
 }
+
+// What's printed, to four places, for `alder_euro` and `birch_yen`.
+pub const afternoon_euro_to_yen = """
+  EUR/JPY bid 164.2500 ask 164.3348 oldest 2027-01-07T15:00:00Z
+    EUR > USD  EUR/USD 1.0950 1.0952  2027-01-07T15:00:00Z  fx@alder.example
+    USD > JPY  USD/JPY 150.00 150.05  2027-01-07T15:02:00Z  rates@birch.example
+
+  """
 
 // The warning that a message was skipped, or else what's at this place inside it.
 pub fn warning(number: Int, from: Str, inside: Str?, reason: Str) -> Text {
@@ -222,26 +230,6 @@ test "a mailbox that was cut off before a message's body says so" with scenarios
   })
 }
 
-test "a forward isn't priced as spot" with scenarios {
-  rows = """
-    USD/TRY,SPOT,32.10,32.14,2027-01-07T09:00:00Z
-    USD/TRY,3M,35.20,35.40,2027-01-07T09:01:00Z
-    EUR/USD,SPOT,1.0850,1.0852,2027-01-07T09:00:00Z
-    """
-  input = mailbox([
-    message(alder, [attached(rows, header: "pair,tenor,bid,ask,time")], date: date_at("09:05")),
-  ])
-  with_tool(() => {
-    expect run_command("- EUR/TRY --places 4", input: input) == CommandResult {
-      exit_code: 3,
-      stdout: "EUR/TRY bid 34.8285 ask 34.8784 oldest 2027-01-07T09:00:00Z\n"
-        + "  EUR > USD  EUR/USD 1.0850 1.0852  2027-01-07T09:00:00Z  fx@alder.example\n"
-        + "  USD > TRY  USD/TRY 32.10 32.14  2027-01-07T09:00:00Z  fx@alder.example\n",
-      stderr: warning(1, alder, "rates.csv, line 3", "the tenor isn't spot"),
-    }
-  })
-}
-
 test "Tokyo time that's marked Z doesn't beat the dealer's real update" with scenarios {
   mismarked = attached("USD/JPY,149.51,149.54,2027-01-07T09:00:00Z")
   update = attached("USD/JPY,150.51,150.54,2027-01-07T15:00:00+09:00")
@@ -336,40 +324,6 @@ test "a bad row in the morning doesn't stop the afternoon's mail from being read
       stdout: "USD/JPY bid 150.5100 ask 150.5400 oldest 2027-01-07T15:00:00Z\n"
         + "  USD > JPY  USD/JPY 150.51 150.54  2027-01-07T15:00:00Z  fx@alder.example\n",
       stderr: warning(1, alder, "rates.csv, line 3", "the bid is above the ask"),
-    }
-  })
-}
-
-test "a row of blank cells doesn't end its sheet" with scenarios {
-  rows = """
-    EUR/USD,1.0850,1.0852,2027-01-07T09:00:00Z
-    ,,,
-    USD/JPY,149.51,149.54,2027-01-07T09:00:00Z
-    """
-  input = mailbox([message(alder, [attached(rows)], date: date_at("09:05"))])
-  with_tool(() => {
-    expect run_command("- EUR/JPY --places 4", input: input) == CommandResult {
-      stdout: "EUR/JPY bid 162.2183 ask 162.2809 oldest 2027-01-07T09:00:00Z\n"
-        + "  EUR > USD  EUR/USD 1.0850 1.0852  2027-01-07T09:00:00Z  fx@alder.example\n"
-        + "  USD > JPY  USD/JPY 149.51 149.54  2027-01-07T09:00:00Z  fx@alder.example\n",
-    }
-  })
-}
-
-test "each bad row is reported" with scenarios {
-  rows = [
-    "GBP/USD,1.2703,1.2700,09:00:00",
-    "EUR/USD,1.0850,1.0852,09:00:00",
-    "USD/CHF,0,0.8852,09:00:00",
-  ]
-
-  input = mailbox([rates_from(alder, "09:05", rows)])
-  with_tool(() => {
-    expect run_command("- EUR/USD --places 4", input: input) == CommandResult {
-      exit_code: 3,
-      stdout: direct_rate("EUR/USD", "1.0850", "1.0852", "09:00:00"),
-      stderr: warning(1, alder, "rates.csv, line 2", "the bid is above the ask")
-        + warning(1, alder, "rates.csv, line 4", "a rate is zero"),
     }
   })
 }
@@ -514,14 +468,6 @@ test "the drifting example says what an amount comes to" with scenarios {
   })
 }
 
-fn alder_morning() -> Text {
-  one_part(
-    alder,
-    date_at("09:05"),
-    "pair,bid,ask,time\nEUR/USD,1.0850,1.0852,2027-01-07T09:00:00Z\n",
-  )
-}
-
 const cut_sheet = """
   pair,time,ask,bid
   GBP/USD,2027-01-07T15:00:00Z,1.2703,1.2700
@@ -569,15 +515,6 @@ test "an attached message that stops in its header is reported" with scenarios {
   })
 }
 
-const alder_euro = "EUR/USD,1.0950,1.0952,2027-01-07T15:00:00Z"
-const birch_yen = "USD/JPY,150.00,150.05,2027-01-07T15:02:00Z"
-const afternoon_euro_to_yen = """
-  EUR/JPY bid 164.2500 ask 164.3348 oldest 2027-01-07T15:00:00Z
-    EUR > USD  EUR/USD 1.0950 1.0952  2027-01-07T15:00:00Z  fx@alder.example
-    USD > JPY  USD/JPY 150.00 150.05  2027-01-07T15:02:00Z  rates@birch.example
-
-  """
-
 test "an attached message's last row counts if it has a line end, or ends in a whole time"
     with scenarios {
   input = mailbox([
@@ -590,39 +527,6 @@ test "an attached message's last row counts if it has a line end, or ends in a w
   with_tool(() => {
     expect run_command("- EUR/JPY --places 4", input: input)
       == CommandResult { stdout: afternoon_euro_to_yen }
-  })
-}
-
-test "a forward isn't priced as spot, whatever is around its column's heading" with scenarios {
-  alder_sheet = """
-    pair,bid,ask,time,Tenor\u{a0}
-    EUR/USD,1.0950,1.0952,2027-01-07T15:00:00Z,SPOT
-    EUR/USD,1.1950,1.1952,2027-01-07T15:01:00Z,3M
-    """
-  birch_sheet = """
-    pair,\u{200b}TENOR,bid,ask,time
-    USD/JPY,SP,150.00,150.05,2027-01-07T15:02:00Z
-    USD/JPY,6M,147.00,147.10,2027-01-07T15:03:00Z
-    """
-  cedar_sheet = """
-    pair,bid,ask,time,tenor:
-    USD/CHF,0.8800,0.8803,2027-01-07T15:03:00Z,spot
-    USD/CHF,0.8700,0.8705,2027-01-07T15:04:00Z,1Y
-    """
-  input = mailbox([
-    one_part(alder, date_at("15:05"), "{alder_sheet}\n"),
-    one_part(birch, date_at("15:05"), "{birch_sheet}\n"),
-    one_part(cedar, date_at("15:05"), "{cedar_sheet}\n"),
-  ])
-
-  with_tool(() => {
-    expect run_command("- EUR/JPY USD/CHF --places 4", input: input) == CommandResult {
-      exit_code: 3,
-      stdout: afternoon_euro_to_yen + direct_rate("USD/CHF", "0.8800", "0.8803", "15:03:00", cedar),
-      stderr: warning(1, alder, "attachment, line 3", "the tenor isn't spot")
-        + warning(2, birch, "attachment, line 3", "the tenor isn't spot")
-        + warning(3, cedar, "attachment, line 3", "the tenor isn't spot"),
-    }
   })
 }
 
@@ -689,23 +593,6 @@ test "a malformed attached message is skipped alone, and reported as its own sen
         "{mime.RecoverableError.stray_line}",
       ),
     }
-  })
-}
-
-test "blank rows above a sheet's header are passed over in silence" with scenarios {
-  input = mailbox([
-    alder_morning(),
-    one_part(alder, date_at("15:05"), ",,,\npair,bid,ask,time\n{alder_euro}\n"),
-    one_part(
-      birch,
-      date_at("15:05"),
-      "   \n,,,\npair,bid,ask,time\n{birch_yen}\n".replace(",", ";"),
-    ),
-  ])
-
-  with_tool(() => {
-    expect run_command("- EUR/JPY --places 4", input: input)
-      == CommandResult { stdout: afternoon_euro_to_yen }
   })
 }
 
@@ -870,27 +757,6 @@ test "an archive's type outranks every name but a workbook's, and a .dat file ma
         + warning(2, alder, "update.csv", packed)
         + warning(2, alder, "update.xlsx", workbook)
         + warning(2, alder, "winmail.dat", packed),
-    }
-  })
-}
-
-test "blank rows count in a report's line, and a title or a second tenor skips its sheet"
-    with scenarios {
-  morning = "EUR/USD,1.0850,1.0852,2027-01-07T09:00:00Z\nGBP/USD,0,1.2703,2027-01-07T09:00:00Z"
-  texts = [
-    ",,,\n\n;;\npair,bid,ask,time\n{morning}\n",
-    ",,,\nAlder's afternoon rates\npair,bid,ask,time\n{alder_euro}\n",
-    "pair,bid,ask,time,Tenor,tenor:\n{alder_euro},SP,SP\n",
-  ]
-
-  input = mailbox(texts.map(text => one_part(alder, date_at("18:00"), text)))
-  with_tool(() => {
-    expect run_command("- EUR/USD --places 4", input: input) == CommandResult {
-      exit_code: 3,
-      stdout: direct_rate("EUR/USD", "1.0850", "1.0852", "09:00:00"),
-      stderr: warning(1, alder, "attachment, line 6", "a rate is zero")
-        + warning(2, alder, "attachment", "its first row needs one column named pair")
-        + warning(3, alder, "attachment", "its first row needs one column named tenor"),
     }
   })
 }

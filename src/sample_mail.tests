@@ -6,6 +6,10 @@ pub const birch = "rates@birch.example"
 pub const cedar = "desk@cedar.example"
 pub const desk = "desk@us.example"  // a colleague, who sends the dealers' mail on
 
+// Rows of the dealers' afternoon sheets.
+pub const alder_euro = "EUR/USD,1.0950,1.0952,2027-01-07T15:00:00Z"
+pub const birch_yen = "USD/JPY,150.00,150.05,2027-01-07T15:02:00Z"
+
 pub fn mailbox(messages: [Text]) -> Text {
   messages.map(mail => "From x Thu Jan  7 18:00:00 2027\n{mail}\n").join("")
 }
@@ -31,6 +35,15 @@ pub fn rates_from(dealer: Str, time: Str, rows: [Str]) -> Text {
   })
 
   message(dealer, [attached(lines.join("\n"))], date: date_at(time))
+}
+
+// An earlier quote for EUR/USD, which stands unless Alder's afternoon sheet is read.
+pub fn alder_morning() -> Text {
+  one_part(
+    alder,
+    date_at("09:05"),
+    "pair,bid,ask,time\nEUR/USD,1.0850,1.0852,2027-01-07T09:00:00Z\n",
+  )
 }
 
 // A message that's nothing but this sheet.

@@ -1,3 +1,9 @@
+import server/scenarios { CommandResult, run_command }
+import ./main { afternoon_euro_to_yen, direct_rate, warning, with_tool }
+import ./sample_mail {
+  alder, alder_euro, alder_morning, attached, birch, birch_yen, cedar, date_at, mailbox, message,
+  one_part, rates_from,
+}
 import ./samples { quoted }
 
 const from_ann = Origin { dealer: "ann", sent: Moment.epoch() }
@@ -33,13 +39,22 @@ test "a bad row is reported by its line, and the others are kept" {
   }
 }
 
-test "of a sheet that may be cut, only the row that's left open is refused" {
-  time = "1970-01-01T00:00:00Z"
-  text = "note,time,pair,bid,ask\n,{time},EUR/USD,1,2\n\"two\nlines\",{time},GBP/USD,1,2"
-  expect parse(text, Origin { ..from_ann, may_be_cut: true }) == Sheet {
-    quotes: [quoted("EUR/USD 1 2")],
-    bad_rows: [BadRow { line: 3, problem: :unfinished }],
-  }
+test "each bad row is reported" with scenarios {
+  rows = [
+    "GBP/USD,1.2703,1.2700,09:00:00",
+    "EUR/USD,1.0850,1.0852,09:00:00",
+    "USD/CHF,0,0.8852,09:00:00",
+  ]
+
+  input = mailbox([rates_from(alder, "09:05", rows)])
+  with_tool(() => {
+    expect run_command("- EUR/USD --places 4", input: input) == CommandResult {
+      exit_code: 3,
+      stdout: direct_rate("EUR/USD", "1.0850", "1.0852", "09:00:00"),
+      stderr: warning(1, alder, "rates.csv, line 2", "the bid is above the ask")
+        + warning(1, alder, "rates.csv, line 4", "a rate is zero"),
+    }
+  })
 }
 
 test "a missing or repeated column, or broken quoting, fails the sheet" {
@@ -47,23 +62,6 @@ test "a missing or repeated column, or broken quoting, fails the sheet" {
   expect parse("pair,bid,time\n", from_ann) fails ColumnError { name: "ask" }
   expect parse("pair,bid,Bid,ask,time\n", from_ann) fails ColumnError { name: "bid" }
   expect parse("pair,bid,ask,time\n\"EUR/USD,1,1\n", from_ann) fails csv.ParseError { .. }
-}
-
-test "wherever a sheet is cut, in whichever column, a quote that's read is the one that was sent" {
-  stamp = "1970-01-01T09:00:00.25{each("Z", "+05:30", "-0330", "+01")}"
-  columns = [("pair", "EUR/USD"), ("bid", "1.0850"), ("ask", "1.0852"), ("time", stamp[..])]
-  first = each(0..4)
-  turned = columns[first..] + columns[..first]
-  header = "{turned.map(column => column.0).join(",")}\n"
-  text = "{header}{turned.map(column => column.1).join(",")}\n"
-
-  may_be_cut = Origin { ..from_ann, sent: Moment.epoch() + 24h, may_be_cut: true }
-  sent = parse(text, may_be_cut).quotes
-  expect sent.size == 1
-  for size in header.size + 1..text.size {
-    read = parse(text[..size], may_be_cut)
-    expect read.quotes == sent or (read.quotes.is_empty() and read.bad_rows.size == 1)
-  }
 }
 
 test "a footer with commas doesn't spoil a sheet that's separated by semicolons" {
@@ -122,6 +120,26 @@ test "a row whose tenor is blank, or anything but spot, is a bad row" {
   expect parse(text, from_ann) == Sheet { bad_rows: [BadRow { line: 2, problem: :tenor }] }
 }
 
+test "a forward isn't priced as spot" with scenarios {
+  rows = """
+    USD/TRY,SPOT,32.10,32.14,2027-01-07T09:00:00Z
+    USD/TRY,3M,35.20,35.40,2027-01-07T09:01:00Z
+    EUR/USD,SPOT,1.0850,1.0852,2027-01-07T09:00:00Z
+    """
+  input = mailbox([
+    message(alder, [attached(rows, header: "pair,tenor,bid,ask,time")], date: date_at("09:05")),
+  ])
+  with_tool(() => {
+    expect run_command("- EUR/TRY --places 4", input: input) == CommandResult {
+      exit_code: 3,
+      stdout: "EUR/TRY bid 34.8285 ask 34.8784 oldest 2027-01-07T09:00:00Z\n"
+        + "  EUR > USD  EUR/USD 1.0850 1.0852  2027-01-07T09:00:00Z  fx@alder.example\n"
+        + "  USD > TRY  USD/TRY 32.10 32.14  2027-01-07T09:00:00Z  fx@alder.example\n",
+      stderr: warning(1, alder, "rates.csv, line 3", "the tenor isn't spot"),
+    }
+  })
+}
+
 test "a forward that's quoted in points is reported for its tenor, and a blank row isn't" {
   text = "pair,tenor,bid,ask,time\n,,,,\nUSD/JPY,3M,-152,-151,1970-01-01T00:00:00Z\n"
   expect parse(text, from_ann) == Sheet { bad_rows: [BadRow { line: 3, problem: :tenor }] }
@@ -131,13 +149,6 @@ test "two tenor columns fail the sheet, and a tenor under another name is ignore
   expect parse(with_tenor(0, "tenor,Tenor", "SP,SP"), from_ann) fails ColumnError { name: "tenor" }
   expect parse(with_tenor(0, each("term", "tenors"), "3M"), from_ann)
     == Sheet { quotes: [quoted("EUR/USD 1 2")] }
-}
-
-test "a tenor that's cut off isn't taken for spot" {
-  may_be_cut = Origin { ..from_ann, may_be_cut: true }
-  cut = with_tenor(4, "tenor", "SPOT/NEXT").cut_text(each("OT/NEXT", "/NEXT")).0
-  expect parse(cut, may_be_cut) == Sheet { bad_rows: [BadRow { line: 2, problem: :unfinished }] }
-  expect parse("{cut}\n", may_be_cut) == Sheet { quotes: [quoted("EUR/USD 1 2")] }
 }
 
 // Any characters but the letters A to Z and digits.
@@ -164,6 +175,39 @@ test "no marks around a tenor's heading let a forward through" (
   in_first_row = marks(before).replace("\n", "") + heading[marks(before).size..]
   bare = parse(with_tenor(position, in_first_row, "3M"), from_ann) catch _ { Sheet {} }
   expect bare.quotes.is_empty()
+}
+
+test "a forward isn't priced as spot, whatever is around its column's heading" with scenarios {
+  alder_sheet = """
+    pair,bid,ask,time,Tenor\u{a0}
+    EUR/USD,1.0950,1.0952,2027-01-07T15:00:00Z,SPOT
+    EUR/USD,1.1950,1.1952,2027-01-07T15:01:00Z,3M
+    """
+  birch_sheet = """
+    pair,\u{200b}TENOR,bid,ask,time
+    USD/JPY,SP,150.00,150.05,2027-01-07T15:02:00Z
+    USD/JPY,6M,147.00,147.10,2027-01-07T15:03:00Z
+    """
+  cedar_sheet = """
+    pair,bid,ask,time,tenor:
+    USD/CHF,0.8800,0.8803,2027-01-07T15:03:00Z,spot
+    USD/CHF,0.8700,0.8705,2027-01-07T15:04:00Z,1Y
+    """
+  input = mailbox([
+    one_part(alder, date_at("15:05"), "{alder_sheet}\n"),
+    one_part(birch, date_at("15:05"), "{birch_sheet}\n"),
+    one_part(cedar, date_at("15:05"), "{cedar_sheet}\n"),
+  ])
+
+  with_tool(() => {
+    expect run_command("- EUR/JPY USD/CHF --places 4", input: input) == CommandResult {
+      exit_code: 3,
+      stdout: afternoon_euro_to_yen + direct_rate("USD/CHF", "0.8800", "0.8803", "15:03:00", cedar),
+      stderr: warning(1, alder, "attachment, line 3", "the tenor isn't spot")
+        + warning(2, birch, "attachment, line 3", "the tenor isn't spot")
+        + warning(3, cedar, "attachment, line 3", "the tenor isn't spot"),
+    }
+  })
 }
 
 test "marks count in every heading but the tenor's, and in a tenor's cell" {
@@ -218,4 +262,91 @@ test "a title among the blank rows still fails the sheet" (above: List<BlankRow>
 test "a sheet of nothing but blank rows has no header" (rows: List<BlankRow>) {
   text = rows.map(row => row.text()).join("") + each("", ",,,")
   expect parse(text, from_ann) fails ColumnError { name: "pair" }
+}
+
+test "blank rows above a sheet's header are passed over in silence" with scenarios {
+  input = mailbox([
+    alder_morning(),
+    one_part(alder, date_at("15:05"), ",,,\npair,bid,ask,time\n{alder_euro}\n"),
+    one_part(
+      birch,
+      date_at("15:05"),
+      "   \n,,,\npair,bid,ask,time\n{birch_yen}\n".replace(",", ";"),
+    ),
+  ])
+
+  with_tool(() => {
+    expect run_command("- EUR/JPY --places 4", input: input)
+      == CommandResult { stdout: afternoon_euro_to_yen }
+  })
+}
+
+test "blank rows count in a report's line, and a title or a second tenor skips its sheet"
+    with scenarios {
+  morning = "EUR/USD,1.0850,1.0852,2027-01-07T09:00:00Z\nGBP/USD,0,1.2703,2027-01-07T09:00:00Z"
+  texts = [
+    ",,,\n\n;;\npair,bid,ask,time\n{morning}\n",
+    ",,,\nAlder's afternoon rates\npair,bid,ask,time\n{alder_euro}\n",
+    "pair,bid,ask,time,Tenor,tenor:\n{alder_euro},SP,SP\n",
+  ]
+
+  input = mailbox(texts.map(text => one_part(alder, date_at("18:00"), text)))
+  with_tool(() => {
+    expect run_command("- EUR/USD --places 4", input: input) == CommandResult {
+      exit_code: 3,
+      stdout: direct_rate("EUR/USD", "1.0850", "1.0852", "09:00:00"),
+      stderr: warning(1, alder, "attachment, line 6", "a rate is zero")
+        + warning(2, alder, "attachment", "its first row needs one column named pair")
+        + warning(3, alder, "attachment", "its first row needs one column named tenor"),
+    }
+  })
+}
+
+test "a row of blank cells doesn't end its sheet" with scenarios {
+  rows = """
+    EUR/USD,1.0850,1.0852,2027-01-07T09:00:00Z
+    ,,,
+    USD/JPY,149.51,149.54,2027-01-07T09:00:00Z
+    """
+  input = mailbox([message(alder, [attached(rows)], date: date_at("09:05"))])
+  with_tool(() => {
+    expect run_command("- EUR/JPY --places 4", input: input) == CommandResult {
+      stdout: "EUR/JPY bid 162.2183 ask 162.2809 oldest 2027-01-07T09:00:00Z\n"
+        + "  EUR > USD  EUR/USD 1.0850 1.0852  2027-01-07T09:00:00Z  fx@alder.example\n"
+        + "  USD > JPY  USD/JPY 149.51 149.54  2027-01-07T09:00:00Z  fx@alder.example\n",
+    }
+  })
+}
+
+test "of a sheet that may be cut, only the row that's left open is refused" {
+  time = "1970-01-01T00:00:00Z"
+  text = "note,time,pair,bid,ask\n,{time},EUR/USD,1,2\n\"two\nlines\",{time},GBP/USD,1,2"
+  expect parse(text, Origin { ..from_ann, may_be_cut: true }) == Sheet {
+    quotes: [quoted("EUR/USD 1 2")],
+    bad_rows: [BadRow { line: 3, problem: :unfinished }],
+  }
+}
+
+test "wherever a sheet is cut, in whichever column, a quote that's read is the one that was sent" {
+  stamp = "1970-01-01T09:00:00.25{each("Z", "+05:30", "-0330", "+01")}"
+  columns = [("pair", "EUR/USD"), ("bid", "1.0850"), ("ask", "1.0852"), ("time", stamp[..])]
+  first = each(0..4)
+  turned = columns[first..] + columns[..first]
+  header = "{turned.map(column => column.0).join(",")}\n"
+  text = "{header}{turned.map(column => column.1).join(",")}\n"
+
+  may_be_cut = Origin { ..from_ann, sent: Moment.epoch() + 24h, may_be_cut: true }
+  sent = parse(text, may_be_cut).quotes
+  expect sent.size == 1
+  for size in header.size + 1..text.size {
+    read = parse(text[..size], may_be_cut)
+    expect read.quotes == sent or (read.quotes.is_empty() and read.bad_rows.size == 1)
+  }
+}
+
+test "a tenor that's cut off isn't taken for spot" {
+  may_be_cut = Origin { ..from_ann, may_be_cut: true }
+  cut = with_tenor(4, "tenor", "SPOT/NEXT").cut_text(each("OT/NEXT", "/NEXT")).0
+  expect parse(cut, may_be_cut) == Sheet { bad_rows: [BadRow { line: 2, problem: :unfinished }] }
+  expect parse("{cut}\n", may_be_cut) == Sheet { quotes: [quoted("EUR/USD 1 2")] }
 }
