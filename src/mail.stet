@@ -1,8 +1,8 @@
 // Finds the rate sheets in dealers' mail, and collects their quotes.
-import zone
 import extra/mime
 import ./book { Book }
 import ./layer
+import ./mail_date
 import ./sheet { Dealer, Origin }
 
 pub type Inbox {
@@ -111,71 +111,9 @@ fn sender_of(headers: mime.Headers) -> Dealer? {
 fn origin_of(headers: mime.Headers, may_be_cut: Bool) -> Origin? {
   Origin {
     dealer: try sender_of(headers),
-    sent: sent_at(headers.get_text("date") else ""),
+    sent: mail_date.latest_moment(headers.get_text("date") else ""),
     may_be_cut,
   }
-}
-
-// A date whose time of day or zone isn't known is taken at the latest that it could be, which is at
-// the end of the day, or in UTC-12.
-fn sent_at(date: Str) -> Moment? {
-  written = try (end_of_day(date) else parse_date(date) else without_zone(date))
-  :unique(moment) = written.moment_in(zone.Zone.new_utc()) else panic("UTC's clocks never change")
-  if written.offset is none { moment + 12h } else { moment }
-}
-
-fn parse_date(date: Str) -> zone.ParsedTime? {
-  zone.parse_email_date(date) else zone.parse_iso8601(date)
-}
-
-// A day and a time take under half as many. Trying every word of a huge Date would take hours.
-const max_date_words = 32
-
-// Reads the longest start of a date that can be read. Its zone is unknown even if that start has
-// one, since the rest could change it, as in GMT+9.
-fn without_zone(date: Str) -> zone.ParsedTime? {
-  var longest: zone.ParsedTime? = none, words = 0
-  for end in 1..date.size {
-    if not is_word_end(date[end - 1], date[end]) { continue }
-    longest = parse_start(date[..end], date[end..]) else longest
-    words += 1
-    if words == max_date_words { break }
-  }
-
-  var written = try longest
-  written.offset = none
-  written
-}
-
-fn is_word_end(last: u8, next: u8) -> Bool {
-  (last.is_digit() and not next.is_digit()) or (last.is_letter() and not next.is_letter())
-}
-
-// Reads the start of a date, unless the rest of it shows that its time is garbled.
-fn parse_start(start: Str, rest: Str) -> zone.ParsedTime? {
-  if end_of_day(start) is some(day) {
-    before_offset = rest.cut('+').0.cut('-').0
-    return if before_offset.bytes.any(c => c.is_digit()) { none } else { day }
-  }
-
-  if rest.bytes is [':', '0'..='9', ..] and start.count(":") < 2 { return none }
-
-  // The year may follow the zone, as in Thu Jan 7 09:05:00 GMT+9 2027.
-  year = rest.cut_last(' ').1 else ""
-  may_lack_year = start.has(':') and year.parse_digits(10) is not none
-  parse_date(start) else if may_lack_year { parse_date("{start} {year}") } else { none }
-}
-
-// Reads a date that has no time of day, by giving it one at its end or before its zone. Left alone,
-// the parsers would take it for midnight. They refuse a second time, so any other date keeps its
-// own.
-fn end_of_day(date: Str) -> zone.ParsedTime? {
-  (other_words, last_word) = date.cut_last(' ')
-  iso_day = date.first_bytes("YYYY-MM-DD".size)
-  zone.parse_email_date("{date} 23:59:59")
-    else zone.parse_email_date("{other_words} 23:59:59 {last_word else ""}")
-    else zone.parse_iso8601("{iso_day}T23:59:59{date[iso_day.size..]}")
-    else zone.parse_iso8601("{date}T235959")
 }
 
 // A wrapper packs or encrypts other files, as winmail.dat and rates.zip do.

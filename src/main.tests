@@ -33,8 +33,6 @@ pub fn warning(number: Int, from: Str, inside: Str?, reason: Str) -> Text {
   "crossrate: skipped message {number} from {from}{place}: {reason}\n"
 }
 
-const too_late = "the time is more than 15 minutes after the mail was sent"
-
 test "the example's loop, rates and missing rates" with scenarios {
   expected = """
     Arbitrage loop gains 84.01 bp
@@ -227,58 +225,6 @@ test "a mailbox that was cut off before a message's body says so" with scenarios
   with_tool(() => {
     ran = run_command("- EUR/USD", input: morning + rest)
     expect ran.exit_code == 3 and ran.stdout.starts_with("EUR/USD bid 1.08")
-  })
-}
-
-test "Tokyo time that's marked Z doesn't beat the dealer's real update" with scenarios {
-  mismarked = attached("USD/JPY,149.51,149.54,2027-01-07T09:00:00Z")
-  update = attached("USD/JPY,150.51,150.54,2027-01-07T15:00:00+09:00")
-  input = mailbox([
-    message(alder, [mismarked], date: date_at("09:05", "+0900")),
-    message(alder, [update], date: date_at("15:05", "+0900")),
-  ])
-
-  with_tool(() => {
-    expect run_command("- USD/JPY --places 4", input: input) == CommandResult {
-      exit_code: 3,
-      stdout: "USD/JPY bid 150.5100 ask 150.5400 oldest 2027-01-07T06:00:00Z\n"
-        + "  USD > JPY  USD/JPY 150.51 150.54  2027-01-07T06:00:00Z  fx@alder.example\n",
-      stderr: warning(1, alder, "rates.csv, line 2", too_late),
-    }
-  })
-}
-
-test "a spot quote from exactly 15 minutes after its mail is used" with scenarios {
-  rows = """
-    EUR/USD,1.0850,1.0852,2027-01-07T09:00:00Z, sp\u{20}
-    USD/JPY,149.51,149.54,2027-01-07T09:20:00Z,Spot
-    """
-  parts = [
-    attached(rows, header: "pair,bid,ask,time,Tenor"),
-    base64_part("application/pdf; name=outlook.pdf", "%PDF-1.4\n%%EOF\n"),
-  ]
-
-  input = mailbox([message(alder, parts, date: date_at("09:05"))])
-  with_tool(() => {
-    expect run_command("- EUR/JPY --places 4", input: input) == CommandResult {
-      stdout: "EUR/JPY bid 162.2183 ask 162.2809 oldest 2027-01-07T09:00:00Z\n"
-        + "  EUR > USD  EUR/USD 1.0850 1.0852  2027-01-07T09:00:00Z  fx@alder.example\n"
-        + "  USD > JPY  USD/JPY 149.51 149.54  2027-01-07T09:20:00Z  fx@alder.example\n",
-    }
-  })
-}
-
-test "a quote from 15 minutes and a second after its mail is skipped" with scenarios {
-  rows = ["EUR/USD,1.0850,1.0852,09:00:00", "USD/JPY,149.51,149.54,09:20:01"]
-  input = mailbox([rates_from(alder, "09:05", rows)])
-  with_tool(() => {
-    expect run_command("- EUR/JPY USD/EUR --places 4", input: input) == CommandResult {
-      exit_code: 1,
-      stdout: "EUR/JPY no rate: no quotes link these currencies\n"
-        + "USD/EUR bid 0.9214 ask 0.9217 oldest 2027-01-07T09:00:00Z\n"
-        + "  USD > EUR  EUR/USD 1.0850 1.0852  2027-01-07T09:00:00Z  fx@alder.example\n",
-      stderr: warning(1, alder, "rates.csv, line 3", too_late),
-    }
   })
 }
 
@@ -530,44 +476,6 @@ test "an attached message's last row counts if it has a line end, or ends in a w
   })
 }
 
-test "a mistyped year doesn't beat the afternoon's rate, however its mail's zone is written"
-    with scenarios {
-  date = each(
-    "2027-01-07 09:05:00 IST",
-    "Thu, 7 Jan 2027 09:05:00 GMT+9",
-    "Thu, 7 Jan 2027 09:05:00 +530",
-    "Thu, 7 Jan 2027 09:05:00 Asia/Tokyo",
-    "Thu, 7 Jan 2027 09:05:00 India Standard Time",
-  )
-
-  input = mailbox([
-    one_part(alder, date, "pair,bid,ask,time\nEUR/USD,1.0850,1.0852,2028-01-07T09:00:00Z\n"),
-    one_part(alder, date_at("15:05"), "pair,bid,ask,time\n{alder_euro}\n"),
-  ])
-
-  with_tool(() => {
-    expect run_command("- EUR/USD --places 4", input: input) == CommandResult {
-      exit_code: 3,
-      stdout: direct_rate("EUR/USD", "1.0950", "1.0952", "15:00:00"),
-      stderr: warning(1, alder, "attachment, line 2", too_late),
-    }
-  })
-}
-
-test "a zone that can't be read is UTC-12, to the second" with scenarios {
-  rows = "EUR/USD,1.0850,1.0852,2027-01-07T21:20:00Z\nGBP/USD,1.2700,1.2703,2027-01-07T21:20:01Z"
-  date = "Thu, 7 Jan 2027 09:05:00 India Standard Time"
-  input = mailbox([one_part(alder, date, "pair,bid,ask,time\n{rows}\n")])
-  with_tool(() => {
-    expect run_command("- EUR/USD GBP/USD --places 4", input: input) == CommandResult {
-      exit_code: 1,
-      stdout: direct_rate("EUR/USD", "1.0850", "1.0852", "21:20:00")
-        + "GBP/USD no rate: no quotes link these currencies\n",
-      stderr: warning(1, alder, "attachment, line 3", too_late),
-    }
-  })
-}
-
 test "a malformed attached message is skipped alone, and reported as its own sender's"
     with scenarios {
   franc = "USD/CHF,0.8800,0.8803,2027-01-07T15:03:00Z"
@@ -671,31 +579,6 @@ test "sheets that only their headers give away are priced, even to no places" wi
   with_tool(() => {
     expect run_command("- euridr idr/eur --places 0", input: input)
       == CommandResult { stdout: expected }
-  })
-}
-
-test "a day with an unknown zone ends in UTC-12, and a garbled Date checks nothing" with scenarios {
-  rows = "EUR/USD,1.0850,1.0852,2027-01-08T12:14:59Z\nGBP/USD,1.2700,1.2703,2027-01-08T12:15:00Z"
-  next_year = "USD/JPY,150.00,150.05,2028-01-07T09:00:00Z"
-  input = mailbox([
-    one_part(alder, "2027-01-07 IST", "pair,bid,ask,time\n{rows}\n"),
-    one_part(birch, date_at("25:05:00"), "pair,bid,ask,time\n{next_year}\n"),
-  ])
-
-  expected = """
-    EUR/USD bid 1.0850 ask 1.0852 oldest 2027-01-08T12:14:59Z
-      EUR > USD  EUR/USD 1.0850 1.0852  2027-01-08T12:14:59Z  fx@alder.example
-    GBP/USD no rate: no quotes link these currencies
-    USD/JPY bid 150.0000 ask 150.0500 oldest 2028-01-07T09:00:00Z
-      USD > JPY  USD/JPY 150.00 150.05  2028-01-07T09:00:00Z  rates@birch.example
-
-    """
-  with_tool(() => {
-    expect run_command("- EUR/USD GBP/USD USD/JPY --places 4", input: input) == CommandResult {
-      exit_code: 1,
-      stdout: expected,
-      stderr: warning(1, alder, "attachment, line 3", too_late),
-    }
   })
 }
 

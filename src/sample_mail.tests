@@ -5,6 +5,11 @@ pub const alder = "fx@alder.example"
 pub const birch = "rates@birch.example"
 pub const cedar = "desk@cedar.example"
 pub const desk = "desk@us.example"  // a colleague, who sends the dealers' mail on
+pub const ann = "Ann <Ann@Bank.example>"
+
+// A row that any test may use, and a whole sheet with just that row.
+pub const row = "EUR/USD,1.08,1.09,2027-01-07T09:00:00Z"
+pub const table_text = "pair,bid,ask,time\r\n{row}\r\n"
 
 // Rows of the dealers' afternoon sheets.
 pub const alder_euro = "EUR/USD,1.0950,1.0952,2027-01-07T15:00:00Z"
@@ -29,8 +34,8 @@ pub fn message(from: Str, parts: [Text], date: Str = "Thu, 7 Jan 2027 12:00:00 +
 // A message with one sheet, which was sent at this time on 7 January. A row is written as in
 // "EUR/USD,1.0850,1.0852,09:00:00", and is of that day too. Both times are in UTC.
 pub fn rates_from(dealer: Str, time: Str, rows: [Str]) -> Text {
-  lines = rows.map(row => {
-    (prices, stamp) = row.cut_last(',')
+  lines = rows.map(short => {
+    (prices, stamp) = short.cut_last(',')
     "{prices},2027-01-07T{stamp else panic("a row ends in its time")}Z"
   })
 
