@@ -1,9 +1,6 @@
 // Parses a message without blaming it for the messages that are attached to it.
 import extra/mime
-
-pub fn holds_message(headers: mime.Headers) -> Bool {
-  headers.content_type() is "message/rfc822" | "message/global"
-}
+import ./attachment
 
 // Returns the message, and the first of its own problems.
 pub fn parse(bytes: [u8], limits: mime.Limits) -> (mime.Part, Text?) {
@@ -50,8 +47,7 @@ fn lost_parts(part: mime.Part, boundaries: [Text], limits: mime.Limits) -> Bool 
 
   // `mime.parse` doesn't look inside a file or an encoding, but only Base64 hides a boundary's
   // line.
-  is_file = (part.headers.file_name() else "").lower_ascii().ends_with(".eml")
-  (is_file or holds_message(part.headers))
+  attachment.is_labeled_as_message(part.headers)
     and part.headers.transfer_encoding() is not :base64
     and lost_parts(mime.parse(part.decoded_body_lossy(), deeper).0, boundaries, deeper)
 }
@@ -71,7 +67,8 @@ fn blank_attached(bytes: [u8], limits: mime.Limits) -> List<u8> {
 
     // A stray line may end a header and begin its body, where it would be written over.
     if event is :headers {
-      is_attached = holds_message(reader.headers()) and not reader.saw_stray_line
+      is_attached =
+        attachment.is_message_type(reader.headers().content_type()) and not reader.saw_stray_line
     }
 
     if is_attached and event is :body {

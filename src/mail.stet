@@ -1,5 +1,6 @@
 // Finds the rate sheets in dealers' mail, and collects their quotes.
 import extra/mime
+import ./attachment
 import ./book { Book }
 import ./layer
 import ./mail_date
@@ -50,7 +51,7 @@ fn Inbox.read_message(edit self, bytes: [u8], place: Str, depth: Int) {
   origin = origin_of(message.headers, may_be_cut: not message.is_multipart)
   for part in message.attachments() {
     name = "{here}, {part.headers.file_name() else "attachment"}"
-    match kind_of(part) {
+    match attachment.kind_of(part) {
       :sheet => @read_sheet(part, origin, name)
       :message => @read_attached(part, name, depth + 1)
       :workbook => @skip(name, "a workbook can't be read, so ask for it as CSV")
@@ -114,59 +115,4 @@ fn origin_of(headers: mime.Headers, may_be_cut: Bool) -> Origin? {
     sent: mail_date.latest_moment(headers.get_text("date") else ""),
     may_be_cut,
   }
-}
-
-// A wrapper packs or encrypts other files, as winmail.dat and rates.zip do.
-type Kind = sheet | message | workbook | wrapper | other
-
-// Mail programs label a CSV file with all sorts of types, so its name and contents count too.
-fn kind_of(part: mime.Part) -> Kind {
-  if layer.holds_message(part.headers) { return :message }
-
-  content_type = part.headers.content_type()
-  name = (part.headers.file_name() else "").lower_ascii()
-  match name.cut_last('.').1 else "" {
-    "xls" | "xlsx" | "xlsm" | "xlsb" | "ods" => :workbook  // It may have a zip file's type.
-    "zip" | "zipx" | "gz" | "gzip" | "tgz" | "7z" | "rar" => :wrapper
-    _ if is_archive_type(content_type) => :wrapper
-    "csv" | "tsv" => :sheet
-    "eml" => :message
-    "p7m" | "pgp" | "gpg" | "msg" | "mbox" => :wrapper
-    "dat" if name == "winmail.dat" => :wrapper
-    else => match content_type {
-      "text/csv" | "text/x-csv" | "application/csv" | "application/x-csv" => :sheet
-      "text/comma-separated-values" | "text/x-comma-separated-values" => :sheet
-      "text/tsv" | "text/tab-separated-values" => :sheet
-      "application/ms-tnef" | "application/vnd.ms-tnef" => :wrapper
-      "application/pkcs7-mime" | "application/x-pkcs7-mime" => :wrapper
-      "application/pgp-encrypted" | "application/vnd.ms-outlook" | "application/mbox" => :wrapper
-      else => {
-        if may_hold_sheet(part) { return :sheet }
-        if is_workbook_type(content_type) { :workbook } else { :other }
-      }
-    }
-  }
-}
-
-// A type that a sheet often has gets the benefit of the doubt. Any other needs a whole header.
-fn may_hold_sheet(part: mime.Part) -> Bool {
-  is_usual = part.headers.content_type() is "text/plain" | "application/octet-stream"
-    | "application/vnd.ms-excel"
-  _ = part.decoded_body_strict() catch _ {
-    if is_usual { return true }
-  }
-
-  // UTF-16 with no byte-order mark comes out with a NUL beside each letter.
-  text = part.text_lossy().replace("\0", "")
-  (is_usual and sheet.is_likely(text)) or sheet.has_header(text)
-}
-
-fn is_archive_type(content_type: Str) -> Bool {
-  subtype = content_type.strip_prefix("application/") else return false
-  subtype.trim_prefix("x-") is "zip" | "zip-compressed" | "gzip" | "gzip-compressed"
-    | "7z-compressed" | "vnd.rar" | "rar" | "rar-compressed" | "compressed" | "compressed-tar"
-}
-
-fn is_workbook_type(content_type: Str) -> Bool {
-  content_type.starts_with("application/vnd.ms-excel") or content_type.contains("spreadsheet")
 }

@@ -12,43 +12,6 @@ pub fn outcome(text: Str) -> List<Text> {
   inbox.book.quotes().map(quote => "{quote.dealer} {quote.pair} {quote.bid}") + inbox.skipped
 }
 
-test "a sheet is found by its name, its type or its header, in any encoding" {
-  utf16 = [u8(0xff), 0xfe] + table_text.bytes.flat_map(byte => [byte, 0])
-  part = each(
-    attached(row),
-    base64_part("text/csv", table_text),
-    base64_part("text/x-csv", table_text),
-    base64_part("application/csv", table_text),
-    base64_part("text/comma-separated-values", table_text),
-    base64_part("application/vnd.ms-excel", table_text),
-    base64_part("application/vnd.ms-excel; name=RATES.CSV", table_text),
-    base64_part("text/plain; name=rates.csv", table_text),
-    base64_part("text/plain; name=rates.txt", table_text),
-    base64_part("application/octet-stream", table_text),
-    base64_part("application/octet-stream; name=rates.csv", utf16),
-    base64_part("text/csv", concat(["pair,bid,ask,time,note\n{row},Z", [0xfc], "rich"])),
-    "Content-Type: text/csv\nContent-Transfer-Encoding: quoted-printable\n\npair,bid,=\nask,time=0A{row}",
-  )
-
-  expect outcome(message(ann, [part])) == ["ann@bank.example EUR/USD 1.08"]
-}
-
-test "a message may be nothing but its sheet" {
-  expect outcome("From: {ann}\n{attached(row)}\n") == ["ann@bank.example EUR/USD 1.08"]
-}
-
-test "every sheet is read, and other mail and attachments are passed over" {
-  parts = [
-    attached(row),
-    base64_part("image/png; name=logo.png", "x"),
-    base64_part("text/plain; name=terms.txt", "Asking is forbidden.\nbid,ask"),
-    attached(row.replace("EUR", "GBP")),
-  ]
-  expect outcome(message(ann, parts))
-    == ["ann@bank.example EUR/USD 1.08", "ann@bank.example GBP/USD 1.08"]
-  expect outcome("Subject: lunch\n\n{table_text}").is_empty()
-}
-
 test "a forwarded sheet belongs to the dealer who first sent it" {
   inner = message(ann, [attached(row)])
   part = each(enclosed(inner), base64_part("application/octet-stream; name=fwd.eml", inner))
@@ -135,19 +98,6 @@ test "what can't be read is reported, and the rest is used" {
   ]
 }
 
-test "a workbook is reported, whether its name or its type says what it is" {
-  content_type = each(
-    "application/octet-stream; name=rates.xlsb",
-    "application/vnd.ms-excel",
-    "application/vnd.openxmlformats-officedocument.spreadsheetml.sheet",
-    "application/vnd.oasis.opendocument.spreadsheet",
-  )
-
-  [reported] =
-    outcome(message(ann, [base64_part(content_type, "PK")])) else panic("there's one report")
-  expect reported.ends_with("a workbook can't be read, so ask for it as CSV")
-}
-
 test "a sheet needs one sender" {
   from = each("", "a@x.example, b@x.example", "a@x.example\nFrom: b@x.example", "Ann <ann@x")
   expect outcome(message(from, [attached(row)]))
@@ -167,93 +117,6 @@ test "damage never crashes the reader" (position: u16, new_byte: u8?) {
   var inbox = Inbox()
   inbox.add_message(bytes)
   expect inbox.book.quotes().size <= 2
-}
-
-test "a sheet whose name and type don't say so is read after a blank line, or under an odd type" {
-  part = each(
-    base64_part("text/plain; name=rates.txt", "\r\n{table_text}"),
-    base64_part("application/x-download; name=rates.txt", table_text),
-  )
-
-  expect outcome(message(ann, [part])) == ["ann@bank.example EUR/USD 1.08"]
-}
-
-test "a sheet whose name and type don't say so is reported if it has a title, or can't be decoded" {
-  part = each(
-    base64_part("text/plain; name=rates.txt", "Alder Bank\r\n{table_text}"),
-    base64_part("text/plain; name=rates.txt", table_text).replace("\n\n", "\n\n*A"),
-  )
-
-  [reported] = outcome(message(ann, [part])) else panic("there's one report")
-  expect reported.starts_with("message 1 from ann@bank.example, rates.txt: ")
-}
-
-test "an attached table of rates is read or reported, however it's labeled and laid out" {
-  label = each(
-    "text/plain; name=rates.txt",
-    "text/x-psv; name=rates.psv",
-    "binary/octet-stream; name=rates.dat",
-    "application/unknown",
-    "application/vnd.ms-excel",
-    "image/png; name=rates",
-  )
-
-  (above, is_readable) = each(("", true), ("\r\n\n", true), ("Alder Bank\nAs of 9:00\n", false))
-  header = each("pair,bid,ask,time", "\"Pair\",\"Bid\",\"Ask\",\"Time\"", "pair , BID , ask , time")
-  text = "{above}{header}\r\n{row}\r\n".replace(",", each(",", ";", "\t", "|"))
-  wide = text.bytes.flat_map(byte => [byte, 0])
-  (bytes, is_marked) = each((copy text.bytes, true), ([u8(0xff), 0xfe] + wide, true), (wide, false))
-
-  [only] = outcome(message(ann, [base64_part(label, bytes)])) else panic("it's read or reported")
-  expect (only == "ann@bank.example EUR/USD 1.08") == (is_readable and is_marked)
-}
-
-test "a page that only speaks of rates, or a damaged picture, isn't taken for a sheet" {
-  part = each(
-    base64_part("text/html; name=news.html", "<p>Each pair has a bid, an ask and a time.</p>"),
-    base64_part("text/plain; name=terms.txt", "Terms\nEach pair has a bid, an ask and a time."),
-    "Content-Type: image/png; name=logo.png\nContent-Transfer-Encoding: base64\n\ncGF*pc",
-  )
-
-  expect outcome(message(ann, [part])).is_empty()
-}
-
-test "mail that Outlook packed into winmail.dat is reported" {
-  part = base64_part("application/ms-tnef; name=winmail.dat", [0x78, 0x9f, 0x3e, 0x22])
-  [reported] = outcome(message(ann, [part])) else panic("there's one report")
-  expect reported.starts_with("message 1 from ann@bank.example, winmail.dat: ")
-}
-
-// The forms in which a mail system hides a message's attachments.
-table Wrapper | content_type: Str                                | file: Str {
-  tnef        | "application/ms-tnef"                            | "winmail.dat"
-  other_tnef  | "application/vnd.ms-tnef"                        | "WINMAIL.DAT"
-  smime       | "application/pkcs7-mime; smime-type=signed-data" | "smime.p7m"
-  old_smime   | "application/x-pkcs7-mime"                       | "rates.csv.p7m"
-  pgp         | "application/pgp-encrypted"                      | "rates.csv.pgp"
-  gpg         | "application/pgp-encrypted"                      | "rates.csv.gpg"
-  outlook     | "application/vnd.ms-outlook"                     | "Rates.msg"
-  mailbox     | "application/mbox"                               | "rates.mbox"
-}
-
-test "mail whose attachments are hidden is reported, by its name or its type, wherever it is" {
-  wrapper = each(Wrapper.all)
-  label = each("{wrapper.content_type}", "application/octet-stream; name={wrapper.file}")
-  part = base64_part(label, [0x30, 0x82, 0, 1])
-  text = each(
-    "From: {ann}\n{part}\n",
-    message(ann, [part]),
-    message(desk, [enclosed(message(ann, [part]))]),
-  )
-
-  [reported] = outcome(text) else panic("there's one report")
-  expect reported.contains("from ann@bank.example") and reported.contains("packed or encrypted")
-}
-
-test "a signature beside a sheet hides nothing, and isn't reported" {
-  label = each("application/pkcs7-signature; name=smime.p7s", "application/pgp-signature")
-  signed = message(ann, [attached(row), base64_part(label, "x")]).replace("/mixed", "/signed")
-  expect outcome(signed) == ["ann@bank.example EUR/USD 1.08"]
 }
 
 test "wherever a mailbox is cut in its last message, that's reported or nothing is lost" {
@@ -281,58 +144,6 @@ test "a time isn't used if the mail stops in its offset" {
 test "an empty address isn't a sender" {
   expect outcome(message("Alder Bank <>", [attached(row)]))
     == ["message 1, rates.csv: the message doesn't have one From address"]
-}
-
-// The types and names that mail programs give to zip, gzip, 7z and rar files.
-table Archive | content_type: Str               | file: Str {
-  zip         | "application/zip"               | "rates.zip"
-  windows_zip | "application/x-zip-compressed"  | "RATES.ZIP"
-  old_zip     | "application/x-zip"             | "rates.csv.zip"
-  other_zip   | "application/zip-compressed"    | "rates.zipx"
-  gzip        | "application/gzip"              | "rates.csv.gz"
-  old_gzip    | "application/x-gzip"            | "rates.gzip"
-  other_gzip  | "application/x-gzip-compressed" | "rates.tar.gz"
-  gzipped_tar | "application/x-compressed-tar"  | "rates.tgz"
-  seven_zip   | "application/x-7z-compressed"   | "rates.7z"
-  windows_7z  | "application/x-compressed"      | "Rates.7Z"
-  rar         | "application/vnd.rar"           | "rates.rar"
-  old_rar     | "Application/X-RAR-Compressed"  | "rates.part1.rar"
-  other_rar   | "application/x-rar"             | "RATES.RAR"
-}
-
-test "an archive is reported by its name or its type, unopened, and the sheets around it are read" {
-  archive = each(Archive.all)
-  label = each(
-    "{archive.content_type}",
-    "{archive.content_type}; name=rates.csv",
-    "application/octet-stream; name={archive.file}",
-    "text/csv; name={archive.file}",
-  )
-
-  // An archive needn't compress its sheet, which can then pass for a plain one.
-  stored = "PK\u{3}\u{4}note,pair,bid,ask,time\n,{row.replace("EUR", "CHF")}\n"
-  part = base64_part(label, each("PK", stored))
-  parts = [attached(row), part, attached(row.replace("EUR", "GBP"))]
-  [before, after, reported] = outcome(message(ann, parts)) else panic("two quotes and a report")
-  expect before == "ann@bank.example EUR/USD 1.08" and after == "ann@bank.example GBP/USD 1.08"
-  expect reported.contains("packed or encrypted")
-}
-
-test "an archive is reported when it's the whole message, or is forwarded" {
-  part = base64_part("application/zip; name=rates.zip", "PK")
-  text = each("From: {ann}\n{part}\n", message(desk, [enclosed(message(ann, [part]))]))
-  [reported] = outcome(text) else panic("there's one report")
-  expect reported.contains("from ann@bank.example, rates.zip: what's packed or encrypted")
-}
-
-test "a document isn't reported for being a zip file inside" {
-  label = each(
-    "application/vnd.openxmlformats-officedocument.wordprocessingml.document; name=outlook.docx",
-    "application/epub+zip; name=outlook.epub",
-    "application/pdf; name=rates.zip.pdf",
-  )
-
-  expect outcome(message(ann, [base64_part(label, "PK\u{3}\u{4}")])).is_empty()
 }
 
 // The ways in which one message is attached to another.

@@ -228,34 +228,6 @@ test "a mailbox that was cut off before a message's body says so" with scenarios
   })
 }
 
-test "a zipped update is reported, and the sheet beside it is read" with scenarios {
-  zipped = """
-    Content-Type: application/zip
-    Content-Disposition: attachment; filename="rates.zip"
-    Content-Transfer-Encoding: base64
-
-    UEsDBBQAAAAIAAB4J17Whc+fOQAAAD0AAAAJAAAAcmF0ZXMuY3N2K0jMLNJJykzRSSzO1inJzE3l
-    Cg120fcKiNQxNDXQMzWEUCY6RgZG5roGhroG5iGGplYGBkAUxQUAUEsBAhQDFAAAAAgAAHgnXtaF
-    z585AAAAPQAAAAkAAAAAAAAAAAAAAIABAAAAAHJhdGVzLmNzdlBLBQYAAAAAAQABADcAAABgAAAA
-    AAA=
-    """
-  beside = attached("GBP/USD,1.2700,1.2703,2027-01-07T15:00:00Z")
-  input = mailbox([
-    rates_from(alder, "09:05", ["USD/JPY,149.51,149.54,09:00:00"]),
-    message(alder, [zipped, beside], date: date_at("15:05")),
-  ])
-
-  with_tool(() => {
-    expect run_command("- USD/JPY GBP/USD --places 4", input: input) == CommandResult {
-      exit_code: 3,
-      stdout: "USD/JPY bid 149.5100 ask 149.5400 oldest 2027-01-07T09:00:00Z\n"
-        + "  USD > JPY  USD/JPY 149.51 149.54  2027-01-07T09:00:00Z  fx@alder.example\n"
-        + direct_rate("GBP/USD", "1.2700", "1.2703", "15:00:00"),
-      stderr: warning(2, alder, "rates.zip", packed),
-    }
-  })
-}
-
 test "a bad row in the morning doesn't stop the afternoon's mail from being read" with scenarios {
   input = mailbox([
     rates_from(alder, "09:05", [
@@ -557,31 +529,6 @@ test "a loop that gains exactly the tolerance stands, and ties go by legs and th
   })
 }
 
-test "sheets that only their headers give away are priced, even to no places" with scenarios {
-  tabs = "Time\tASK\tBid\tpair\r\n2027-01-07T10:00:00+01:00\t1.0852\t1.0850\teurusd\r\n"
-  bars = "Content-Type: application/x-download; name=rates\n"
-    + "Content-Transfer-Encoding: quoted-printable\n\n"
-    + "pair|bid|ask|time\nUSD/IDR|15800|15810|2027-01-07T09:05:00Z\n"
-  input = mailbox([
-    message(alder, [base64_part("text/plain; name=rates.txt", tabs)]),
-    message(birch, [bars]),
-  ])
-
-  expected = """
-    EUR/IDR bid 17143 ask 17158 oldest 2027-01-07T09:00:00Z
-      EUR > USD  EUR/USD 1.0850 1.0852  2027-01-07T09:00:00Z  fx@alder.example
-      USD > IDR  USD/IDR 15800 15810  2027-01-07T09:05:00Z  rates@birch.example
-    IDR/EUR bid 0 ask 1 oldest 2027-01-07T09:00:00Z
-      IDR > USD  USD/IDR 15800 15810  2027-01-07T09:05:00Z  rates@birch.example
-      USD > EUR  EUR/USD 1.0850 1.0852  2027-01-07T09:00:00Z  fx@alder.example
-
-    """
-  with_tool(() => {
-    expect run_command("- euridr idr/eur --places 0", input: input)
-      == CommandResult { stdout: expected }
-  })
-}
-
 test "a .eml file with its outer message's boundary costs that message's own sheet too"
     with scenarios {
   file = """
@@ -609,41 +556,6 @@ test "a .eml file with its outer message's boundary costs that message's own she
   })
 }
 
-const clash = "an attached message has the same boundary, so their parts can't be told apart"
-const packed = "what's packed or encrypted can't be read, so ask for a plain CSV"
-const workbook = "a workbook can't be read, so ask for it as CSV"
-
-test "an archive's type outranks every name but a workbook's, and a .dat file may be a sheet"
-    with scenarios {
-  update = "pair,bid,ask,time\nEUR/USD,1.0950,1.0952,2027-01-07T15:00:00Z\n"
-  pound = "pair,bid,ask,time\nGBP/USD,1.2700,1.2703,2027-01-07T15:00:00Z\n"
-  parts = [
-    base64_part("application/zip; name=update.eml", one_part(alder, date_at("18:00"), update)),
-    base64_part("application/zip; name=update.csv", update),
-    base64_part("application/zip; name=update.xlsx", update),
-    base64_part("application/octet-stream; name=winmail.dat", update),
-    base64_part("application/octet-stream; name=more.dat", pound),
-  ]
-
-  input = mailbox([alder_morning(), message(alder, parts, date: date_at("18:00"))])
-  expected = """
-    EUR/GBP bid 0.8541 ask 0.8545 oldest 2027-01-07T09:00:00Z
-      EUR > USD  EUR/USD 1.0850 1.0852  2027-01-07T09:00:00Z  fx@alder.example
-      USD > GBP  GBP/USD 1.2700 1.2703  2027-01-07T15:00:00Z  fx@alder.example
-
-    """
-  with_tool(() => {
-    expect run_command("- EUR/GBP --places 4", input: input) == CommandResult {
-      exit_code: 3,
-      stdout: expected,
-      stderr: warning(2, alder, "update.eml", packed)
-        + warning(2, alder, "update.csv", packed)
-        + warning(2, alder, "update.xlsx", workbook)
-        + warning(2, alder, "winmail.dat", packed),
-    }
-  })
-}
-
 test "a mailbox that's cut after a whole message keeps it, and reports what follows"
     with scenarios {
   update = rates_from(alder, "18:00", ["EUR/USD,1.0950,1.0952,15:00:00"])
@@ -656,3 +568,5 @@ test "a mailbox that's cut after a whole message keeps it, and reports what foll
     }
   })
 }
+
+const clash = "an attached message has the same boundary, so their parts can't be told apart"
