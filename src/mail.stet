@@ -2,7 +2,7 @@
 import extra/mime
 import ./attachment
 import ./book { Book }
-import ./layer
+import ./outer_message
 import ./mail_date
 import ./sheet { Dealer, Origin }
 
@@ -27,10 +27,9 @@ pub fn Inbox.add_message(edit self, bytes: [u8]) {
 // `place` says where the message is, and `depth` how many others it's forwarded inside. It may have
 // been cut before it was forwarded, so their closing boundaries don't show that it's whole.
 fn Inbox.read_message(edit self, bytes: [u8], place: Str, depth: Int) {
-  limits = mime.Limits {}
-  (message, problem) = layer.parse(bytes, limits)
+  (message, problem) = outer_message.parse(bytes)
   here = with_sender(place, message.headers)
-  if depth > limits.max_depth { return @skip(here, "{mime.RecoverableError.too_deep}") }
+  if depth > mime.Limits {}.max_depth { return @skip(here, "{mime.RecoverableError.too_deep}") }
 
   // Damage may have cut a rate short and left it a valid number, so none of the message is used.
   if problem is some(reason) { return @skip(here, reason) }

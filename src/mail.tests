@@ -1,8 +1,8 @@
 import codec
 import extra/mbox
 import ./sample_mail {
-  ann, attached, base64_part, date_at, desk, enclosed, mailbox, message, one_part, row, table_text,
-  with_boundary,
+  Way, Ways, ann, attached, base64_part, date_at, desk, enclosed, mailbox, message, one_part,
+  rate_last, row, sent_on, table_text,
 }
 
 // The quotes that were read, and then what was skipped.
@@ -34,8 +34,6 @@ test "a message of one part that stops in the middle of a line isn't used" {
   expect outcome("From: {ann}\n{attached(row)}")
     == ["message 1 from ann@bank.example: the mailbox ends in the middle of a line"]
 }
-
-const rate_last = "time,pair,bid,ask\n2027-01-07T09:00:00Z,EUR/USD,1.07,1.0852"
 
 test "a rate isn't used if the mail stops in it, at the end of an encoded line" {
   cut = rate_last.trim_suffix("52")
@@ -146,32 +144,6 @@ test "an empty address isn't a sender" {
     == ["message 1, rates.csv: the message doesn't have one From address"]
 }
 
-// The ways in which one message is attached to another.
-type Way = plain | global | file | base64 | quoted_printable | digest | only_part
-type Ways = List<Way> where it.size <= 3
-
-fn Way.part_with(self, mail: Str) -> Text {
-  boundary = "digest-{mail.size}"
-  match self {
-    :plain => enclosed(mail)
-    :global => "Content-Type: message/global\nContent-Transfer-Encoding: 8bit\n\n{mail}"
-    :file => "Content-Type: text/plain; name=fwd.eml\n\n{mail}"
-    :base64 => base64_part("application/octet-stream; name=fwd.eml", mail)
-    :quoted_printable => "Content-Transfer-Encoding: quoted-printable\n"
-      + enclosed(mail.replace("=", "=3D").replace(" ", "=20").replace("-", "=2D"))
-    :digest => "Content-Type: multipart/digest; boundary={boundary}\n\n"
-      + "--{boundary}\n\n{mail}\n--{boundary}--"
-    :only_part => enclosed("From: {desk}\n{enclosed(mail)}")
-  }
-}
-
-// The message, once it has been sent on in each of these ways in turn.
-fn sent_on(mail: Str, ways: [Way]) -> Text {
-  var text: Text = mail
-  for way in ways { text = message(desk, [way.part_with(text)]) }
-  text
-}
-
 test "wherever an attached sheet is cut, its whole rows count and a part of one is reported" (
   ways: Ways,
   last_way: Way,
@@ -222,168 +194,4 @@ test "an attached message that lacks only its last line end is read if it ends i
   text = each("pair,bid,ask,time\n{row}", "pair,bid,ask,time,note\n{row},firm")
   expect outcome(sent_on(one_part(ann, date_at("12:00"), text), ways + [last_way]))
     == ["ann@bank.example EUR/USD 1.08"]
-}
-
-const bob = "bob@bank.example"
-
-fn sheet_for(currency: Str) -> Text { attached(row.replace("EUR", currency)) }
-
-// Each kind of damage that gets a message skipped whole.
-type Damage =
-  | stray_line
-  | lone_cr
-  | no_boundary
-  | no_last_boundary
-  | early_last_boundary
-  | one_piece
-  | long_header
-  | many_parts
-  | deep_parts
-
-// A message from Bob that has these parts, and this damage.
-fn Damage.message_with(self, parts: [Text]) -> Text {
-  sound = message(bob, parts)
-  match self {
-    :stray_line => message("{bob}\nSubject: Outlook for\nThursday", parts)
-    :lone_cr => message("{bob}\nSubject: a\rb", parts)
-    :no_boundary => message(bob, parts + ["Content-Type: multipart/mixed\n\nHello."])
-    :no_last_boundary => "{sound.trim_suffix("--\n")}\n"
-    :early_last_boundary => sound + (sound.cut_text("\n\n").1 else panic("it has a body"))
-    :one_piece => message(bob, parts + ["Content-Type: message/partial; id=a; number=1\n\nHello."])
-    :long_header => message(bob, parts + ["Subject: {"a".repeat(1 << 20)}\n\nHello."])
-    :many_parts => message(bob, List.filled(10_001, "\nHello.") + parts)
-    :deep_parts => {
-      var part = "\nHello."
-      for n in 0..101 {
-        part = "Content-Type: multipart/mixed; boundary=d{n}\n\n--d{n}\n{part}\n--d{n}--"
-      }
-
-      message(bob, parts + [part])
-    }
-  }
-}
-
-// A message from Ann with sheets on both sides of this part, which are her own and Cy's.
-fn among_sheets(part: Text) -> Text {
-  message(ann, [
-    sheet_for("AAA"),
-    enclosed(message("cy@bank.example", [sheet_for("BBB")])),
-    part,
-    enclosed(message("cy@bank.example", [sheet_for("CCC")])),
-    sheet_for("DDD"),
-  ])
-}
-
-const quotes_around: List<Text> = [
-  "ann@bank.example AAA/USD 1.08",
-  "cy@bank.example BBB/USD 1.08",
-  "cy@bank.example CCC/USD 1.08",
-  "ann@bank.example DDD/USD 1.08",
-]
-
-test "each kind of damage skips just the attached message that has it, and names its sender" {
-  set_time_limit(120s)
-  damaged = each(Damage.all).message_with([sheet_for("EUR")])
-  mail = among_sheets(each(Way.all).part_with(damaged))
-  read = outcome(each(mail, sent_on(mail, [:plain])))
-  expect read.size == 5 and read[..4] == quotes_around
-  expect read[4].contains(" from {bob}: ")
-}
-
-test "each kind of damage to an outer message skips it whole" {
-  inner = each(message(ann, [attached(row)]), Damage.stray_line.message_with([]))
-  [only] = outcome(each(Damage.all).message_with([sheet_for("AAA"), enclosed(inner)]))
-    else panic("there's one report, and no quote")
-  expect only.starts_with("message 1 from {bob}: ")
-}
-
-test "a stray line in the header above an attached message is the outer message's" {
-  header = "Content-Type: message/rfc822\nContent-Description: Outlook for\nThursday\n"
-  expect outcome(among_sheets("{header}\n{message(bob, [attached(row)])}"))
-    == ["message 1 from ann@bank.example: {mime.RecoverableError.stray_line}"]
-}
-
-test "an attached message whose encoding is damaged is reported as its own sender's" {
-  part = Way.base64.part_with(message(bob, [attached(row)]))
-  reason = mime.DecodeError.damaged.message
-  expect outcome(among_sheets(part.trim_suffix("=").trim_suffix("=") + "*A"))
-    == quotes_around + ["message 1 from ann@bank.example, fwd.eml from {bob}: {reason}"]
-}
-
-// A piece of an attached message is replaced.
-data Edit { start: u16, size: u8, put: Filler }
-
-table Filler | text: Str {
-  nothing    | ""
-  word       | "word"
-  line_end   | "\n"
-  cr         | "\r"
-  blank_line | "\n\n"
-  dashes     | "--"
-  multipart  | "\nContent-Type: multipart/mixed\n"
-  message    | "\nContent-Type: message/rfc822\n\n"
-}
-
-test "no change to an attached message costs a quote from outside it" (
-  edits: List<Edit>,
-  ways: Ways,
-  last_way: Way,
-  has_crlf: Bool,
-) {
-  var inner = message(bob, [attached(row), enclosed(message(bob, [attached(row)]))])
-  for change in edits {
-    start = Int(change.start) % (inner.size + 1)
-    end = min(start + change.size, inner.size)
-    inner = "{inner[..start]}{change.put.text}{inner[end..]}"
-  }
-
-  mail = among_sheets(last_way.part_with(sent_on(inner, ways)))
-  read = outcome(if has_crlf { mail.replace("\n", "\r\n") } else { mail })
-  expect quotes_around.all(quote => read.has(quote))
-}
-
-const shared_boundary =
-  "an attached message has the same boundary, so their parts can't be told apart"
-
-test "a rate that's cut short isn't used if its message has the outer one's boundary" {
-  inner = with_boundary(message(ann, ["Content-Type: text/csv\n\n{rate_last}"]), "b")
-  outer = with_boundary(message(desk, [enclosed(inner.cut_text("52").0)]), "b")
-  expect outcome(outer) == ["message 1 from {desk}: {shared_boundary}"]
-}
-
-test "whatever the boundaries, a cut message gives no quote, and costs none unless they're shared" {
-  // One boundary may begin another, and a cut can then leave the shorter.
-  (outer, middle, inner) = (each("b", "b2"), each("b", "b2", "c"), each("b", "b2", "c", "c2"))
-  whole = with_boundary(message(bob, ["Content-Type: text/csv\n\n{rate_last}"]), inner)
-
-  for size in 0..whole.size - "--\n".size {
-    is_shared = outer == middle or outer == inner or whole[..size].ends_with("\n--{outer}")
-    between = with_boundary(message(desk, [enclosed(whole[..size])]), middle)
-    read = outcome(with_boundary(among_sheets(enclosed(between)), outer))
-    expect not read.any(line => line.contains("EUR/USD"))
-    expect read.any(line => line.starts_with("message 1"))
-    if not is_shared { expect quotes_around.all(quote => read.has(quote)) }
-  }
-}
-
-test "an attached message may have the boundary of a part that doesn't hold it" {
-  text = "Content-Type: multipart/alternative; boundary=alt\n\n--alt\n\nHello.\n--alt--"
-  expect outcome(message(desk, [text, enclosed(message(ann, [text, attached(row)]))]))
-    == ["ann@bank.example EUR/USD 1.08"]
-}
-
-test "a shared boundary is found under any label, and is harmless if it's encoded" {
-  inner = with_boundary(message(ann, ["Content-Type: text/csv\n\n{rate_last}"]), "b")
-  cut = inner.cut_text("52").0
-  part = each(
-    Way.file.part_with(cut),
-    Way.file.part_with("From: {desk}\n{Way.file.part_with(cut)}"),
-    "Content-Transfer-Encoding: quoted-printable\n{enclosed(cut.replace("=", "=3D"))}",
-  )
-
-  expect outcome(with_boundary(message(desk, [part]), "b"))
-    == ["message 1 from {desk}: {shared_boundary}"]
-
-  encoded = each(Way.base64, Way.quoted_printable).part_with(inner)
-  expect outcome(with_boundary(message(desk, [encoded]), "b")) == ["ann@bank.example EUR/USD 1.07"]
 }

@@ -1,9 +1,8 @@
 // These tests run the real main on a simulated machine.
-import extra/mime
 import server/scenarios { CommandResult, run_command }
 import ./sample_mail {
-  alder, alder_euro, alder_morning, attached, base64_part, birch, birch_yen, cedar, date_at, desk,
-  enclosed, mailbox, message, one_part, rates_from, with_boundary,
+  alder, alder_morning, attached, base64_part, birch, birch_yen, cedar, date_at, desk, enclosed,
+  mailbox, message, one_part, rates_from,
 }
 
 const example: Str = embed "../examples/day.mbox"
@@ -448,34 +447,6 @@ test "an attached message's last row counts if it has a line end, or ends in a w
   })
 }
 
-test "a malformed attached message is skipped alone, and reported as its own sender's"
-    with scenarios {
-  franc = "USD/CHF,0.8800,0.8803,2027-01-07T15:03:00Z"
-  input = mailbox([
-    alder_morning(),
-    message(desk, [
-      enclosed(one_part(alder, date_at("15:05"), "pair,bid,ask,time\n{alder_euro}\n")),
-      enclosed("From: news@birch.example\nSubject: Outlook for\nThursday\n\nHello.\n"),
-      enclosed(one_part(cedar, date_at("15:05"), "pair,bid,ask,time\n{franc}\n")),
-    ]),
-  ])
-
-  with_tool(() => {
-    expect run_command("- EUR/CHF --places 4", input: input) == CommandResult {
-      exit_code: 3,
-      stdout: "EUR/CHF bid 0.9636 ask 0.9642 oldest 2027-01-07T15:00:00Z\n"
-        + "  EUR > USD  EUR/USD 1.0950 1.0952  2027-01-07T15:00:00Z  {alder}\n"
-        + "  USD > CHF  USD/CHF 0.8800 0.8803  2027-01-07T15:03:00Z  {cedar}\n",
-      stderr: warning(
-        2,
-        desk,
-        "attachment from news@birch.example",
-        "{mime.RecoverableError.stray_line}",
-      ),
-    }
-  })
-}
-
 test "a wrong quote takes two sound ones with it, and is pointed out" with scenarios {
   input = mailbox([
     rates_from(cedar, "18:00", ["EUR/USD,1.1850,1.1852,09:02:00"]),
@@ -529,33 +500,6 @@ test "a loop that gains exactly the tolerance stands, and ties go by legs and th
   })
 }
 
-test "a .eml file with its outer message's boundary costs that message's own sheet too"
-    with scenarios {
-  file = """
-    Content-Type: application/octet-stream; name=update.eml
-
-    From: fx@alder.example
-    Content-Type: multipart/mixed; boundary=b
-
-    --b
-    Content-Type: text/csv
-
-    pair,time,ask,bid
-    EUR/USD,2027-01-07T15:00:00Z,1.0952,1.0
-    """
-  own = attached("USD/CHF,0.8800,0.8803,2027-01-07T15:00:00Z")
-  outer = message(cedar, [own, file], date: date_at("18:00"))
-  input = mailbox([alder_morning(), with_boundary(outer, "b")])
-  with_tool(() => {
-    expect run_command("- EUR/USD USD/CHF --places 4", input: input) == CommandResult {
-      exit_code: 1,
-      stdout: direct_rate("EUR/USD", "1.0850", "1.0852", "09:00:00")
-        + "USD/CHF no rate: no quotes link these currencies\n",
-      stderr: warning(2, cedar, none, clash),
-    }
-  })
-}
-
 test "a mailbox that's cut after a whole message keeps it, and reports what follows"
     with scenarios {
   update = rates_from(alder, "18:00", ["EUR/USD,1.0950,1.0952,15:00:00"])
@@ -568,5 +512,3 @@ test "a mailbox that's cut after a whole message keeps it, and reports what foll
     }
   })
 }
-
-const clash = "an attached message has the same boundary, so their parts can't be told apart"

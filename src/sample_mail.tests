@@ -6,10 +6,14 @@ pub const birch = "rates@birch.example"
 pub const cedar = "desk@cedar.example"
 pub const desk = "desk@us.example"  // a colleague, who sends the dealers' mail on
 pub const ann = "Ann <Ann@Bank.example>"
+pub const bob = "bob@bank.example"
 
 // A row that any test may use, and a whole sheet with just that row.
 pub const row = "EUR/USD,1.08,1.09,2027-01-07T09:00:00Z"
 pub const table_text = "pair,bid,ask,time\r\n{row}\r\n"
+
+// A sheet that ends in a rate, with no line end to show that the rate is whole.
+pub const rate_last = "time,pair,bid,ask\n2027-01-07T09:00:00Z,EUR/USD,1.07,1.0852"
 
 // Rows of the dealers' afternoon sheets.
 pub const alder_euro = "EUR/USD,1.0950,1.0952,2027-01-07T15:00:00Z"
@@ -73,3 +77,29 @@ pub fn base64_part(content_type: Str, bytes: [u8]) -> Text {
 
 // A part that holds this message.
 pub fn enclosed(mail: Str) -> Text { "Content-Type: message/rfc822\n\n{mail}" }
+
+// The ways in which one message is attached to another.
+pub type Way = plain | global | file | base64 | quoted_printable | digest | only_part
+pub type Ways = List<Way> where it.size <= 3
+
+pub fn Way.part_with(self, mail: Str) -> Text {
+  boundary = "digest-{mail.size}"
+  match self {
+    :plain => enclosed(mail)
+    :global => "Content-Type: message/global\nContent-Transfer-Encoding: 8bit\n\n{mail}"
+    :file => "Content-Type: text/plain; name=fwd.eml\n\n{mail}"
+    :base64 => base64_part("application/octet-stream; name=fwd.eml", mail)
+    :quoted_printable => "Content-Transfer-Encoding: quoted-printable\n"
+      + enclosed(mail.replace("=", "=3D").replace(" ", "=20").replace("-", "=2D"))
+    :digest => "Content-Type: multipart/digest; boundary={boundary}\n\n"
+      + "--{boundary}\n\n{mail}\n--{boundary}--"
+    :only_part => enclosed("From: {desk}\n{enclosed(mail)}")
+  }
+}
+
+// The message, once it has been sent on in each of these ways in turn.
+pub fn sent_on(mail: Str, ways: [Way]) -> Text {
+  var text: Text = mail
+  for way in ways { text = message(desk, [way.part_with(text)]) }
+  text
+}
