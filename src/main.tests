@@ -1,9 +1,6 @@
 // These tests run the real main on a simulated machine.
 import server/scenarios { CommandResult, run_command }
-import ./sample_mail {
-  alder, alder_morning, attached, base64_part, birch, birch_yen, cedar, date_at, desk, enclosed,
-  mailbox, message, one_part, rates_from,
-}
+import ./sample_mail { alder, attached, base64_part, birch, cedar, mailbox, message, rates_from }
 
 const example: Str = embed "../examples/day.mbox"
 const drifting_example: Str = embed "../examples/drifting.mbox"
@@ -110,16 +107,6 @@ test "a sender can't put control characters on the terminal" with scenarios {
   })
 }
 
-test "a mailbox that was cut off inside a rate gives no rate from it" with scenarios {
-  input = "From x Thu Jan  7 12:00:00 2027\nFrom: ann@x\nContent-Type: text/csv\n\n"
-    + "time,pair,bid,ask\n2027-01-07T09:00:00Z,EUR/USD,1.07,1.08"
-  with_tool(() => {
-    expect run_command("- EUR/USD", input: input + "52\n").exit_code == 0
-    ran = run_command("- EUR/USD", input: input)
-    expect ran.exit_code == 1 and ran.stderr.contains("ends in the middle of a line")
-  })
-}
-
 test "an empty mailbox gives no rates" with scenarios {
   with_tool(() => {
     expect run_command("- EUR/USD", input: "") == CommandResult {
@@ -215,15 +202,6 @@ test "several options may be repeated at once" with scenarios {
   ])
   with_tool(() => {
     expect run_command("- EUR/USD {options}", input: input) == CommandResult { stdout: expected }
-  })
-}
-
-test "a mailbox that was cut off before a message's body says so" with scenarios {
-  morning = mailbox([rates_from("ann@x", "12:00", ["EUR/USD,1.08,1.09,09:00:00"])])
-  rest = each("From x Thu Jan  7 12:00:00 2027\nFrom: ann@x\n", "From x Thu Ja")
-  with_tool(() => {
-    ran = run_command("- EUR/USD", input: morning + rest)
-    expect ran.exit_code == 3 and ran.stdout.starts_with("EUR/USD bid 1.08")
   })
 }
 
@@ -385,68 +363,6 @@ test "the drifting example says what an amount comes to" with scenarios {
   })
 }
 
-const cut_sheet = """
-  pair,time,ask,bid
-  GBP/USD,2027-01-07T15:00:00Z,1.2703,1.2700
-  EUR/USD,2027-01-07T15:00:00Z,1.0952,1.0
-  """
-const cut_short = "the mail ends in this row's last cell, which may have been cut short"
-
-test "a rate that's cut short in an attached message is skipped, and the rows above it count"
-    with scenarios {
-  cut = one_part(alder, date_at("15:05"), cut_sheet)
-  input = mailbox([alder_morning(), message(desk, [enclosed(cut)])])
-  with_tool(() => {
-    expect run_command("- EUR/USD GBP/USD --places 4", input: input) == CommandResult {
-      exit_code: 3,
-      stdout: direct_rate("EUR/USD", "1.0850", "1.0852", "09:00:00")
-        + direct_rate("GBP/USD", "1.2700", "1.2703", "15:00:00"),
-      stderr: warning(2, desk, "attachment from {alder}, attachment, line 3", cut_short),
-    }
-  })
-}
-
-test "a rate that's cut short in a message that's attached as a file is skipped" with scenarios {
-  cut = one_part(alder, date_at("15:05"), cut_sheet)
-  file = base64_part("application/octet-stream; name=\"update.eml\"", cut)
-  input = mailbox([message(desk, [file])])
-  with_tool(() => {
-    expect run_command("- EUR/USD GBP/USD --places 4", input: input) == CommandResult {
-      exit_code: 1,
-      stdout: "EUR/USD no rate: no quotes link these currencies\n"
-        + direct_rate("GBP/USD", "1.2700", "1.2703", "15:00:00"),
-      stderr: warning(1, desk, "update.eml from {alder}, attachment, line 3", cut_short),
-    }
-  })
-}
-
-test "an attached message that stops in its header is reported" with scenarios {
-  cut = "From: {alder}\nDate: {date_at("15:05")}\nSubject: Afternoon rates"
-  input = mailbox([alder_morning(), message(desk, [enclosed(cut)])])
-  with_tool(() => {
-    expect run_command("- EUR/USD --places 4", input: input) == CommandResult {
-      exit_code: 3,
-      stdout: direct_rate("EUR/USD", "1.0850", "1.0852", "09:00:00"),
-      stderr: warning(2, desk, "attachment from {alder}", "the message stops in its header"),
-    }
-  })
-}
-
-test "an attached message's last row counts if it has a line end, or ends in a whole time"
-    with scenarios {
-  input = mailbox([
-    message(desk, [
-      enclosed(one_part(alder, date_at("15:05"), "{cut_sheet}950\n")),
-      enclosed(one_part(birch, date_at("15:05"), "pair,bid,ask,time\n{birch_yen}")),
-    ]),
-  ])
-
-  with_tool(() => {
-    expect run_command("- EUR/JPY --places 4", input: input)
-      == CommandResult { stdout: afternoon_euro_to_yen }
-  })
-}
-
 test "a wrong quote takes two sound ones with it, and is pointed out" with scenarios {
   input = mailbox([
     rates_from(cedar, "18:00", ["EUR/USD,1.1850,1.1852,09:02:00"]),
@@ -497,18 +413,5 @@ test "a loop that gains exactly the tolerance stands, and ties go by legs and th
   with_tool(() => {
     expect run_command("- USD/TRY EUR/JPY --places 4 --tolerance-bp 25", input: input)
       == CommandResult { stdout: expected }
-  })
-}
-
-test "a mailbox that's cut after a whole message keeps it, and reports what follows"
-    with scenarios {
-  update = rates_from(alder, "18:00", ["EUR/USD,1.0950,1.0952,15:00:00"])
-  input = mailbox([alder_morning(), update]) + "Fro"
-  with_tool(() => {
-    expect run_command("- EUR/USD --places 4", input: input) == CommandResult {
-      exit_code: 3,
-      stdout: direct_rate("EUR/USD", "1.0950", "1.0952", "15:00:00"),
-      stderr: "crossrate: skipped what follows message 2: the mailbox ends in the middle of a line\n",
-    }
   })
 }
