@@ -1,6 +1,7 @@
-// These tests run the real main on a simulated machine.
+// Runs the real main on a simulated machine, for the examples, loops and the command line. Other
+// subjects have their whole runs beside their other tests, and share the helpers at the top.
 import server/scenarios { CommandResult, run_command }
-import ./sample_mail { alder, attached, base64_part, birch, cedar, mailbox, message, rates_from }
+import ./sample_mail { alder, attached, birch, cedar, mailbox, message, rates_from }
 
 const example: Str = embed "../examples/day.mbox"
 const drifting_example: Str = embed "../examples/drifting.mbox"
@@ -52,6 +53,63 @@ test "the example's loop, rates and missing rates" with scenarios {
   })
 }
 
+fn on_drifting_day(arguments: Str) -> CommandResult {
+  run_command("- {arguments} --places 4", input: drifting_example)
+}
+
+test "the drifting example has no rates until its early quotes give way" with scenarios {
+  with_tool(() => {
+    expect on_drifting_day("EUR/TRY").exit_code == 1 and on_drifting_day("EUR/JPY").exit_code == 1
+    expect on_drifting_day("EUR/TRY --overtaken-after 10m").stdout == """
+      Set aside 4 of 7 standing quotes: 0 excluded, 4 overtaken.
+
+      EUR/TRY bid 35.0211 ask 35.0712 oldest 2027-01-07T09:00:00Z
+        EUR > USD  EUR/USD 1.0910 1.0912  2027-01-07T17:00:00Z  desk@cedar.example
+        USD > TRY  USD/TRY 32.10 32.14  2027-01-07T09:00:00Z  fx@alder.example
+
+      """
+  })
+}
+
+test "the drifting example's fresh typo sets a rate, unless it's excluded or too late"
+    with scenarios {
+  command = "EUR/JPY --overtaken-after 10m"
+  with_tool(() => {
+    expect on_drifting_day(command).stdout.contains("EUR/JPY bid 114.9914 ")
+    expect on_drifting_day("{command} --exclude {cedar}:USD/JPY").stdout == """
+      Set aside 4 of 7 standing quotes: 1 excluded, 3 overtaken.
+
+      EUR/JPY bid 163.7591 ask 163.8219 oldest 2027-01-07T15:00:00Z
+        EUR > USD  EUR/USD 1.0910 1.0912  2027-01-07T17:00:00Z  desk@cedar.example
+        USD > JPY  USD/JPY 150.10 150.13  2027-01-07T15:00:00Z  rates@birch.example
+
+      """
+    expect on_drifting_day("{command} --as-of 2027-01-07T16:00:00Z").stdout == """
+      As of 2027-01-07T16:00:00Z
+      Set aside 2 of 5 standing quotes: 0 excluded, 2 overtaken.
+
+      EUR/JPY bid 163.4589 ask 163.5216 oldest 2027-01-07T15:00:00Z
+        EUR > USD  EUR/USD 1.0890 1.0892  2027-01-07T15:00:00Z  rates@birch.example
+        USD > JPY  USD/JPY 150.10 150.13  2027-01-07T15:00:00Z  rates@birch.example
+
+      """
+  })
+}
+
+test "the drifting example says what an amount comes to" with scenarios {
+  command = "- EUR/USD --places 2 --overtaken-after 10m --amount 2500.5"
+  with_tool(() => {
+    expect run_command(command, input: drifting_example).stdout == """
+      Set aside 4 of 7 standing quotes: 0 excluded, 4 overtaken.
+
+      EUR/USD bid 1.09 ask 1.10 oldest 2027-01-07T17:00:00Z
+        2500.50 EUR: sell for 2728.04 USD, buy for 2728.55 USD
+        EUR > USD  EUR/USD 1.0910 1.0912  2027-01-07T17:00:00Z  desk@cedar.example
+
+      """
+  })
+}
+
 test "the tolerance and the places can be set" with scenarios {
   expected = """
     TRY/USD bid 0.030 ask 0.031 oldest 2027-01-07T10:31:00Z
@@ -96,6 +154,59 @@ test "the quote that most loops share is pointed out" with scenarios {
     """
   with_tool(() => {
     expect run_command("- EUR/USD", input: input).stdout.contains(summary)
+  })
+}
+
+test "a wrong quote takes two sound ones with it, and is pointed out" with scenarios {
+  input = mailbox([
+    rates_from(cedar, "18:00", ["EUR/USD,1.1850,1.1852,09:02:00"]),
+    rates_from(alder, "18:00", ["EUR/USD,1.0850,1.0852,09:00:00"]),
+    rates_from(birch, "18:00", [
+      "EUR/USD,1.0849,1.0853,09:01:00", "USD/JPY,150.00,150.05,09:01:00",
+    ]),
+  ])
+
+  expected = """
+    Arbitrage loop gains 919.65 bp
+      EUR > USD  EUR/USD 1.1850 1.1852  2027-01-07T09:02:00Z  desk@cedar.example
+      USD > EUR  EUR/USD 1.0850 1.0852  2027-01-07T09:00:00Z  fx@alder.example
+    Arbitrage loop gains 918.65 bp
+      USD > EUR  EUR/USD 1.0849 1.0853  2027-01-07T09:01:00Z  rates@birch.example
+      EUR > USD  EUR/USD 1.1850 1.1852  2027-01-07T09:02:00Z  desk@cedar.example
+    3 quotes are left out of every path.
+    This one is in 2 of the 2 loops: EUR/USD 1.1850 1.1852  2027-01-07T09:02:00Z  desk@cedar.example
+
+    EUR/JPY no rate: every path uses a quote from an arbitrage loop
+    USD/JPY bid 150.0000 ask 150.0500 oldest 2027-01-07T09:01:00Z
+      USD > JPY  USD/JPY 150.00 150.05  2027-01-07T09:01:00Z  rates@birch.example
+
+    """
+  with_tool(() => {
+    expect run_command("- EUR/JPY USD/JPY --places 4", input: input)
+      == CommandResult { exit_code: 1, stdout: expected }
+  })
+}
+
+test "a loop that gains exactly the tolerance stands, and ties go by legs and then spread"
+    with scenarios {
+  input = mailbox([
+    rates_from(alder, "18:00", [
+      "USD/TRY,31.96,32.00,09:00:00", "EUR/USD,1.0850,1.0851,09:00:00",
+      "USD/JPY,150.00,150.01,09:30:00",
+    ]),
+    rates_from(birch, "18:00", ["USD/TRY,32.08,32.10,09:00:00", "EUR/JPY,162.60,162.90,09:00:00"]),
+  ])
+
+  expected = """
+    USD/TRY bid 32.0800 ask 32.1000 oldest 2027-01-07T09:00:00Z
+      USD > TRY  USD/TRY 32.08 32.10  2027-01-07T09:00:00Z  rates@birch.example
+    EUR/JPY bid 162.6000 ask 162.9000 oldest 2027-01-07T09:00:00Z
+      EUR > JPY  EUR/JPY 162.60 162.90  2027-01-07T09:00:00Z  rates@birch.example
+
+    """
+  with_tool(() => {
+    expect run_command("- USD/TRY EUR/JPY --places 4 --tolerance-bp 25", input: input)
+      == CommandResult { stdout: expected }
   })
 }
 
@@ -202,216 +313,5 @@ test "several options may be repeated at once" with scenarios {
   ])
   with_tool(() => {
     expect run_command("- EUR/USD {options}", input: input) == CommandResult { stdout: expected }
-  })
-}
-
-test "a bad row in the morning doesn't stop the afternoon's mail from being read" with scenarios {
-  input = mailbox([
-    rates_from(alder, "09:05", [
-      "USD/JPY,149.51,149.54,09:00:00", "GBP/USD,1.2703,1.2700,09:00:00",
-    ]),
-    rates_from(alder, "15:05", ["USD/JPY,150.51,150.54,15:00:00"]),
-  ])
-
-  with_tool(() => {
-    expect run_command("- USD/JPY --places 4", input: input) == CommandResult {
-      exit_code: 3,
-      stdout: "USD/JPY bid 150.5100 ask 150.5400 oldest 2027-01-07T15:00:00Z\n"
-        + "  USD > JPY  USD/JPY 150.51 150.54  2027-01-07T15:00:00Z  fx@alder.example\n",
-      stderr: warning(1, alder, "rates.csv, line 3", "the bid is above the ask"),
-    }
-  })
-}
-
-// The makings of a day that mixes sound mail with each kind that's skipped.
-type Day = List<Mail> where it.size <= 4
-type Mail = whole(Parts) | cut_off
-type Parts = List<Part> where it.size <= 4
-type Part = sheet(Rows) | two_tenors | archive | workbook | pdf
-type Rows = List<Row> where it.size <= 4
-type Row = spot | blank | forward | future
-
-// What should come of a day's mail, which is worked out as the mail is written.
-data Expected { pairs: List<Text> = [], skips: List<Text> = [] }
-
-// Each spot row has its own pair, at 1. A bad row quotes the latest of those pairs, at 9 and with a
-// later time, so it would replace that quote if it were read.
-fn write_sheet(rows: [Row], place: Str, edit expected: Expected) -> Text {
-  var lines = List<Text>()
-  for at, row in rows {
-    if row is :spot {
-      count = expected.pairs.size
-      expected.pairs.push("USD/X{Char(u8(65 + count / 26))}{Char(u8(65 + count % 26))}")
-    }
-
-    pair = expected.pairs.last() else "USD/XAA"
-    lines.push(match row {
-      :spot => "{pair},SP,1,1,2027-01-07T12:00:00Z"
-      :blank => ",,,,"
-      :forward => "{pair},3M,9,9,2027-01-07T12:01:00Z"
-      :future => "{pair},SP,9,9,2027-01-07T12:15:01Z"
-    })
-
-    if row is :forward | :future { expected.skips.push("{place}, rates.csv, line {at + 2}") }
-  }
-
-  attached(lines.join("\n"), header: "pair,tenor,bid,ask,time")
-}
-
-fn write_part(part: Part, place: Str, edit expected: Expected) -> Text {
-  (name, contents) = match part {
-    :sheet(rows) => return write_sheet(rows, place, edit expected)
-    :pdf => return base64_part("application/pdf; name=outlook.pdf", "%PDF")
-    :two_tenors => ("rates.csv", "pair,tenor,tenor,bid,ask,time\n")
-    :archive => ("rates.zip", "PK")
-    :workbook => ("rates.xlsx", "PK")
-  }
-
-  expected.skips.push("{place}, {name}")
-  base64_part("application/octet-stream; name={name}", contents)
-}
-
-fn write_day(day: Day, edit expected: Expected) -> Text {
-  var messages = List<Text>()
-  for at, mail in day {
-    place = "message {at + 1} from {alder}"
-    match mail {
-      :whole(parts) => {
-        messages.push(message(alder, parts.map(part => write_part(part, place, edit expected))))
-      }
-      :cut_off => {
-        messages.push(message(alder, []).replace("--\n", "\n"))
-        expected.skips.push(place)
-      }
-    }
-  }
-
-  mailbox(messages)
-}
-
-test "whatever is skipped, the rest is read, and each skip is told once" (day: Day) with scenarios {
-  var expected = Expected {}
-  input = write_day(day, edit expected)
-  with_tool(() => {
-    // The command needs a pair, even on a day with no quotes.
-    ran = run_command("- EUR/CHF {expected.pairs.join(" ")}".trim(), input: input)
-    rates = expected.pairs.map(pair => {
-      "{pair} bid 1.0000000000 ask 1.0000000000 oldest 2027-01-07T12:00:00Z\n"
-        + "  USD > {pair[4..]}  {pair} 1 1  2027-01-07T12:00:00Z  fx@alder.example\n"
-    })
-
-    expect ran.stdout == "EUR/CHF no rate: no quotes link these currencies\n" + rates.join("")
-    expect ran.stderr.lines().map(line => copy line.trim_prefix("crossrate: skipped ").cut(':').0)
-      == expected.skips
-  })
-}
-
-fn on_drifting_day(arguments: Str) -> CommandResult {
-  run_command("- {arguments} --places 4", input: drifting_example)
-}
-
-test "the drifting example has no rates until its early quotes give way" with scenarios {
-  with_tool(() => {
-    expect on_drifting_day("EUR/TRY").exit_code == 1 and on_drifting_day("EUR/JPY").exit_code == 1
-    expect on_drifting_day("EUR/TRY --overtaken-after 10m").stdout == """
-      Set aside 4 of 7 standing quotes: 0 excluded, 4 overtaken.
-
-      EUR/TRY bid 35.0211 ask 35.0712 oldest 2027-01-07T09:00:00Z
-        EUR > USD  EUR/USD 1.0910 1.0912  2027-01-07T17:00:00Z  desk@cedar.example
-        USD > TRY  USD/TRY 32.10 32.14  2027-01-07T09:00:00Z  fx@alder.example
-
-      """
-  })
-}
-
-test "the drifting example's fresh typo sets a rate, unless it's excluded or too late"
-    with scenarios {
-  command = "EUR/JPY --overtaken-after 10m"
-  with_tool(() => {
-    expect on_drifting_day(command).stdout.contains("EUR/JPY bid 114.9914 ")
-    expect on_drifting_day("{command} --exclude {cedar}:USD/JPY").stdout == """
-      Set aside 4 of 7 standing quotes: 1 excluded, 3 overtaken.
-
-      EUR/JPY bid 163.7591 ask 163.8219 oldest 2027-01-07T15:00:00Z
-        EUR > USD  EUR/USD 1.0910 1.0912  2027-01-07T17:00:00Z  desk@cedar.example
-        USD > JPY  USD/JPY 150.10 150.13  2027-01-07T15:00:00Z  rates@birch.example
-
-      """
-    expect on_drifting_day("{command} --as-of 2027-01-07T16:00:00Z").stdout == """
-      As of 2027-01-07T16:00:00Z
-      Set aside 2 of 5 standing quotes: 0 excluded, 2 overtaken.
-
-      EUR/JPY bid 163.4589 ask 163.5216 oldest 2027-01-07T15:00:00Z
-        EUR > USD  EUR/USD 1.0890 1.0892  2027-01-07T15:00:00Z  rates@birch.example
-        USD > JPY  USD/JPY 150.10 150.13  2027-01-07T15:00:00Z  rates@birch.example
-
-      """
-  })
-}
-
-test "the drifting example says what an amount comes to" with scenarios {
-  command = "- EUR/USD --places 2 --overtaken-after 10m --amount 2500.5"
-  with_tool(() => {
-    expect run_command(command, input: drifting_example).stdout == """
-      Set aside 4 of 7 standing quotes: 0 excluded, 4 overtaken.
-
-      EUR/USD bid 1.09 ask 1.10 oldest 2027-01-07T17:00:00Z
-        2500.50 EUR: sell for 2728.04 USD, buy for 2728.55 USD
-        EUR > USD  EUR/USD 1.0910 1.0912  2027-01-07T17:00:00Z  desk@cedar.example
-
-      """
-  })
-}
-
-test "a wrong quote takes two sound ones with it, and is pointed out" with scenarios {
-  input = mailbox([
-    rates_from(cedar, "18:00", ["EUR/USD,1.1850,1.1852,09:02:00"]),
-    rates_from(alder, "18:00", ["EUR/USD,1.0850,1.0852,09:00:00"]),
-    rates_from(birch, "18:00", [
-      "EUR/USD,1.0849,1.0853,09:01:00", "USD/JPY,150.00,150.05,09:01:00",
-    ]),
-  ])
-
-  expected = """
-    Arbitrage loop gains 919.65 bp
-      EUR > USD  EUR/USD 1.1850 1.1852  2027-01-07T09:02:00Z  desk@cedar.example
-      USD > EUR  EUR/USD 1.0850 1.0852  2027-01-07T09:00:00Z  fx@alder.example
-    Arbitrage loop gains 918.65 bp
-      USD > EUR  EUR/USD 1.0849 1.0853  2027-01-07T09:01:00Z  rates@birch.example
-      EUR > USD  EUR/USD 1.1850 1.1852  2027-01-07T09:02:00Z  desk@cedar.example
-    3 quotes are left out of every path.
-    This one is in 2 of the 2 loops: EUR/USD 1.1850 1.1852  2027-01-07T09:02:00Z  desk@cedar.example
-
-    EUR/JPY no rate: every path uses a quote from an arbitrage loop
-    USD/JPY bid 150.0000 ask 150.0500 oldest 2027-01-07T09:01:00Z
-      USD > JPY  USD/JPY 150.00 150.05  2027-01-07T09:01:00Z  rates@birch.example
-
-    """
-  with_tool(() => {
-    expect run_command("- EUR/JPY USD/JPY --places 4", input: input)
-      == CommandResult { exit_code: 1, stdout: expected }
-  })
-}
-
-test "a loop that gains exactly the tolerance stands, and ties go by legs and then spread"
-    with scenarios {
-  input = mailbox([
-    rates_from(alder, "18:00", [
-      "USD/TRY,31.96,32.00,09:00:00", "EUR/USD,1.0850,1.0851,09:00:00",
-      "USD/JPY,150.00,150.01,09:30:00",
-    ]),
-    rates_from(birch, "18:00", ["USD/TRY,32.08,32.10,09:00:00", "EUR/JPY,162.60,162.90,09:00:00"]),
-  ])
-
-  expected = """
-    USD/TRY bid 32.0800 ask 32.1000 oldest 2027-01-07T09:00:00Z
-      USD > TRY  USD/TRY 32.08 32.10  2027-01-07T09:00:00Z  rates@birch.example
-    EUR/JPY bid 162.6000 ask 162.9000 oldest 2027-01-07T09:00:00Z
-      EUR > JPY  EUR/JPY 162.60 162.90  2027-01-07T09:00:00Z  rates@birch.example
-
-    """
-  with_tool(() => {
-    expect run_command("- USD/TRY EUR/JPY --places 4 --tolerance-bp 25", input: input)
-      == CommandResult { stdout: expected }
   })
 }
