@@ -1,10 +1,13 @@
-// Finds the rate sheets in dealers' mail, and collects their quotes.
+// Walks through dealers' messages and those attached to them, and collects their sheets' quotes.
 import extra/mime
 import ./attachment
 import ./book { Book }
 import ./outer_message
 import ./mail_date
 import ./sheet { Dealer, Origin }
+
+const cut_in_line = "the mailbox ends in the middle of a line"
+const cut_in_header = "the message stops in its header"
 
 pub type Inbox {
   pub readonly book: Book,
@@ -19,53 +22,59 @@ pub type Inbox {
 
 pub fn Inbox.new(as_of: Moment? = none) -> Inbox { Inbox { book: Book(as_of) } }
 
+// Reads one of the mailbox's own messages.
 pub fn Inbox.add_message(edit self, bytes: [u8]) {
   @message_count += 1
-  @read_message(bytes, "message {@message_count}", 0)
-}
-
-// `place` says where the message is, and `depth` how many others it's forwarded inside. It may have
-// been cut before it was forwarded, so their closing boundaries don't show that it's whole.
-fn Inbox.read_message(edit self, bytes: [u8], place: Str, depth: Int) {
+  place = "message {@message_count}"
   (message, problem) = outer_message.parse(bytes)
   here = with_sender(place, message.headers)
-  if depth > mime.Limits {}.max_depth { return @skip(here, "{mime.RecoverableError.too_deep}") }
 
   // Damage may have cut a rate short and left it a valid number, so none of the message is used.
   if problem is some(reason) { return @skip(here, reason) }
 
   // A message of one part has no closing boundary to miss, but a mailbox ends every line.
-  open_line = if depth == 0 { bytes.cut_last('\n').1 else bytes } else { bytes[..0] }
-  if not message.is_multipart and not open_line.is_empty() {
-    return @skip(here, "the mailbox ends in the middle of a line")
-  }
-
-  if not is_ended(message.headers) { return @skip(here, "the message stops in its header") }
+  open_line = bytes.cut_last('\n').1 else bytes
+  if not message.is_multipart and not open_line.is_empty() { return @skip(here, cut_in_line) }
+  if not is_ended(message.headers) { return @skip(here, cut_in_header) }
 
   // Past a closing boundary, this message is whole, but the line may have begun the next one.
   if not open_line.is_empty() and not open_line.starts_with("--") {
-    @skip("what follows {place}", "the mailbox ends in the middle of a line")
+    @skip("what follows {place}", cut_in_line)
   }
 
+  @read_attachments(message, here, depth: 0)
+}
+
+// Reads a message that's forwarded inside `depth` others. It may have been cut before it was
+// forwarded, so their closing boundaries don't show that it's whole. Unlike the mailbox, it needn't
+// end its last line, so that's left to the sheet's own check.
+fn Inbox.read_attached_message(edit self, part: mime.Part, place: Str, depth: Int) {
+  bytes = part.decoded_body_strict() catch e {
+    return @skip(with_sender(place, mime.Headers.parse(part.decoded_body_lossy())), e.message)
+  }
+
+  (message, problem) = outer_message.parse(bytes)
+  here = with_sender(place, message.headers)
+  if depth > mime.Limits {}.max_depth { return @skip(here, "{mime.RecoverableError.too_deep}") }
+  if problem is some(reason) { return @skip(here, reason) }
+  if not is_ended(message.headers) { return @skip(here, cut_in_header) }
+
+  @read_attachments(message, here, depth)
+}
+
+// `place` says where the message is, and `depth` how many others it's forwarded inside.
+fn Inbox.read_attachments(edit self, message: mime.Part, place: Str, depth: Int) {
   origin = origin_of(message.headers, may_be_cut: not message.is_multipart)
   for part in message.attachments() {
-    name = "{here}, {part.headers.file_name() else "attachment"}"
+    name = "{place}, {part.headers.file_name() else "attachment"}"
     match attachment.kind_of(part) {
       :sheet => @read_sheet(part, origin, name)
-      :message => @read_attached(part, name, depth + 1)
+      :message => @read_attached_message(part, name, depth + 1)
       :workbook => @skip(name, "a workbook can't be read, so ask for it as CSV")
       :wrapper => @skip(name, "what's packed or encrypted can't be read, so ask for a plain CSV")
       :other => {}
     }
   }
-}
-
-fn Inbox.read_attached(edit self, part: mime.Part, place: Str, depth: Int) {
-  bytes = part.decoded_body_strict() catch e {
-    return @skip(with_sender(place, mime.Headers.parse(part.decoded_body_lossy())), e.message)
-  }
-
-  @read_message(bytes, place, depth)
 }
 
 fn Inbox.read_sheet(edit self, part: mime.Part, origin: Origin?, place: Str) {
