@@ -2,8 +2,8 @@
 import extra/mime
 import ./attachment
 import ./book { Book }
-import ./outer_message
 import ./mail_date
+import ./outer_message
 import ./sheet { Dealer, Origin }
 
 const cut_in_line = "the mailbox ends in the middle of a line"
@@ -64,11 +64,12 @@ fn Inbox.read_attached_message(edit self, part: mime.Part, place: Str, depth: In
 
 // `place` says where the message is, and `depth` how many others it's forwarded inside.
 fn Inbox.read_attachments(edit self, message: mime.Part, place: Str, depth: Int) {
-  origin = origin_of(message.headers, may_be_cut: not message.is_multipart)
+  origin = origin_of(message.headers)
+  may_be_cut = not message.is_multipart  // It has no closing boundary to show that it's whole.
   for part in message.attachments() {
     name = "{place}, {part.headers.file_name() else "attachment"}"
     match attachment.kind_of(part) {
-      :sheet => @read_sheet(part, origin, name)
+      :sheet => @read_sheet(part, origin, may_be_cut, name)
       :message => @read_attached_message(part, name, depth + 1)
       :workbook => @skip(name, "a workbook can't be read, so ask for it as CSV")
       :wrapper => @skip(name, "what's packed or encrypted can't be read, so ask for a plain CSV")
@@ -77,9 +78,9 @@ fn Inbox.read_attachments(edit self, message: mime.Part, place: Str, depth: Int)
   }
 }
 
-fn Inbox.read_sheet(edit self, part: mime.Part, origin: Origin?, place: Str) {
+fn Inbox.read_sheet(edit self, part: mime.Part, origin: Origin?, may_be_cut: Bool, place: Str) {
   // Every quote of the sheet reaches the book, and there's a report for each bad row.
-  claim every sheet.parse(_, _) returned parsed {
+  claim every sheet.parse(_, _, _) returned parsed {
     @book.received == old @book.received + parsed.quotes
       and @skipped.size == old @skipped.size + parsed.bad_rows.size
   }
@@ -94,7 +95,7 @@ fn Inbox.read_sheet(edit self, part: mime.Part, origin: Origin?, place: Str) {
 
   // The cells that matter are ASCII, so a character that's lost can only be in another column, or
   // else get its row refused.
-  parsed = sheet.parse(part.text_lossy(), sender) catch e { return @skip(place, "{e}") }
+  parsed = sheet.parse(part.text_lossy(), sender, may_be_cut) catch e { return @skip(place, "{e}") }
   for row in parsed.bad_rows { @skip("{place}, line {row.line}", row.problem.message) }
   for quote in parsed.quotes { @book.add(quote) }
 }
@@ -117,10 +118,9 @@ fn sender_of(headers: mime.Headers) -> Dealer? {
   Dealer.of(sender.address.lower_ascii())
 }
 
-fn origin_of(headers: mime.Headers, may_be_cut: Bool) -> Origin? {
+fn origin_of(headers: mime.Headers) -> Origin? {
   Origin {
     dealer: try sender_of(headers),
     sent: mail_date.latest_moment(headers.get_text("date") else ""),
-    may_be_cut,
   }
 }

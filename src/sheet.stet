@@ -8,9 +8,8 @@ import ./quote { Pair, Quote }
 // A dealer's address. Without one, different dealers' quotes would replace each other.
 pub type Dealer = Text where it.size > 0
 
-// Who sent a sheet, and when, if the mail says. A sheet may be cut if its own message has no
-// closing boundary.
-pub data Origin { dealer: Dealer, sent: Moment?, may_be_cut: Bool = false }
+// Who sent a sheet, and when, if the mail says.
+pub data Origin { dealer: Dealer, sent: Moment? }
 
 // A quote from the future would win every comparison, and replace its dealer's real ones. This
 // much allows for a wrong clock.
@@ -63,8 +62,8 @@ spec fn is_spot_row(header: [Text], cells: [Text]) -> Bool {
 }
 
 // A bad row spoils only itself. A bad header, or quoting that hides where rows end, fails the
-// sheet.
-pub fn parse(text: Str, origin: Origin) -> Sheet {
+// sheet. `may_be_cut` means that nothing shows where the text should end, as a boundary would.
+pub fn parse(text: Str, origin: Origin, may_be_cut: Bool = false) -> Sheet {
   // Every row below the header is tried, to the sheet's end, unless all its cells are blank.
   claim if succeeds { last csv.Reader.next returned false }
   claim if succeeds {
@@ -99,10 +98,8 @@ pub fn parse(text: Str, origin: Origin) -> Sheet {
     every quote in result.quotes { quote.time <= sent + 15m }
   }
 
-  // The reader passes over empty lines, and still counts them.
-  below = below_blank_rows(text)
-  cleared = "\n".repeat(text[..text.size - below.size].count("\n")) + below
-  var reader = csv.reader(cleared, separator_of(cleared))
+  table_text = empty_blank_rows_above_header(text)
+  var reader = csv.reader(table_text, separator_of(table_text))
   columns = find_columns(if reader.next() { reader.row } else { [] })
 
   last_line = text.count("\n") + 1  // It's empty if the last row was ended.
@@ -112,8 +109,8 @@ pub fn parse(text: Str, origin: Origin) -> Sheet {
     invariant sheet.bad_rows.size == parse_row.calls.count(call => call.result is none)
 
     if reader.row.all(cell => cell.is_blank()) { continue }
-    may_be_cut = origin.may_be_cut and end_line(reader) == last_line
-    quote = parse_row(reader.row, columns, origin, may_be_cut) catch problem {
+    is_left_open = may_be_cut and end_line(reader) == last_line
+    quote = parse_row(reader.row, columns, origin, is_left_open) catch problem {
       sheet.bad_rows.push(BadRow { line: reader.line, problem })
       continue
     }
@@ -122,6 +119,14 @@ pub fn parse(text: Str, origin: Origin) -> Sheet {
   }
 
   sheet
+}
+
+// Leaves just their line ends. A reader passes over empty lines but still counts them, so it finds
+// the header first, and every report has the line's number in the sheet as it was sent.
+fn empty_blank_rows_above_header(text: Str) -> Text {
+  below = below_blank_rows(text)
+  above = text[..text.size - below.size]
+  "\n".repeat(above.count("\n")) + below
 }
 
 // What's left after the rows at the top whose cells are all blank, whichever separator each has.
@@ -215,7 +220,8 @@ fn is_tenor(heading: Str) -> Bool {
   heading.bytes.filter(c => c.is_letter() or c.is_digit()).lower_ascii() == "tenor".bytes
 }
 
-fn parse_row(cells: [Text], columns: Columns, origin: Origin, may_be_cut: Bool) -> Quote {
+// A row is left open if the mail stops in it, with no line end or boundary to show that it's whole.
+fn parse_row(cells: [Text], columns: Columns, origin: Origin, is_left_open: Bool) -> Quote {
   claim if succeeds { result.dealer == origin.dealer }
 
   // The prices are the numbers that their own cells spell, digit for digit.
@@ -237,7 +243,7 @@ fn parse_row(cells: [Text], columns: Columns, origin: Origin, may_be_cut: Bool) 
     fail RowProblem.tenor
   }
 
-  if may_be_cut and could_go_on(cells, columns) { fail RowProblem.unfinished }
+  if is_left_open and could_go_on(cells, columns) { fail RowProblem.unfinished }
 
   pair = Pair.read(cells[columns.pair].trim()) else fail RowProblem.pair
   bid = Fixed.read(cells[columns.bid].trim()) else fail RowProblem.bid

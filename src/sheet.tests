@@ -241,7 +241,7 @@ test "blank rows above the header change nothing but the line numbers" (
   stamp = "1970-01-01T00:00:00Z"
   text = "time,pair,bid,ask\n{stamp},EUR/USD,1,2\nbad\n{stamp},GBP/USD,1,2".replace(",", mark.text)
   lines = above.count("\n")
-  expect parse(above + text, Origin { ..from_ann, may_be_cut: true }) == Sheet {
+  expect parse(above + text, from_ann, may_be_cut: true) == Sheet {
     quotes: [quoted("EUR/USD 1 2")],
     bad_rows: [
       BadRow { line: lines + 3, problem: :cell_count },
@@ -321,7 +321,7 @@ test "a row of blank cells doesn't end its sheet" with scenarios {
 test "of a sheet that may be cut, only the row that's left open is refused" {
   time = "1970-01-01T00:00:00Z"
   text = "note,time,pair,bid,ask\n,{time},EUR/USD,1,2\n\"two\nlines\",{time},GBP/USD,1,2"
-  expect parse(text, Origin { ..from_ann, may_be_cut: true }) == Sheet {
+  expect parse(text, from_ann, may_be_cut: true) == Sheet {
     quotes: [quoted("EUR/USD 1 2")],
     bad_rows: [BadRow { line: 3, problem: :unfinished }],
   }
@@ -335,18 +335,18 @@ test "wherever a sheet is cut, in whichever column, a quote that's read is the o
   header = "{turned.map(column => column.0).join(",")}\n"
   text = "{header}{turned.map(column => column.1).join(",")}\n"
 
-  may_be_cut = Origin { ..from_ann, sent: Moment.epoch() + 24h, may_be_cut: true }
-  sent = parse(text, may_be_cut).quotes
+  next_day = Origin { ..from_ann, sent: Moment.epoch() + 24h }
+  sent = parse(text, next_day, may_be_cut: true).quotes
   expect sent.size == 1
   for size in header.size + 1..text.size {
-    read = parse(text[..size], may_be_cut)
+    read = parse(text[..size], next_day, may_be_cut: true)
     expect read.quotes == sent or (read.quotes.is_empty() and read.bad_rows.size == 1)
   }
 }
 
 test "a tenor that's cut off isn't taken for spot" {
-  may_be_cut = Origin { ..from_ann, may_be_cut: true }
   cut = with_tenor(4, "tenor", "SPOT/NEXT").cut_text(each("OT/NEXT", "/NEXT")).0
-  expect parse(cut, may_be_cut) == Sheet { bad_rows: [BadRow { line: 2, problem: :unfinished }] }
-  expect parse("{cut}\n", may_be_cut) == Sheet { quotes: [quoted("EUR/USD 1 2")] }
+  expect parse(cut, from_ann, may_be_cut: true)
+    == Sheet { bad_rows: [BadRow { line: 2, problem: :unfinished }] }
+  expect parse("{cut}\n", from_ann, may_be_cut: true) == Sheet { quotes: [quoted("EUR/USD 1 2")] }
 }
