@@ -58,7 +58,7 @@ fn may_hold_sheet(part: mime.Part) -> Bool {
 
   // UTF-16 with no byte-order mark comes out with a NUL beside each letter.
   text = part.text_lossy().replace("\0", "")
-  (is_usual and sheet.is_likely(text)) or sheet.has_header(text)
+  (is_usual and sheet.first_line_says_bid_and_ask(text)) or sheet.has_header_on_any_line(text)
 }
 
 pub fn is_message_type(content_type: Str) -> Bool {

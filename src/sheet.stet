@@ -37,7 +37,7 @@ pub table RowProblem | message: Str {
   unfinished         | "the mail ends in this row's last cell, which may have been cut short"
 }
 
-// The first row doesn't have exactly one column of this name.
+// The header lacks a column of this name that a sheet needs, or has two.
 pub data ColumnError { name: Text }
 
 pub ColumnError is Shown {
@@ -156,30 +156,17 @@ fn separator_of(text: Str) -> csv.Separator {
     else panic("there are separators")
 }
 
+// A column counts even if it's repeated, so that `find_columns` can report that.
 fn count_named_columns(text: Str, separator: csv.Separator) -> Size {
   var reader = csv.reader(text, separator)
   _ = reader.next() catch _ { return 0 }  // Quoting can look broken under the wrong separator.
-  column_names.count(name => reader.row.any(cell => cell.trim().lower_ascii() == name))
+  column_names.count(name => reader.row.any(heading => name_in(heading) == name))
 }
+
+// The name by which a heading is matched to one of `column_names`, whenever a sheet is read.
+fn name_in(heading: Str) -> Text { heading.trim().lower_ascii() }
 
 fn end_line(reader: csv.Reader) -> Int { reader.line + reader.row.sum(cell => cell.count("\n")) }
-
-// Whether the first line below any blank rows has the words bid and ask, as a sheet's header does.
-pub fn is_likely(text: Str) -> Bool {
-  first_line = below_blank_rows(text).trim_start().cut('\n').0
-  words = first_line.lower_ascii().split_in(not_letters).list()
-  words.has("bid") and words.has("ask")
-}
-
-// Whether any line has a cell for each column that a sheet needs, even if it isn't the first.
-pub fn has_header(text: Str) -> Bool {
-  text.lower_ascii().lines().any(line => {
-    column_names.all(name => {
-      line.contains(name)
-        and line.split_in(any_separator).any(cell => cell.trim_chars(padding) == name)
-    })
-  })
-}
 
 fn find_columns(header: [Text]) -> Columns {
   claim if succeeds {
@@ -191,7 +178,7 @@ fn find_columns(header: [Text]) -> Columns {
     every at, name in header { says_tenor(name) == (result.tenor == at) }
   }
 
-  names = header.map(name => name.trim().lower_ascii())
+  names = header.map(heading => name_in(heading))
   Columns {
     count: names.size,
     pair: find_column(names, "pair"),
@@ -208,8 +195,9 @@ fn find_column(names: [Text], name: Str) -> Size {
   at
 }
 
-// A stray mark in any other heading gets the sheet reported. But a sheet needn't have a tenor, so
-// one in that heading would let forwards pass for spot.
+// This heading is meant to be matched more loosely than by `name_in`. A stray mark in any other
+// gets the sheet reported. But a sheet needn't have a tenor, so one here would let forwards pass
+// for spot.
 fn find_tenor(header: [Text]) -> Size? {
   at = try header.find_where(heading => is_tenor(heading))
   if header[at + 1..].any(heading => is_tenor(heading)) { fail ColumnError { name: "tenor" } }
@@ -266,4 +254,25 @@ fn could_go_on(cells: [Text], columns: Columns) -> Bool {
   if last == columns.time { return time.parse("{cells[last].trim()}30") is not none }
 
   last == columns.bid or last == columns.ask or columns.tenor == last
+}
+
+// Whether the first line below any blank rows has the words bid and ask, as a sheet's header does.
+// This is meant to be much looser than `find_columns`. It only gets an attachment tried as a sheet,
+// so that one with a bad header is reported and not passed over.
+pub fn first_line_says_bid_and_ask(text: Str) -> Bool {
+  first_line = below_blank_rows(text).trim_start().cut('\n').0
+  words = first_line.lower_ascii().split_in(not_letters).list()
+  words.has("bid") and words.has("ask")
+}
+
+// Whether any line has a cell for each column that a sheet needs. This too only gets an attachment
+// tried, and the text may not be CSV at all. So it takes every separator at once, and trims quotes
+// and spaces from a cell without parsing it.
+pub fn has_header_on_any_line(text: Str) -> Bool {
+  text.lower_ascii().lines().any(line => {
+    column_names.all(name => {
+      line.contains(name)
+        and line.split_in(any_separator).any(cell => cell.trim_chars(padding) == name)
+    })
+  })
 }

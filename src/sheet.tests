@@ -250,7 +250,7 @@ test "blank rows above the header change nothing but the line numbers" (
   }
 
   expect parse("{above}{text}\n\"", from_ann) fails csv.ParseError { line: lines + 5, .. }
-  expect is_likely("{above}pair,bid,ask\n")
+  expect first_line_says_bid_and_ask("{above}pair,bid,ask\n")
 }
 
 test "a title among the blank rows still fails the sheet" (above: List<BlankRow>, below: BlankRow) {
