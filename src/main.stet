@@ -27,13 +27,13 @@ const default_search_limit: SearchLimit = 1m
 data Options {
   mailbox: cli.FileOrDash,  // the day's mail as an mbox file, or - for standard input
   pairs: Pairs,  // the pairs to price, such as EUR/JPY
-  tolerance_bp: Tolerances,  // how many basis points a loop may gain (10 by default)
+  tolerance_bp: Agreed<Fixed>,  // how many basis points a loop may gain (10 by default)
   places: Agreed<Places>,  // how many decimal places to round to (10 by default)
   search_limit: Agreed<SearchLimit>,  // how long the search for loops may take (60s by default)
   as_of: Agreed<Moment>,  // ignore quotes that are stamped after this
   exclude: List<Exclusion>,  // set aside a dealer's quotes, or with DEALER:PAIR those for one pair
   overtaken_after: Agreed<Lead>,  // let quotes over this much newer overtake
-  amount: Amounts,  // say what this much of each pair's first currency comes to
+  amount: Agreed<Amount>,  // say what this much of each pair's first currency comes to
 }
 
 Options is cli.Cli {
@@ -51,14 +51,21 @@ type SearchLimit = Duration where it > 0s
 type Places = Int where 0 <= it <= 5_000  // as many digits as a rate on a sheet may have
 
 // If the last of several values won, the order of the options would change the rates.
-type Agreed<T: Equal> = List<T>
-  where it.all(value => value == it[0]), "two different values were given"
+type Agreed<T: OptionValue> = List<T>
+  where it.all(value => value.agrees_with(it[0])), "two different values were given"
 
-// The same for decimals, where 10 and 10.0 agree though they aren't `==`.
-type Tolerances = List<Fixed> where are_one_number(it), "two different values were given"
-type Amounts = List<Amount> where are_one_number(it), "two different values were given"
+trait OptionValue: Equal {
+  agrees_with(self, other: Self) -> Bool uses nothing { self == other }
+}
 
-fn are_one_number(values: [Fixed]) -> Bool { values.all(value => value.equals(values[0])) }
+Int is OptionValue
+Duration is OptionValue
+Moment is OptionValue
+
+// 10 and 10.0 agree, though they aren't `==`.
+Fixed is OptionValue {
+  fn agrees_with(self, other: Fixed) -> Bool { @equals(other) }
+}
 
 table Exit     | code: u8 {
   priced       | 0
