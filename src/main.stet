@@ -16,7 +16,7 @@ import ./market { Market }
 import ./overtaking { Lead }
 import ./quote { Pair, Quote }
 import ./report
-import ./selection { select }
+import ./selection { Selection, select }
 
 const default_tolerance_bp = Fixed { units: big.Nat.from_u64(10), places: 0 }
 const default_places: Places = 10
@@ -67,6 +67,31 @@ Fixed is OptionValue {
   fn agrees_with(self, other: Fixed) -> Bool { @equals(other) }
 }
 
+// The options, with each one's agreed value or else its default.
+data Request {
+  pairs: List<Pair>,
+  tolerance: Tolerance,
+  places: Places,
+  search_limit: SearchLimit,
+  as_of: Moment?,
+  exclusions: List<Exclusion>,
+  lead: Lead?,
+  amount: Amount?,
+}
+
+fn Options.request(self) -> Request {
+  Request {
+    pairs: @pairs,
+    tolerance: Tolerance { basis_points: @tolerance_bp.first() else default_tolerance_bp },
+    places: @places.first() else default_places,
+    search_limit: @search_limit.first() else default_search_limit,
+    as_of: @as_of.first(),
+    exclusions: @exclude,
+    lead: @overtaken_after.first(),
+    amount: @amount.first(),
+  }
+}
+
 table Exit     | code: u8 {
   priced       | 0
   no_rate      | 1
@@ -103,6 +128,37 @@ fn screen(quotes: [Quote], tolerance: Tolerance, limit: Duration) -> Market {
   claim if succeeds { result.quotes == quotes and result.tolerance == tolerance }
 
   tasks.isolated(limits: tasks.Limits { cpu: :total(limit) }, () => Market(quotes, tolerance))
+}
+
+fn why_search_stopped(stop: tasks.StopReport, limit: Duration) -> Text {
+  if stop.reason is not :cpu { return "the search for loops was stopped: {stop}" }
+
+  "the search for loops took over {limit}; raise --search-limit, or try another --tolerance-bp"
+}
+
+// Warns of each exclusion that matches no quote, and returns whether they all match one.
+fn check_exclusions(exclusions: [Exclusion], book: Book) -> Bool {
+  unmatched = exclusions.filter(exclusion => not book.has_match(exclusion))
+  for exclusion in unmatched { warn("--exclude {exclusion} matches no quote that was read") }
+  unmatched.is_empty()
+}
+
+data Answer { text: Text, has_every_rate: Bool }
+
+fn answer_to(request: Request, selection: Selection, market: Market) -> Answer {
+  shows_counts = not request.exclusions.is_empty() or request.lead is not none
+  var text = report.heading(request.as_of, selection, shows_counts), has_every_rate = true
+  text += report.arbitrage(market.loops)
+  for pair in request.pairs {
+    if market.price(pair, request.places) is some(priced) {
+      text += report.rate(pair, priced, request.amount)
+    } else {
+      text += report.no_rate(pair, market, selection)
+      has_every_rate = false
+    }
+  }
+
+  Answer { text, has_every_rate }
 }
 
 fn warn(message: Str) { Log.line("crossrate: {system.unquoted_line(message)}") }
@@ -147,52 +203,29 @@ fn run(options: Options) -> Exit {
     last read_mailbox(_, _) returned inbox and inbox.skipped.is_empty()
   }
 
-  inbox = read_mailbox(options.mailbox, options.as_of.first()) catch e {
+  request = options.request()
+  inbox = read_mailbox(options.mailbox, request.as_of) catch e {
     warn("can't read the mailbox: {e}")
     return :failed
   }
 
   for line in inbox.skipped { warn("skipped {line}") }
+  if not check_exclusions(request.exclusions, inbox.book) { return :failed }
 
-  unmatched = options.exclude.filter(exclusion => not inbox.book.has_match(exclusion))
-  for exclusion in unmatched { warn("--exclude {exclusion} matches no quote that was read") }
-  if not unmatched.is_empty() { return :failed }
-
-  selection = select(inbox.book.quotes(), options.exclude, options.overtaken_after.first())
-  tolerance = Tolerance { basis_points: options.tolerance_bp.first() else default_tolerance_bp }
-  search_limit = options.search_limit.first() else default_search_limit
-  market = screen(selection.remaining, tolerance, search_limit) catch stop {
-    warn(
-      if stop.reason is :cpu {
-        "no rates: the search for loops took over {search_limit}; "
-          + "raise --search-limit, or try another --tolerance-bp"
-      } else {
-        "no rates: the search for loops was stopped: {stop}"
-      }
-    )
+  selection = select(inbox.book.quotes(), request.exclusions, request.lead)
+  market = screen(selection.remaining, request.tolerance, request.search_limit) catch stop {
+    warn("no rates: {why_search_stopped(stop, request.search_limit)}")
     return :failed
   }
 
-  shows_counts = not options.exclude.is_empty() or not options.overtaken_after.is_empty()
-  var output = report.heading(inbox.book.as_of, selection, shows_counts)
-  output += report.arbitrage(market.loops)
-
-  var exit: Exit = if inbox.skipped.is_empty() { :priced } else { :mail_skipped }
-  for pair in options.pairs {
-    if market.price(pair, options.places.first() else default_places) is some(priced) {
-      output += report.rate(pair, priced, options.amount.first())
-    } else {
-      output += report.no_rate(pair, market, selection)
-      exit = :no_rate
-    }
-  }
-
-  io.with_stdout(add => add(output)) catch e {
+  Answer { text, has_every_rate } = answer_to(request, selection, market)
+  io.with_stdout(add => add(text)) catch e {
     warn("the output is incomplete: {e}")
     return :failed
   }
 
-  exit
+  if not has_every_rate { return :no_rate }
+  if inbox.skipped.is_empty() { :priced } else { :mail_skipped }
 }
 
 fn main() -> u8 {
