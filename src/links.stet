@@ -67,6 +67,12 @@ pub fn Links.add(edit self, quote: Quote) {
   }
 }
 
+pub fn Links.add_all(edit self, quotes: [Quote]) {
+  claim @quotes == old @quotes + quotes
+
+  for quote in quotes { @add(quote) }
+}
+
 // It takes `edit` because a lookup speeds up the later ones.
 pub fn Links.has(edit self, pair: Pair) -> Bool {
   claim result == are_linked(pair.base, pair.counter, @quotes) and @quotes == old @quotes

@@ -1,6 +1,7 @@
 // The day's quotes with their arbitrage loops set aside, and the rates that the rest give.
 import ./arbitrage { Loop, Tolerance, is_arbitrage, is_in_loop, miss_nothing }
 import ./cross { CrossRate, true_ask, true_bid }
+import ./links { Links, are_linked }
 import ./loop_search
 import ./quote { Leg, Pair, Quote }
 import ./route { connects, is_as_fresh }
@@ -98,5 +99,9 @@ pub fn Market.price(self, pair: Pair, places: Size) -> Priced? {
 
 // Whether the pair would have a path if no quote were rejected.
 pub fn Market.links(self, pair: Pair) -> Bool {
-  route.freshest_path(quote.legs_of(@quotes), pair) is not none
+  claim result == are_linked(pair.base, pair.counter, @quotes)
+
+  var linked = Links()
+  linked.add_all(@quotes)
+  linked.has(pair)
 }

@@ -50,9 +50,9 @@ pub fn Selection.links(self, pair: Pair) -> Bool {
   claim result == are_linked(pair.base, pair.counter, @remaining + @excluded + @overtaken)
 
   var linked = Links()
-  for quote in @remaining { linked.add(quote) }
-  for quote in @excluded { linked.add(quote) }
-  for quote in @overtaken { linked.add(quote) }
+  linked.add_all(@remaining)
+  linked.add_all(@excluded)
+  linked.add_all(@overtaken)
   linked.has(pair)
 }
 
