@@ -29,11 +29,7 @@ spec fn is_accepted(leg: Leg, quotes: [Quote], loops: [Loop]) -> Bool {
   quotes.has(leg.quote.value) and not is_in_loop(leg.quote.value, loops)
 }
 
-spec fn Market.accepts(self, path: [Leg], pair: Pair) -> Bool {
-  connects(path, pair.base, pair.counter)
-    and every leg in path { is_accepted(leg, @quotes, @loops) }
-}
-
+// Whether the path links the pair by the day's quotes, and none of them is tainted.
 spec fn Market.is_sound(self, path: [Leg], pair: Pair) -> Bool {
   connects(path, pair.base, pair.counter) and every leg in path {
     @quotes.has(leg.quote.value) and not @is_tainted(leg.quote.value)
@@ -42,6 +38,8 @@ spec fn Market.is_sound(self, path: [Leg], pair: Pair) -> Bool {
 
 pub fn Market.new(quotes: [Quote], tolerance: Tolerance) -> Market {
   claim result.quotes == quotes and result.tolerance == tolerance
+
+  // The rejected quotes are just the tainted ones, so the accepted paths are just the sound ones.
   claim every quote: Quote { is_in_loop(quote, result.loops) == result.is_tainted(quote) }
 
   loops = loop_search.find_loops(quotes, tolerance)
@@ -65,17 +63,10 @@ pub data Priced { path: List<Leg>, rate: CrossRate }
 
 // Returns none if no accepted path links the pair's currencies.
 pub fn Market.price(self, pair: Pair, places: Size) -> Priced? {
-  // The path links the pair, by the day's quotes, and none of them is in a rejected loop.
-  claim if result is some(priced) { @accepts(priced.path, pair) }
-
-  // If any such path exists, there's a rate, and that path is no fresher than the chosen one.
-  claim every other: [Leg] {
-    if @accepts(other, pair) { result is some(priced) and is_as_fresh(priced.path, other) }
-  }
-
-  // The same two in terms of the quotes alone: arbitrage never gets into a rate, and a sound path
-  // is never passed over.
+  // Arbitrage never gets into a rate.
   claim if result is some(priced) { @is_sound(priced.path, pair) }
+
+  // If any sound path exists, there's a rate, and that path is no fresher than the chosen one.
   claim every other: [Leg] {
     if @is_sound(other, pair) { result is some(priced) and is_as_fresh(priced.path, other) }
   }
