@@ -96,8 +96,17 @@ fn Inbox.read_sheet(edit self, part: mime.Part, origin: Origin?, may_be_cut: Boo
   // The cells that matter are ASCII, so a character that's lost can only be in another column, or
   // else get its row refused.
   parsed = sheet.parse(part.text_lossy(), sender, may_be_cut) catch e { return @skip(place, "{e}") }
-  for row in parsed.bad_rows { @skip("{place}, line {row.line}", row.problem.message) }
-  for quote in parsed.quotes { @book.add(quote) }
+  for at, row in parsed.bad_rows {
+    invariant @skipped.size == old @skipped.size + at and @book.received == old @book.received
+
+    @skip("{place}, line {row.line}", row.problem.message)
+  }
+
+  for at, quote in parsed.quotes {
+    invariant @book.received == old @book.received + parsed.quotes[..at]
+
+    @book.add(quote)
+  }
 }
 
 fn Inbox.skip(edit self, place: Str, reason: Str) { @skipped.push("{place}: {reason}") }
