@@ -1,15 +1,33 @@
 # crossrate
 
-Derives currency cross rates from the rate sheets attached to dealers' emails. It flags arbitrage
-loops and leaves their quotes out. Then, for each pair that you ask for, it chooses the path whose
-oldest quote is the most recent.
+crossrate is a command for a treasurer who needs a rate for a pair of currencies that no dealer
+quotes directly. It reads the day's mail from the dealers, and works the rate out from their quotes.
+
+Each dealer attaches a **rate sheet** to their mail. It's a table with a **quote** in each row:
+
+    pair,bid,ask,time
+    EUR/USD,1.0850,1.0852,2027-01-07T09:00:00Z
+
+EUR/USD is the price of a euro in dollars. At that time, the dealer would buy a euro from you at the bid,
+and sell you one at the ask. A quote **stands** until its dealer sends a later one for the same pair.
+
+A **path** is a chain of quotes from one currency to another, such as from EUR to GBP and on to JPY. For
+each pair that you ask for, crossrate chooses the path whose oldest quote is the most recent. It multiplies
+the prices along it exactly, and rounds once, against you: down for the bid, and up for the ask.
+
+A **loop** is a path that comes back to where it began, and visits no currency twice on the way. If trading
+around one would gain more than a set tolerance, that's arbitrage, and one of its quotes is probably wrong
+or stale. So crossrate flags the loop, and rejects its quotes: no path may use them.
 
 ## Running it
+
+In examples/day.mbox, two dealers have sent a sheet each. From the top of the project, build the command,
+and ask it for two pairs:
 
     stet build
     tmp/main examples/day.mbox EUR/JPY EUR/TRY --places 4
 
-prints
+It prints:
 
     Arbitrage loop gains 84.01 bp
       TRY > USD  USD/TRY 32.10 32.14  2027-01-07T09:03:00Z  fx@alder.example
@@ -21,7 +39,12 @@ prints
       GBP > JPY  GBP/JPY 189.88 189.95  2027-01-07T10:20:00Z  rates@birch.example
     EUR/TRY no rate: every path uses a quote from an arbitrage loop
 
-The first argument is an mbox file, or `-` for standard input. EUR/JPY is the price of a euro in yen.
+You could buy a dollar from Alder for 32.14 lira, and sell it to Birch for 32.41. That loop gains 84 basis
+points (bp), so both quotes are rejected, and nothing else leads to the lira. EUR/JPY goes through the
+pound, whose quotes are over an hour fresher than those through the dollar. Each indented line is one
+step, with the quote that it uses and the dealer who sent it.
+
+The first argument is an mbox file, or `-` for standard input. The pairs follow, and then any options.
 
 | Option | Default | Meaning |
 |-|-|-|
@@ -49,9 +72,12 @@ even the default one, is close to what the best loop gains. Another tolerance th
 
 ## What an amount comes to
 
+With `--amount`, the command also says what you'd get for selling that much, and pay for buying it. This
+example needs `--overtaken-after` too, which the next section explains.
+
     tmp/main examples/drifting.mbox EUR/USD --places 2 --overtaken-after 10m --amount 2500.5
 
-prints
+It prints:
 
     Set aside 4 of 7 standing quotes: 0 excluded, 4 overtaken.
 
@@ -85,7 +111,7 @@ way, and the morning's only USD/TRY still counts:
 
     tmp/main examples/drifting.mbox EUR/TRY --places 4 --overtaken-after 10m
 
-prints
+It prints:
 
     Set aside 4 of 7 standing quotes: 0 excluded, 4 overtaken.
 
@@ -98,7 +124,7 @@ it, and it overtakes nothing:
 
     tmp/main examples/drifting.mbox EUR/JPY --places 4 --overtaken-after 10m --exclude desk@cedar.example:USD/JPY
 
-prints
+It prints:
 
     Set aside 4 of 7 standing quotes: 1 excluded, 3 overtaken.
 
@@ -110,7 +136,7 @@ Or ask for the rates of 16:00:
 
     tmp/main examples/drifting.mbox EUR/JPY --places 4 --overtaken-after 10m --as-of 2027-01-07T16:00:00Z
 
-prints
+It prints:
 
     As of 2027-01-07T16:00:00Z
     Set aside 2 of 5 standing quotes: 0 excluded, 2 overtaken.
@@ -133,10 +159,8 @@ changes it, even from an excluded dealer or after the as-of time.
 ## Rate sheets
 
 A sheet is a CSV attachment, separated by commas, semicolons, tabs or bars. Its first row that isn't
-blank names these columns, in any order or case, so a title above them gets the sheet skipped.
-
-    pair,bid,ask,time
-    EUR/USD,1.0850,1.0852,2027-01-07T09:00:00Z
+blank is its header, so a title there gets the sheet skipped. The header names the columns `pair`, `bid`,
+`ask` and `time`, in any order or case.
 
 A rate has a decimal point and up to 5,000 digits. A time is in RFC 3339 form, with its zone.
 
@@ -197,7 +221,21 @@ outside it is skipped.
 
 ## What's proved, and what's tested
 
-Proved, for any run that finishes:
+These commands run the proofs, and then the tests. Together they take a few minutes.
+
+    stet prove --thorough
+    stet test --thorough --scripts
+
+`--scripts` also runs the scripts in test/, which need Python 3 and give the built command its largest
+inputs. Use it only with `--thorough`. Without that, the command is built to warn of a long computation on
+standard error, and test/large_day.py fails on the warning. While you work, a plain `stet test` is quick.
+
+A module's tests are in the .tests file beside it, along with the whole runs of the command on that subject.
+They write their mail with the helpers in src/sample_mail.tests.
+
+### Proved
+
+These hold for any run that finishes.
 - **Reading.** In a sheet that's read, each row that isn't blank gives a quote or a report. A sheet
   that's refused gives a report and no quotes. No quote or report is lost afterwards, and every message
   that's found is handed on to be read. Finding the messages, and the sheets in each, is only tested. So
@@ -235,19 +273,23 @@ The rule for loops rests on three checks that are made on every run. Each is pro
 
 If either of the last two ever failed, the command would exit with 2 and give no rates.
 
-Only tested:
-- That the search for loops finishes, that those two checks pass, and its speed. It's compared with
-  trying every loop, on markets of up to 40 currencies with long decimals, at tolerances on either side
-  of what a loop gains.
-- Noticing mail that's cut off, attached or not, and decoding attachments. That damage to an attached
-  message costs nothing outside it. That each sheet gets its own mail's sender and Date.
-- Finding a sheet's header below any blank rows, splitting out its rows and cells, and reading a pair, a
-  time and a sender. That a sound sheet or row isn't refused, and the other reasons for which one is.
-- Reading the options' values, and that a sound `--exclude` isn't refused. The counts, the reason for
-  no rate, and that the order of the mail and of the options doesn't matter. The three options are
-  compared with editing the mailbox by a plain model, and timed on a day of 100,000 rows.
-- That `--amount` changes no other line, and not the exit code. Whole runs with it are compared with
-  runs without.
-- That repeats of an option are refused just when their values differ.
-- That every pair you ask for is answered, how ties are settled, the order of the loops, the rest of
-  the text that's printed, writing it out, and the exit codes.
+### Only tested
+
+- **The search for loops.** Tests show that it finishes, how fast it is, and that its last two checks pass.
+  They compare it with trying every loop, on markets of up to 40 currencies with long decimals, at
+  tolerances on either side of what a loop gains.
+- **Mail.** Tests show that attachments are found and decoded, and that each sheet gets its own mail's
+  sender and Date. They show that mail which is cut off is noticed, attached or not, and that damage to an
+  attached message costs nothing outside it.
+- **Sheets.** Tests cover finding the header below any blank rows, splitting out the rows and cells, and
+  reading a pair, a time and a sender. They show that a sound sheet or row isn't refused, and cover the
+  other reasons for which one is.
+- **Options.** Tests show that each value is read as it's meant, that a sound `--exclude` isn't refused,
+  and that repeats of an option are refused just when their values differ.
+- **Choosing which quotes count.** Runs with `--as-of`, `--exclude` and `--overtaken-after` are compared with
+  editing the mailbox by a plain model, and are timed on a day of 100,000 rows. That covers the counts and
+  the reason for no rate, and shows that the order of the mail and of the options doesn't matter.
+- **Amounts.** Whole runs with `--amount` are compared with runs without it, to show that it changes no
+  other line, and not the exit code.
+- **The output.** Tests show that every pair you ask for is answered. They also cover how ties are settled,
+  the order of the loops, the rest of the text that's printed, writing it out, and the exit codes.
