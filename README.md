@@ -173,9 +173,9 @@ of day isn't known counts as the latest that it could be.
 
 A zip, gzip, 7z or rar attachment is reported as skipped, and isn't opened.
 
-An attached message is read by the same rules as any other, however it's attached and however deep. Its
-sheets belong to its own sender, and are held to its own Date. If it's malformed or cut off, nothing
-outside it is skipped.
+An attached message is read by the same rules as any other, however it's attached, and inside as many as
+100 others. Its sheets belong to its own sender, and are held to its own Date. If it's malformed, cut off
+or deeper than that, nothing outside it is skipped.
 
 [NOTES.md](NOTES.md) has the finer rules.
 
